@@ -1,0 +1,135 @@
+// The wood on the lathe, as a grid of radii. Only this module can change one.
+//
+// The leg is a row of rings, and each ring has a radius for each of its sectors. A cell is one
+// micrometer of one of those radii.
+
+// How many sectors a ring has.
+export const sectors = 72
+
+// How much of the leg's length a ring covers, in micrometers.
+export const ring_width = 1000
+
+// The largest radius, in micrometers. It's far more than a pole lathe can swing.
+export const max_radius = 1_000_000
+
+const half_turn = sectors / 2
+
+// A distance from the lathe's axis, in micrometers.
+pub type Radius = Int where 0 <= it <= max_radius
+
+// A distance through the leg, in micrometers. The cord needs some wood to wrap around.
+pub type Thickness = Int where 1000 <= it <= 2 * max_radius
+
+pub type Sector = Int where 0 <= it < sectors
+
+// A slice across the leg. Its sectors reach the tool in this order as the wood turns toward it.
+pub data Ring { radii: [Radius; sectors] }
+
+// The cells that were cut from one radius, which was `outer` and became `inner`.
+pub data Shaving { ring: Size, sector: Sector, inner: Radius, outer: Radius }
+
+// Why a blank can't be mounted. `too_thin` has the first ring that's below the breaking thickness.
+pub type BadBlank = empty | too_thin(Size)
+
+// Where a cutting edge lies: its distance from the axis at each ring, from `first_ring` on.
+pub data Edge { first_ring: Size, radii: List<Radius> }
+
+pub type Leg {
+  pub readonly rings: List<Ring>,
+  pub readonly breaking_thickness: Thickness,
+  pub readonly snapped_at: Size? = none,
+}
+  // **Snapping.** A leg that's whole is nowhere too thin, and one that snapped is too thin there.
+  claim if @snapped_at is none {
+    every ring in @rings { holds(ring, @breaking_thickness) }
+  }
+  claim if @snapped_at is some(at) {
+    at < @rings.size and not holds(@rings[at], @breaking_thickness)
+  }
+
+// Whether a ring is at least this thick, whichever way it's measured through the axis.
+pub spec fn holds(ring: Ring, thickness: Int) -> Bool {
+  every sector in 0..36 { ring.radii[sector] + ring.radii[sector + 36] >= thickness }
+}
+
+pub spec fn nothing_grew(before: [Ring], after: [Ring]) -> Bool {
+  after.size == before.size and every ring in 0..before.size {
+    every sector in 0..sectors { after[ring].radii[sector] <= before[ring].radii[sector] }
+  }
+}
+
+// Whether there's wood in a cell. There's none outside the grid.
+pub spec fn has_cell(rings: [Ring], ring: Int, sector: Int, height: Int) -> Bool {
+  0 <= ring < rings.size and 0 <= sector < sectors and 0 <= height < rings[ring].radii[sector]
+}
+
+pub spec fn times_reported(shavings: [Shaving], ring: Int, sector: Int, height: Int) -> Int {
+  shavings.count(shaving => {
+    shaving.ring == ring and shaving.sector == sector and shaving.inner <= height < shaving.outer
+  })
+}
+
+// How many times a cell is found, in the leg and among the shavings. Cutting never changes that.
+pub spec fn times_found(
+  rings: [Ring],
+  shavings: [Shaving],
+  ring: Int,
+  sector: Int,
+  height: Int,
+) -> Int {
+  Int(has_cell(rings, ring, sector, height)) + times_reported(shavings, ring, sector, height)
+}
+
+fn Ring.is_thinner_than(self, thickness: Thickness) -> Bool {
+  claim result == not holds(self, thickness)
+
+  for sector in 0..half_turn {
+    if @radii[sector] + @radii[sector + half_turn] < thickness { return true }
+  }
+
+  false
+}
+
+pub fn Leg.new(rings: [Ring], breaking_thickness: Thickness) -> Leg fails BadBlank {
+  claim succeeds == (rings.size > 0 and every ring in rings { holds(ring, breaking_thickness) })
+  claim if succeeds {
+    result.rings == rings
+      and result.breaking_thickness == breaking_thickness
+      and result.snapped_at is none
+  }
+
+  if rings.is_empty() { fail :empty }
+  if rings.find_where(ring => ring.is_thinner_than(breaking_thickness)) is some(at) {
+    fail :too_thin(at)
+  }
+
+  Leg { rings, breaking_thickness }
+}
+
+// Cuts one sector down to the edge, and adds what came off to `shavings`. The cut ends where the
+// leg snaps.
+pub fn Leg.shave(edit self, edge: Edge, sector: Sector, edit shavings: List<Shaving>) {
+  require edge.first_ring + edge.radii.size <= @rings.size
+
+  claim nothing_grew(old @rings, @rings)
+  claim every ring: Int, around: Int, height: Int {
+    times_found(@rings, shavings, ring, around, height)
+      == times_found(old @rings, old shavings, ring, around, height)
+  }
+
+  for offset, radius in edge.radii {
+    if @lower(edge.first_ring + offset, sector, radius) is some(shaving) { shavings.push(shaving) }
+  }
+}
+
+// Cuts one radius down to `inner`, and returns what came off.
+fn Leg.lower(edit self, ring: Size, sector: Sector, inner: Radius) -> Shaving? {
+  require ring < @rings.size
+
+  outer = @rings[ring].radii[sector]
+  if @snapped_at is not none or outer <= inner { return none }
+
+  @rings[ring].radii[sector] = inner
+  if @rings[ring].is_thinner_than(@breaking_thickness) { @snapped_at = ring }
+  Shaving { ring, sector, inner, outer }
+}
