@@ -2,6 +2,7 @@
 
 pub module
 
+import ./drive
 import ./leg
 
 pub type Sector = leg.Sector

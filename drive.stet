@@ -1,0 +1,94 @@
+// The pedal, the cord and the springy pole.
+//
+// The cord runs from the pedal, around the leg, and up to the pole. It neither slips nor stretches,
+// so all of them move as one, and everything here is measured along the cord, in SI units.
+
+// How many steps make a second.
+export const steps_per_second = 1000
+
+const step_seconds = 1.0 / F64(steps_per_second)
+
+// A force of up to about a tonne's weight.
+pub type Newtons = F64 where 0.0 <= it <= 10_000.0
+
+// How a lathe is built. Within these ranges, a step is short enough to follow the spring.
+pub data Rig {
+  // How much cord the pedal pulls on its way to the ground, in meters.
+  stroke: F64,
+  // The share of the foot's force that reaches the cord.
+  leverage: F64,
+  // The pole's pull with the pedal up.
+  spring_preload: Newtons,
+  // How much harder the pole pulls as it bends, in newtons for each meter of cord.
+  spring_rate: F64,
+  // The mass of the pedal and the pole, as the cord feels it, in kilograms.
+  moving_mass: F64,
+  // What the cord and the centers lose to friction, in newtons for each meter per second.
+  damping: F64,
+}
+  where 0.0 < stroke <= 10.0
+    and 0.0 < leverage <= 10.0
+    and 0.0 <= spring_rate <= 10_000.0
+    and 0.1 <= moving_mass <= 1000.0
+    and 0.0 <= damping <= 10_000.0
+
+// Returns a lathe that turns a chair leg about three times in a stroke.
+export fn Rig.typical() -> Rig {
+  Rig {
+    stroke: 0.45,
+    leverage: 0.5,
+    spring_preload: 50.0,
+    spring_rate: 100.0,
+    moving_mass: 2.0,
+    damping: 50.0,
+  }
+}
+
+// How much cord the pedal has pulled, and how fast. Both are positive toward the tool.
+pub data Cord { pulled: F64 = 0.0, speed: F64 = 0.0 }
+
+// The leg as the cord feels it: its radius under the cord, and its moment of inertia.
+pub data Spindle { radius: F64, inertia: F64 }
+
+// The chisel's torques on the leg. Cutting only resists a forward turn, and rubbing resists both.
+pub data Drag { cutting: F64 = 0.0, rubbing: F64 = 0.0 }
+
+// What one step does. `turn` is in millionths of a degree, and is positive toward the tool.
+pub data Motion { cord: Cord, turn: Int, is_stalled: Bool }
+
+pub fn Rig.spring_pull(self, cord: Cord) -> F64 { @spring_preload + @spring_rate * cord.pulled }
+
+pub fn Rig.motion(self, cord: Cord, pedal_force: Newtons, spindle: Spindle, drag: Drag) -> Motion {
+  mass = @moving_mass + spindle.inertia / spindle.radius.powi(2)
+  pull = pedal_force * @leverage - @spring_pull(cord)
+  forward_drag = (drag.cutting + drag.rubbing) / spindle.radius
+  backward_drag = drag.rubbing / spindle.radius
+
+  // Drag and damping can stop the wood, but however large they are, they mustn't throw it back.
+  free_momentum = mass * cord.speed + pull * step_seconds
+  momentum = if free_momentum > 0.0 {
+    max(free_momentum - forward_drag * step_seconds, 0.0)
+  } else {
+    min(free_momentum + backward_drag * step_seconds, 0.0)
+  }
+
+  speed = momentum / (mass + @damping * step_seconds)
+
+  // The pedal stops dead at each end of its travel.
+  unstopped = cord.pulled + speed * step_seconds
+  pulled = unstopped.clamp(0.0, @stroke)
+
+  is_held = (0.0 < pull <= forward_drag and pulled < @stroke)
+    or (0.0 < -pull <= backward_drag and pulled > 0.0)
+
+  Motion {
+    cord: Cord { pulled, speed: if pulled == unstopped { speed } else { 0.0 } },
+    turn: microdegrees((pulled - cord.pulled) / spindle.radius),
+    is_stalled: speed == 0.0 and is_held,
+  }
+}
+
+fn microdegrees(radians: F64) -> Int {
+  (radians.to_degrees() * 1e6).round().to_int()
+    else panic("a step pulls at most one stroke of cord, around wood that has some thickness")
+}

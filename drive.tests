@@ -1,0 +1,74 @@
+const billet = Spindle { radius: 0.025, inertia: 0.0003 }
+
+// Takes several steps, and returns the last one's motion with the turn of them all.
+fn run(rig: Rig, from: Cord, steps: Int, force: Newtons, drag: Drag = Drag {}) -> Motion {
+  var total = Motion { cord: from, turn: 0, is_stalled: false }
+  for _ in 0..steps {
+    motion = rig.motion(total.cord, force, billet, drag)
+    total = Motion { ..motion, turn: total.turn + motion.turn }
+  }
+
+  total
+}
+
+test "the pedal winds the wood forward by a stroke of cord, and the pole winds it back" {
+  down = run(Rig.typical(), Cord {}, 500, 400.0)
+  up = run(Rig.typical(), down.cord, 500, 0.0)
+  expect down.cord == Cord { pulled: 0.45 } and up.cord == Cord {}
+
+  // 450 mm of cord around a radius of 25 mm is 18 radians.
+  expect (F64(down.turn) / 1e6).is_near(1031.324, 0.001)
+  expect (F64(up.turn) / 1e6).is_near(-1031.324, 0.001)
+}
+
+test "a light foot comes to rest where the pole balances it" {
+  expect run(Rig.typical(), Cord {}, 10_000, 140.0).cord.pulled.is_near(0.2, 1e-6)
+  expect run(Rig.typical(), Cord {}, 100, 99.0).turn == 0
+}
+
+test "with no damping it swings like a mass on a spring, and the wood adds to the mass" {
+  rig = Rig { ..Rig.typical(), damping: 0.0 }
+  steps = each(100, 250, 500, 900)
+  expected = 0.2 * (1.0 - ((100.0 / 2.48).sqrt() * F64(steps) / 1000.0).cos())
+  expect run(rig, Cord {}, steps, 140.0).cord.pulled.is_near(expected, 0.001)
+}
+
+test "a cut stalls the wood only if it needs more than the cord's pull" {
+  // The cord pulls with 150 N, which is a torque of 3.75.
+  held = run(Rig.typical(), Cord {}, 100, 400.0, Drag { cutting: 3.8 })
+  moved = run(Rig.typical(), Cord {}, 100, 400.0, Drag { cutting: 3.7 })
+  expect held.is_stalled and held.turn == 0
+  expect not moved.is_stalled and moved.turn > 0
+}
+
+test "spinning wood runs a little way into a cut that stalls it" {
+  motion = run(Rig.typical(), Cord { pulled: 0.1, speed: 2.0 }, 100, 400.0, Drag { cutting: 20.0 })
+  expect motion.is_stalled and 0.103 < motion.cord.pulled < 0.11
+}
+
+test "rubbing holds back the return, and cutting doesn't" {
+  bottom = Cord { pulled: 0.45 }
+  free = run(Rig.typical(), bottom, 100, 0.0)
+  expect run(Rig.typical(), bottom, 100, 0.0, Drag { cutting: 99.0 }) == free
+  expect free.turn < run(Rig.typical(), bottom, 100, 0.0, Drag { rubbing: 1.0 }).turn < 0
+  expect run(Rig.typical(), bottom, 100, 0.0, Drag { rubbing: 3.0 }).is_stalled
+}
+
+test "resting at either end of the pedal's travel isn't a stall" {
+  drag = Drag { cutting: 99.0, rubbing: 99.0 }
+  expect not run(Rig.typical(), Cord {}, 10, 0.0, drag).is_stalled
+  expect not run(Rig.typical(), Cord { pulled: 0.45 }, 10, 400.0, drag).is_stalled
+}
+
+test "on any rig, the wood turns the way that the pedal moves" (rig: Rig, forces: List<Newtons>) {
+  var cord = Cord {}
+  for force in forces {
+    motion = run(rig, cord, 20, force)
+    expect 0.0 <= motion.cord.pulled <= rig.stroke
+    expect ((F64(motion.turn) / 1e6).to_radians() * 0.025).is_near(
+      motion.cord.pulled - cord.pulled,
+      1e-8,
+    )
+    cord = motion.cord
+  }
+}
