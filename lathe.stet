@@ -2,6 +2,7 @@
 
 pub module
 
+import ./chisel
 import ./drive
 import ./leg
 

@@ -1,0 +1,154 @@
+// Works out how deep the chisel goes, and how hard the wood pushes back.
+//
+// A hand can't follow a spinning surface, so the bevel rides on the highest wood under the blade.
+// Pressure and angle sink the edge below that by its bite. That's why a rough blank loses its
+// corners first.
+
+import ./drive { Drag, Newtons }
+import ./leg { Edge, Radius, Ring, Sector, max_radius, ring_width, sectors }
+import ./timber { Timber }
+
+// The shape of a cutting edge, in micrometers.
+pub data Blade {
+  width: Int,
+  // How far the corners stand back from the middle of the edge. It's 0 for a flat chisel.
+  sweep: Int,
+} where ring_width <= width <= 200_000 and 0 <= sweep <= 200_000
+
+// How the learner holds the tool. Lengths are in micrometers.
+pub data Chisel {
+  blade: Blade,
+  // From the start of the leg to the middle of the edge. It may be off either end.
+  along: i32,
+  // The closest that the learner lets the edge come to the axis.
+  distance: Radius,
+  // How far the bevel is lifted off the wood, in degrees. At 0 or less it only rubs.
+  angle: F64,
+  // How hard the tool is pushed toward the axis.
+  pressure: Newtons,
+} where -90.0 <= angle <= 90.0
+
+// What the chisel would do to the sectors that are about to pass it. Forces are in newtons.
+pub data Cut { edge: Edge, is_gouge: Bool, cutting_force: F64, rubbing_force: F64, drag: Drag }
+
+// At the angle that bites most, each newton of pressure holds the edge in a cut of this many.
+const bite_per_newton = 4.0
+
+// The friction of a steel bevel on wet wood.
+const bevel_friction = 0.3
+
+// How much further the wood pulls in an edge that has caught, in micrometers.
+const gouge_depth = 2000
+
+// Whether the middle of a ring lies between the blade's corners.
+pub spec fn is_under(chisel: Chisel, ring: Int) -> Bool {
+  -chisel.blade.width <= 2 * (1000 * ring + 500 - chisel.along) < chisel.blade.width
+}
+
+// Returns the first ring under the blade, and the one after the last.
+fn Chisel.span(self, ring_count: Size) -> (Size, Size) {
+  claim result.0 <= result.1 <= ring_count
+  claim every ring in 0..ring_count { is_under(self, ring) == (result.0 <= ring < result.1) }
+
+  twice_middle = 2 * Int(@along) - ring_width
+  first = (twice_middle - @blade.width).ceil_div(2 * ring_width)
+  end = (twice_middle + @blade.width).ceil_div(2 * ring_width)
+  (first.clamp(0, ring_count), end.clamp(0, ring_count))
+}
+
+// Returns how far the edge stands back from its tip at a ring that's under it. It's a parabola.
+fn Chisel.setback(self, ring: Int) -> Radius {
+  offset = (F64(ring) + 0.5) * F64(ring_width) - F64(@along)
+  setback = F64(@blade.sweep) * (2.0 * offset / F64(@blade.width)).powi(2)
+  setback.round().to_int(0, max_radius) else panic("the ring is between the blade's corners")
+}
+
+// Returns the most that the edge takes in one pass, in micrometers.
+fn Chisel.bite(self, timber: Timber) -> Size {
+  if @angle <= 0.0 { return 0 }
+
+  force = bite_per_newton * @pressure * (2.0 * @angle).to_radians().sin()
+  square_micrometers = force / timber.hardness * 1e6
+  (square_micrometers / F64(@blade.width)).round().to_int(0, 1 << 32)
+    else panic("the ranges of pressure, hardness and width limit the bite")
+}
+
+// Returns the deepest cut that the bevel supports, in micrometers. It's less at a steep angle.
+fn Chisel.safe_depth(self) -> F64 { 1500.0 / (1.0 + max(@angle, 0.0) / 20.0) }
+
+// Returns the edge with its tip at a distance from the axis. It can't cut past the axis.
+fn place_edge(first_ring: Size, setbacks: [Radius], tip: Int) -> Edge {
+  require -gouge_depth <= tip <= max_radius
+
+  claim result.first_ring == first_ring and result.radii.size == setbacks.size
+  claim every radius in result.radii { radius >= tip }
+
+  Edge { first_ring, radii: setbacks.map(setback => (tip + setback).clamp(0, max_radius)) }
+}
+
+// Returns how far the tip is from the axis when the edge rests on the highest of these rings.
+fn resting_height(rings: [Ring], setbacks: [Radius]) -> Radius {
+  require rings.size == setbacks.size
+
+  var height: Radius = 0
+  for at, ring in rings {
+    for radius in ring.radii { height = max(height, radius - setbacks[at]) }
+  }
+
+  height
+}
+
+// The wood that stands above an edge: its greatest depth in micrometers, its mean section in square
+// millimeters, and that section times its distance from the axis in meters.
+data Chip { depth: Int = 0, section: F64 = 0.0, moment: F64 = 0.0 }
+
+fn chip_above(edge: Edge, rings: [Ring], ahead: [Sector]) -> Chip {
+  require rings.size == edge.radii.size
+
+  var chip = Chip {}
+  for at, inner in edge.radii {
+    for sector in ahead {
+      outer = rings[at].radii[sector]
+      if outer <= inner { continue }
+
+      section = F64((outer - inner) * ring_width) / 1e6 / F64(ahead.size)
+      chip.depth = max(chip.depth, outer - inner)
+      chip.section += section
+      chip.moment += section * F64(outer + inner) / 2e6
+    }
+  }
+
+  chip
+}
+
+// Plans the cut through the sectors `ahead`. Returns none if the chisel is clear of the wood.
+pub fn Chisel.plan(self, rings: [Ring], timber: Timber, ahead: [Sector]) -> Cut? {
+  (first, end) = @span(rings.size)
+  under = rings[first..end]
+  setbacks = List.filled_by(under.size, at => @setback(first + at))
+  rest = resting_height(under, setbacks)
+  room = rest - @distance
+  if room <= 0 { return none }
+
+  bite = @bite(timber)
+  tip = rest - min(bite, room)
+  intended = chip_above(place_edge(first, setbacks, tip), under, ahead)
+  is_gouge = F64(intended.depth) > @safe_depth()
+  edge = place_edge(first, setbacks, if is_gouge { tip - gouge_depth } else { tip })
+  chip = chip_above(edge, under, ahead)
+
+  // A steep edge scrapes, which takes up to twice the force of slicing.
+  hardness = timber.hardness * (1.0 + @angle.to_radians().sin().powi(2))
+
+  // If the learner stops the edge short of its bite, their hand takes the rest of the pressure.
+  share = if room < bite { F64(room) / F64(bite) } else { 1.0 }
+  rubbing_force = bevel_friction * @pressure * share
+
+  Cut {
+    edge,
+    is_gouge,
+    cutting_force: hardness * chip.section,
+    rubbing_force,
+    drag: Drag { cutting: hardness * chip.moment, rubbing: rubbing_force * F64(rest) / 1e6 },
+  }
+}

@@ -1,0 +1,82 @@
+import ./shapes { cylinder }
+
+const flat = Chisel {
+  blade: Blade { width: 20_000, sweep: 0 },
+  along: 20_000,
+  distance: 0,
+  angle: 15.0,
+  pressure: 36.0,
+}
+
+fn cut_by(chisel: Chisel, rings: [Ring], ahead: [Sector]) -> Cut {
+  chisel.plan(rings, Timber.green_ash(), ahead) else panic("the chisel should touch the wood")
+}
+
+fn cut_in_cylinder(chisel: Chisel) -> Cut { cut_by(chisel, cylinder(40, 25_000), [0]) }
+
+fn depth_of_cut(angle: F64, pressure: Newtons, distance: Radius) -> (Int, Bool) {
+  cut = cut_in_cylinder(Chisel { ..flat, angle, pressure, distance })
+  (25_000 - cut.edge.radii[0], cut.is_gouge)
+}
+
+test depth_of_cut {
+  15.0, 36.0, 0       => (300, false)
+  15.0, 72.0, 0       => (600, false)
+  15.0, 0.0, 0        => (0, false)
+
+  // The bevel has to be lifted before the edge bites.
+  0.0, 500.0, 0       => (0, false)
+  -20.0, 500.0, 0     => (0, false)
+
+  // However hard it's pushed, the edge stops where it's held.
+  15.0, 500.0, 24_900 => (100, false)
+
+  // One cell too deep and it catches, which happens sooner at a steep angle.
+  20.0, 500.0, 24_250 => (750, false)
+  20.0, 500.0, 24_249 => (2751, true)
+  45.0, 36.0, 0       => (2600, true)
+}
+
+test "resistance comes from the shaving's section and the bevel's friction" {
+  cut = cut_in_cylinder(flat)
+  expect cut.cutting_force.is_near(20.0 * 0.3 * 12.0 * 1.067, 0.01)
+  expect cut.drag.cutting.is_near(cut.cutting_force * 0.02485, 1e-9)
+  expect cut.rubbing_force.is_near(10.8, 1e-9) and cut.drag.rubbing.is_near(0.27, 1e-9)
+  expect cut_in_cylinder(Chisel { ..flat, distance: 24_900 }).rubbing_force.is_near(3.6, 1e-9)
+}
+
+test "a curved blade is deepest in the middle" {
+  cut = cut_in_cylinder(Chisel {
+    ..flat,
+    blade: Blade { width: 5000, sweep: 625 },
+    along: 10_500,
+    distance: 24_700,
+  })
+
+  expect cut.edge == Edge { first_ring: 8, radii: [25_100, 24_800, 24_700, 24_800, 25_100] }
+}
+
+test "the bevel rides on a corner, so the low side isn't cut" {
+  var rings = cylinder(40, 25_000)
+  rings[15].radii[9] = 28_000
+  expect cut_by(flat, rings, [8]).cutting_force == 0.0
+  expect cut_by(flat, rings, [9]).edge.radii == List.filled(20, 27_700)
+  expect cut_by(flat, rings, [8, 9]).cutting_force == cut_by(flat, rings, [9]).cutting_force / 2.0
+}
+
+test "a blade that overhangs an end cuts only the rings that are there" {
+  start = cut_in_cylinder(Chisel { ..flat, along: -8000 }).edge
+  end = cut_in_cylinder(Chisel { ..flat, along: 49_000 }).edge
+  expect start == Edge { first_ring: 0, radii: [24_700, 24_700] }
+  expect end == Edge { first_ring: 39, radii: [24_700] }
+}
+
+test "a chisel that's held back, or is off the end, is clear of the wood" {
+  chisel = each(
+    Chisel { ..flat, distance: 25_000 },
+    Chisel { ..flat, along: 50_000 },
+    Chisel { ..flat, along: i32.min_value() },
+    Chisel { ..flat, along: i32.max_value() },
+  )
+  expect chisel.plan(cylinder(40, 25_000), Timber.green_ash(), [0]) is none
+}
