@@ -28,8 +28,9 @@ pub data Chisel {
   pressure: Newtons,
 } where -90.0 <= angle <= 90.0
 
-// What the chisel would do to the sectors that are about to pass it. Forces are in newtons.
-pub data Cut { edge: Edge, is_gouge: Bool, cutting_force: F64, rubbing_force: F64, drag: Drag }
+// What the chisel would do to the sectors that are about to pass it. `arm` is how far from the axis
+// it meets the wood, in meters.
+pub data Cut { edge: Edge, is_gouge: Bool, drag: Drag, arm: F64 }
 
 // At the angle that bites most, each newton of pressure holds the edge in a cut of this many.
 const bite_per_newton = 4.0
@@ -98,9 +99,9 @@ fn resting_height(rings: [Ring], setbacks: [Radius]) -> Radius {
   height
 }
 
-// The wood that stands above an edge: its greatest depth in micrometers, its mean section in square
-// millimeters, and that section times its distance from the axis in meters.
-data Chip { depth: Int = 0, section: F64 = 0.0, moment: F64 = 0.0 }
+// The wood that stands above an edge: its greatest depth in micrometers, and its mean section in
+// square millimeters.
+data Chip { depth: Int = 0, section: F64 = 0.0 }
 
 fn chip_above(edge: Edge, rings: [Ring], ahead: [Sector]) -> Chip {
   require rings.size == edge.radii.size
@@ -111,10 +112,8 @@ fn chip_above(edge: Edge, rings: [Ring], ahead: [Sector]) -> Chip {
       outer = rings[at].radii[sector]
       if outer <= inner { continue }
 
-      section = F64((outer - inner) * ring_width) / 1e6 / F64(ahead.size)
       chip.depth = max(chip.depth, outer - inner)
-      chip.section += section
-      chip.moment += section * F64(outer + inner) / 2e6
+      chip.section += F64((outer - inner) * ring_width) / 1e6 / F64(ahead.size)
     }
   }
 
@@ -138,17 +137,13 @@ pub fn Chisel.plan(self, rings: [Ring], timber: Timber, ahead: [Sector]) -> Cut?
   chip = chip_above(edge, under, ahead)
 
   // A steep edge scrapes, which takes up to twice the force of slicing.
-  hardness = timber.hardness * (1.0 + @angle.to_radians().sin().powi(2))
+  cutting_force = chip.section * timber.hardness * (1.0 + @angle.to_radians().sin().powi(2))
 
   // If the learner stops the edge short of its bite, their hand takes the rest of the pressure.
   share = if room < bite { F64(room) / F64(bite) } else { 1.0 }
   rubbing_force = bevel_friction * @pressure * share
 
-  Cut {
-    edge,
-    is_gouge,
-    cutting_force: hardness * chip.section,
-    rubbing_force,
-    drag: Drag { cutting: hardness * chip.moment, rubbing: rubbing_force * F64(rest) / 1e6 },
-  }
+  arm = F64(rest) / 1e6
+  drag = Drag { cutting: cutting_force * arm, rubbing: rubbing_force * arm }
+  Cut { edge, is_gouge, drag, arm }
 }

@@ -39,10 +39,10 @@ test depth_of_cut {
 
 test "resistance comes from the shaving's section and the bevel's friction" {
   cut = cut_in_cylinder(flat)
-  expect cut.cutting_force.is_near(20.0 * 0.3 * 12.0 * 1.067, 0.01)
-  expect cut.drag.cutting.is_near(cut.cutting_force * 0.02485, 1e-9)
-  expect cut.rubbing_force.is_near(10.8, 1e-9) and cut.drag.rubbing.is_near(0.27, 1e-9)
-  expect cut_in_cylinder(Chisel { ..flat, distance: 24_900 }).rubbing_force.is_near(3.6, 1e-9)
+  expect cut.arm == 0.025
+  expect (cut.drag.cutting / cut.arm).is_near(20.0 * 0.3 * 12.0 * 1.067, 0.01)
+  expect cut.drag.rubbing.is_near(0.27, 1e-9)
+  expect cut_in_cylinder(Chisel { ..flat, distance: 24_900 }).drag.rubbing.is_near(0.09, 1e-9)
 }
 
 test "a curved blade is deepest in the middle" {
@@ -59,9 +59,9 @@ test "a curved blade is deepest in the middle" {
 test "the bevel rides on a corner, so the low side isn't cut" {
   var rings = cylinder(40, 25_000)
   rings[15].radii[9] = 28_000
-  expect cut_by(flat, rings, [8]).cutting_force == 0.0
+  expect cut_by(flat, rings, [8]).drag.cutting == 0.0
   expect cut_by(flat, rings, [9]).edge.radii == List.filled(20, 27_700)
-  expect cut_by(flat, rings, [8, 9]).cutting_force == cut_by(flat, rings, [9]).cutting_force / 2.0
+  expect cut_by(flat, rings, [8, 9]).drag.cutting == cut_by(flat, rings, [9]).drag.cutting / 2.0
 }
 
 test "a blade that overhangs an end cuts only the rings that are there" {

@@ -53,8 +53,15 @@ pub data Spindle { radius: F64, inertia: F64 }
 // The chisel's torques on the leg. Cutting only resists a forward turn, and rubbing resists both.
 pub data Drag { cutting: F64 = 0.0, rubbing: F64 = 0.0 }
 
-// What one step does. `turn` is in millionths of a degree, and is positive toward the tool.
-pub data Motion { cord: Cord, turn: Int, is_stalled: Bool }
+// More than the longest stroke gives around the thinnest leg.
+const max_turn = 1 << 42
+
+// How far the wood turns, in millionths of a degree. It's positive toward the tool.
+pub type Turn = Int where -max_turn <= it <= max_turn
+
+// What one step does. `tool_torque` is as much of the drag as the wood really met, which in a stall
+// is only what the cord can pull.
+pub data Motion { cord: Cord, turn: Turn, tool_torque: F64, is_stalled: Bool }
 
 pub fn Rig.spring_pull(self, cord: Cord) -> F64 { @spring_preload + @spring_rate * cord.pulled }
 
@@ -78,17 +85,19 @@ pub fn Rig.motion(self, cord: Cord, pedal_force: Newtons, spindle: Spindle, drag
   unstopped = cord.pulled + speed * step_seconds
   pulled = unstopped.clamp(0.0, @stroke)
 
-  is_held = (0.0 < pull <= forward_drag and pulled < @stroke)
-    or (0.0 < -pull <= backward_drag and pulled > 0.0)
+  is_resting = if free_momentum > 0.0 { cord.pulled == @stroke } else { cord.pulled == 0.0 }
+  met_drag = (free_momentum - momentum).abs() / step_seconds
+  is_held = not is_resting and (0.0 < pull <= forward_drag or 0.0 < -pull <= backward_drag)
 
   Motion {
     cord: Cord { pulled, speed: if pulled == unstopped { speed } else { 0.0 } },
     turn: microdegrees((pulled - cord.pulled) / spindle.radius),
+    tool_torque: if is_resting { 0.0 } else { met_drag * spindle.radius },
     is_stalled: speed == 0.0 and is_held,
   }
 }
 
-fn microdegrees(radians: F64) -> Int {
-  (radians.to_degrees() * 1e6).round().to_int()
+fn microdegrees(radians: F64) -> Turn {
+  (radians.to_degrees() * 1e6).round().to_int(-max_turn, max_turn)
     else panic("a step pulls at most one stroke of cord, around wood that has some thickness")
 }

@@ -2,7 +2,7 @@ const billet = Spindle { radius: 0.025, inertia: 0.0003 }
 
 // Takes several steps, and returns the last one's motion with the turn of them all.
 fn run(rig: Rig, from: Cord, steps: Int, force: Newtons, drag: Drag = Drag {}) -> Motion {
-  var total = Motion { cord: from, turn: 0, is_stalled: false }
+  var total = Motion { cord: from, turn: 0, tool_torque: 0.0, is_stalled: false }
   for _ in 0..steps {
     motion = rig.motion(total.cord, force, billet, drag)
     total = Motion { ..motion, turn: total.turn + motion.turn }
@@ -39,6 +39,7 @@ test "a cut stalls the wood only if it needs more than the cord's pull" {
   moved = run(Rig.typical(), Cord {}, 100, 400.0, Drag { cutting: 3.7 })
   expect held.is_stalled and held.turn == 0
   expect not moved.is_stalled and moved.turn > 0
+  expect held.tool_torque.is_near(3.75, 1e-9) and moved.tool_torque.is_near(3.7, 1e-9)
 }
 
 test "spinning wood runs a little way into a cut that stalls it" {

@@ -1,14 +1,138 @@
-// Simulates turning a chair leg on a pole lathe.
+// Simulates turning a chair leg on a pole lathe. The caller keeps the controls, the clock and the
+// graphics, and calls `step` for each millisecond.
 
-pub module
+// A panic would cost the learner their leg.
+must only panic explicitly
 
-import ./chisel
-import ./drive
-import ./leg
+import ./chisel { Chisel, Cut }
+import ./drive { Cord, Drag, Motion, Newtons, Rig, Spindle, Turn }
+import ./leg { BadBlank, Leg, Ring, Sector, Shaving, Thickness, sectors }
+import ./timber { Timber }
 
-pub type Sector = leg.Sector
+// A whole turn of the wood, in millionths of a degree.
+export const full_turn = 360_000_000
 
-pub type Radius = leg.Radius
+const sector_turn = full_turn / sectors
 
-pub type Ring = leg.Ring
-pub type Shaving = leg.Shaving
+// How far the wood has turned past the start of sector 0, in millionths of a degree.
+pub type Angle = Int where 0 <= it < full_turn
+
+// A rough piece of green wood, measured from the line between the lathe's centers.
+pub data Blank {
+  rings: [Ring],
+  timber: Timber,
+  breaking_thickness: Thickness,
+  // The ring that the cord is wrapped around.
+  cord_ring: Size,
+}
+
+// What happened in a step. If several of these did, it's the last of them.
+pub type Activity =
+  // The chisel isn't touching the wood.
+  | clear
+  // The chisel is touching the wood, but isn't cutting it.
+  | rubbing
+  | cutting
+  // The cut was too deep, and the wood has pulled the edge deeper still.
+  | gouging
+  // The chisel is holding the wood still, against the pedal or the pole.
+  | stalled
+  // The leg has snapped, in this step or an earlier one.
+  | snapped
+
+pub data Report {
+  activity: Activity,
+  // How far the wood turned, in millionths of a degree. It's positive toward the tool.
+  turn: Int,
+  // How hard the wood drags on the tool, in newtons.
+  resistance: F64,
+  shavings: List<Shaving>,
+}
+
+// Where the moving parts are.
+pub data Pose {
+  angle: Angle,
+  // From 0 with the pedal up, to 1 with it on the ground.
+  pedal: F64,
+  // How hard the pole pulls on the cord, in newtons.
+  spring_pull: F64,
+}
+
+// A lathe with a leg on it.
+pub type Lathe {
+  leg: Leg,
+  timber: Timber,
+  // The leg's moment of inertia, which is kept so that a step needn't read the whole grid.
+  inertia: F64,
+  rig: Rig,
+  cord_ring: Size,
+  cord: Cord = Cord {},
+  angle: Angle = 0,
+}
+  claim @cord_ring < @leg.rings.size
+
+// Mounts a copy of the blank, at rest and with the pedal up.
+export fn Lathe.new(blank: Blank, rig: Rig) -> Lathe fails BadBlank {
+  leg = Leg.new(blank.rings, blank.breaking_thickness)
+  if blank.cord_ring >= leg.rings.size { fail :cord_off_end }
+
+  inertia = blank.timber.inertia(blank.rings)
+  Lathe { leg, timber: blank.timber, inertia, rig, cord_ring: blank.cord_ring }
+}
+
+// Returns the leg as it is now. It's borrowed, and lasts until the next step.
+export fn Lathe.shape(self) -> [Ring] { @leg.rings }
+
+// Returns the ring where the leg snapped, if it has.
+export fn Lathe.snapped_at(self) -> Size? { @leg.snapped_at }
+
+export fn Lathe.pose(self) -> Pose {
+  Pose { angle: @angle, pedal: @cord.pulled / @rig.stroke, spring_pull: @rig.spring_pull(@cord) }
+}
+
+// Runs the lathe for one millisecond.
+export fn Lathe.step(edit self, pedal_force: Newtons, chisel: Chisel) -> Report {
+  if @leg.snapped_at is not none {
+    return Report { activity: :snapped, turn: 0, resistance: 0.0, shavings: [] }
+  }
+
+  // The chisel can only slow the wood, so it meets no sector that a free turn wouldn't bring.
+  spindle = Spindle { radius: @leg.rings[@cord_ring].mean_radius_meters(), inertia: @inertia }
+  free = @rig.motion(@cord, pedal_force, spindle, Drag {})
+  ahead = sectors_from(@angle, sectors_passed(@angle, free.turn) + 1)
+  cut = chisel.plan(@leg.rings, @timber, ahead) else {
+    @follow(free)
+    return Report { activity: :clear, turn: free.turn, resistance: 0.0, shavings: [] }
+  }
+
+  motion = @rig.motion(@cord, pedal_force, spindle, cut.drag)
+  shavings = @leg.shave(cut.edge, sectors_from(@angle, sectors_passed(@angle, motion.turn)))
+  @inertia -= @timber.inertia_lost(shavings)
+  @follow(motion)
+
+  activity = if @leg.snapped_at is not none { Activity.snapped } else { activity_of(cut, motion) }
+  Report { activity, turn: motion.turn, resistance: motion.tool_torque / cut.arm, shavings }
+}
+
+fn Lathe.follow(edit self, motion: Motion) {
+  @cord = motion.cord
+  @angle = (@angle + motion.turn).floor_mod(full_turn)
+}
+
+// Counts the sectors whose far sides a turn carries forward past the tool.
+fn sectors_passed(angle: Angle, turn: Turn) -> Size {
+  if turn <= 0 { 0 } else { (angle % sector_turn + turn) / sector_turn }
+}
+
+// Returns the sector at the tool and those that follow it, with none of them twice.
+fn sectors_from(angle: Angle, count: Size) -> List<Sector> {
+  List.filled_by(min(count, sectors), offset => (angle / sector_turn + offset) % sectors)
+}
+
+fn activity_of(cut: Cut, motion: Motion) -> Activity {
+  if motion.turn <= 0 {
+    return if motion.is_stalled { :stalled } else { :rubbing }
+  }
+
+  if cut.is_gouge { :gouging } else if cut.drag.cutting > 0.0 { :cutting } else { :rubbing }
+}

@@ -29,7 +29,7 @@ pub data Ring { radii: [Radius; sectors] }
 pub data Shaving { ring: Size, sector: Sector, inner: Radius, outer: Radius }
 
 // Why a blank can't be mounted. `too_thin` has the first ring that's below the breaking thickness.
-pub type BadBlank = empty | too_thin(Size)
+pub type BadBlank = empty | too_thin(Size) | cord_off_end
 
 // Where a cutting edge lies: its distance from the axis at each ring, from `first_ring` on.
 pub data Edge { first_ring: Size, radii: List<Radius> }
@@ -80,6 +80,8 @@ pub spec fn times_found(
   Int(has_cell(rings, ring, sector, height)) + times_reported(shavings, ring, sector, height)
 }
 
+pub fn Ring.mean_radius_meters(self) -> F64 { F64(@radii.sum()) / F64(sectors) / 1e6 }
+
 fn Ring.is_thinner_than(self, thickness: Thickness) -> Bool {
   claim result == not holds(self, thickness)
 
@@ -106,20 +108,27 @@ pub fn Leg.new(rings: [Ring], breaking_thickness: Thickness) -> Leg fails BadBla
   Leg { rings, breaking_thickness }
 }
 
-// Cuts one sector down to the edge, and adds what came off to `shavings`. The cut ends where the
+// Cuts each of these sectors down to the edge, and returns what came off. The cut ends where the
 // leg snaps.
-pub fn Leg.shave(edit self, edge: Edge, sector: Sector, edit shavings: List<Shaving>) {
+pub fn Leg.shave(edit self, edge: Edge, passed: [Sector]) -> List<Shaving> {
   require edge.first_ring + edge.radii.size <= @rings.size
 
   claim nothing_grew(old @rings, @rings)
   claim every ring: Int, around: Int, height: Int {
-    times_found(@rings, shavings, ring, around, height)
-      == times_found(old @rings, old shavings, ring, around, height)
+    times_found(@rings, result, ring, around, height)
+      == Int(has_cell(old @rings, ring, around, height))
   }
 
-  for offset, radius in edge.radii {
-    if @lower(edge.first_ring + offset, sector, radius) is some(shaving) { shavings.push(shaving) }
+  var shavings = List<Shaving>()
+  for sector in passed {
+    for offset, radius in edge.radii {
+      if @lower(edge.first_ring + offset, sector, radius) is some(shaving) {
+        shavings.push(shaving)
+      }
+    }
   }
+
+  shavings
 }
 
 // Cuts one radius down to `inner`, and returns what came off.

@@ -1,5 +1,8 @@
 // What the leg is made of.
 
+import math { tau }
+import ./leg { Radius, Ring, Shaving, ring_width, sectors }
+
 // A kind of green wood.
 pub data Timber {
   // In kilograms per cubic meter.
@@ -10,3 +13,27 @@ pub data Timber {
 
 // Returns fresh ash, which is a usual wood for chair legs.
 export fn Timber.green_ash() -> Timber { Timber { density: 850.0, hardness: 12.0 } }
+
+// Returns a leg's moment of inertia about the lathe's axis, in SI units.
+pub fn Timber.inertia(self, rings: [Ring]) -> F64 {
+  var total = 0.0
+  for ring in rings {
+    for radius in ring.radii { total += @wedge_inertia(radius) }
+  }
+
+  total
+}
+
+pub fn Timber.inertia_lost(self, shavings: [Shaving]) -> F64 {
+  var total = 0.0
+  for shaving in shavings {
+    total += @wedge_inertia(shaving.outer) - @wedge_inertia(shaving.inner)
+  }
+
+  total
+}
+
+// A wedge is one sector of one ring.
+fn Timber.wedge_inertia(self, radius: Radius) -> F64 {
+  @density * (F64(ring_width) / 1e6) * (tau / F64(sectors)) * (F64(radius) / 1e6).powi(4) / 4.0
+}

@@ -1,0 +1,125 @@
+import math { pi }
+import ./chisel { Blade }
+import ./shapes { cylinder }
+
+const light_cut = Chisel {
+  blade: Blade { width: 10_000, sweep: 0 },
+  along: 10_000,
+  distance: 0,
+  angle: 15.0,
+  pressure: 18.0,
+}
+
+const lifted = Chisel { ..light_cut, distance: 100_000 }
+
+fn mount(rings: [Ring], breaking_thickness: Thickness = 10_000, cord_ring: Size = 0) -> Lathe {
+  Lathe.new(
+    Blank { rings, timber: Timber.green_ash(), breaking_thickness, cord_ring },
+    Rig.typical(),
+  )
+}
+
+fn Lathe.run(edit self, steps: Size, pedal_force: Newtons, chisel: Chisel) -> List<Report> {
+  var reports = List<Report>()
+  for _ in 0..steps { reports.push(@step(pedal_force, chisel)) }
+  reports
+}
+
+fn cells(reports: [Report]) -> Int {
+  reports.sum(report => report.shavings.sum(shaving => shaving.outer - shaving.inner))
+}
+
+test "a stroke takes one bite for each turn, and the return only rubs" {
+  var lathe = mount(cylinder(20, 25_000))
+  down = lathe.run(500, 400.0, light_cut)
+
+  // The stroke is 1031°, so 206 sectors pass the ten rings under the blade.
+  expect cells(down) == 206 * 10 * 300
+  expect lathe.shape()[5].radii[61] == 24_100 and lathe.shape()[14].radii[62] == 24_400
+  expect down[100].activity == :cutting and down[100].resistance.is_near(43.8, 0.1)
+  expect lathe.pose().pedal == 1.0 and lathe.pose().spring_pull == 95.0
+  expect down[499].activity == :rubbing and down[499].resistance == 0.0
+
+  up = lathe.run(600, 0.0, light_cut)
+  expect cells(up) == 0 and up.all(report => report.activity == :rubbing)
+  expect up[100].turn < 0 and up[100].resistance.is_near(5.4, 1e-6)
+  expect lathe.pose().pedal == 0.0
+}
+
+test "a lifted chisel leaves the wood to spin" {
+  var lathe = mount(cylinder(20, 25_000))
+  reports = lathe.run(100, 400.0, lifted)
+  expect reports.all(
+    report => report.activity == :clear and report.turn > 0 and report.resistance == 0.0
+  )
+  expect lathe.shape() == cylinder(20, 25_000)
+}
+
+test "a rough blank ends up round, at the distance where the chisel is held" {
+  var rings = cylinder(20, 22_000)
+  for edit ring in rings {
+    for sector in 0..sectors { ring.radii[sector] += (sector % 12) * 250 }
+  }
+
+  var lathe = mount(rings)
+  for _ in 0..8 {
+    _ = lathe.run(400, 400.0, Chisel { ..light_cut, distance: 21_000 })
+    _ = lathe.run(500, 0.0, lifted)
+  }
+
+  expect lathe.shape() == rings[..5] + cylinder(10, 21_000) + rings[15..]
+}
+
+test "a heavy cut stalls the lathe, until the foot pushes harder or the hand eases off" {
+  heavy = Chisel { ..light_cut, blade: Blade { width: 18_000, sweep: 0 }, pressure: 85.0 }
+  var lathe = mount(cylinder(20, 25_000))
+  for report in lathe.run(50, 400.0, heavy) {
+    expect report.activity == :stalled and report.turn == 0 and report.shavings.is_empty()
+    expect report.resistance.is_near(150.0, 1e-6)
+  }
+
+  (force, pressure) = each((700.0, 85.0), (400.0, 40.0))
+  freed = lathe.run(50, force, Chisel { ..heavy, pressure })
+  expect freed.all(report => report.activity == :cutting) and cells(freed) > 0
+}
+
+test "a jab into spinning wood gouges it deeper than the chisel is held, and then stalls" {
+  var lathe = mount(cylinder(20, 25_000))
+  _ = lathe.run(100, 400.0, lifted)
+  jab = lathe.run(100, 400.0, Chisel { ..light_cut, distance: 24_000, pressure: 200.0 })
+  expect jab[0].activity == :gouging and jab[99].activity == :stalled
+
+  radii = lathe.shape()[10].radii
+  expect radii.all(radius => radius == 22_000 or radius == 25_000)
+  expect 2 <= radii.count(radius => radius == 22_000) <= 12
+}
+
+test "a leg that's cut too thin snaps, and then nothing moves" {
+  var lathe = mount(cylinder(20, 25_000), breaking_thickness: 49_000)
+  reports = lathe.run(500, 400.0, light_cut)
+  snap = reports.find_where(report => report.activity == :snapped) else panic("it should snap")
+  expect reports[snap].shavings.last()
+    == Shaving { ring: 5, sector: 36, inner: 24_400, outer: 24_700 }
+  expect lathe.snapped_at() == 5
+
+  before = copy lathe
+  expect lathe.step(each(0.0, 400.0), each(lifted, light_cut))
+    == Report { activity: :snapped, turn: 0, resistance: 0.0, shavings: [] }
+  expect lathe == before
+}
+
+test "a cord on thinner wood gives more turns" {
+  var lathe = mount(cylinder(10, 25_000) + cylinder(10, 12_500), cord_ring: 15)
+  expect lathe.run(500, 400.0, lifted).sum(report => report.turn) / 1_000_000 == 2062
+}
+
+test "the leg's inertia starts as a cylinder's, and falls as it's cut" {
+  var lathe = mount(cylinder(20, 25_000))
+  expect lathe.inertia.is_near(850.0 * pi * 0.025.powi(4) * 0.02 / 2.0, 1e-15)
+  _ = lathe.run(500, 400.0, light_cut)
+  expect lathe.inertia.is_near(Timber.green_ash().inertia(lathe.shape()), 1e-15)
+}
+
+test "the cord has to be on the blank" {
+  expect mount(cylinder(20, 25_000), cord_ring: 20) fails :cord_off_end
+}
