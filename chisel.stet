@@ -122,6 +122,14 @@ fn chip_above(edge: Edge, rings: [Ring], ahead: [Sector]) -> Chip {
 
 // Plans the cut through the sectors `ahead`. Returns none if the chisel is clear of the wood.
 pub fn Chisel.plan(self, rings: [Ring], timber: Timber, ahead: [Sector]) -> Cut? {
+  claim if result is some(cut) {
+    cut.edge.first_ring + cut.edge.radii.size <= rings.size
+      and every ring in cut.edge.first_ring..cut.edge.first_ring + cut.edge.radii.size {
+        is_under(self, ring)
+      }
+      and (cut.is_gouge or every radius in cut.edge.radii { radius >= @distance })
+  }
+
   (first, end) = @span(rings.size)
   under = rings[first..end]
   setbacks = List.filled_by(under.size, at => @setback(first + at))

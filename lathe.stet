@@ -4,9 +4,12 @@
 // A panic would cost the learner their leg.
 must only panic explicitly
 
-import ./chisel { Chisel, Cut }
+import ./chisel { Chisel, Cut, is_under }
 import ./drive { Cord, Drag, Motion, Newtons, Rig, Spindle, Turn }
-import ./leg { BadBlank, Leg, Ring, Sector, Shaving, Thickness, sectors }
+import ./leg {
+  BadBlank, Leg, Ring, Sector, Shaving, Thickness, has_cell, holds, nothing_grew, sectors,
+  times_reported,
+}
 import ./timber { Timber }
 
 // A whole turn of the wood, in millionths of a degree.
@@ -70,9 +73,19 @@ pub type Lathe {
   angle: Angle = 0,
 }
   claim @cord_ring < @leg.rings.size
+  // **No radius ever grows.**
+  claim every method { nothing_grew(old @leg.rings, @leg.rings) }
+  claim every method { @leg.breaking_thickness == old @leg.breaking_thickness }
 
 // Mounts a copy of the blank, at rest and with the pedal up.
 export fn Lathe.new(blank: Blank, rig: Rig) -> Lathe fails BadBlank {
+  claim succeeds
+    == (blank.cord_ring < blank.rings.size
+      and every ring in blank.rings { holds(ring, blank.breaking_thickness) })
+  claim if succeeds {
+    result.shape() == blank.rings and result.leg.breaking_thickness == blank.breaking_thickness
+  }
+
   leg = Leg.new(blank.rings, blank.breaking_thickness)
   if blank.cord_ring >= leg.rings.size { fail :cord_off_end }
 
@@ -84,14 +97,51 @@ export fn Lathe.new(blank: Blank, rig: Rig) -> Lathe fails BadBlank {
 export fn Lathe.shape(self) -> [Ring] { @leg.rings }
 
 // Returns the ring where the leg snapped, if it has.
-export fn Lathe.snapped_at(self) -> Size? { @leg.snapped_at }
+export fn Lathe.snapped_at(self) -> Size? {
+  claim (result is none) == every ring in @shape() { holds(ring, @leg.breaking_thickness) }
+  claim if result is some(at) { not holds(@shape()[at], @leg.breaking_thickness) }
+
+  @leg.snapped_at
+}
 
 export fn Lathe.pose(self) -> Pose {
   Pose { angle: @angle, pedal: @cord.pulled / @rig.stroke, spring_pull: @rig.spring_pull(@cord) }
 }
 
+// Whether a turn from this angle carries the far side of a sector forward past the tool.
+spec fn passes_tool(sector: Int, angle: Int, turn: Int) -> Bool {
+  far_side = (sector + 1) * 5_000_000
+  angle < far_side <= angle + turn or far_side + 360_000_000 <= angle + turn
+}
+
 // Runs the lathe for one millisecond.
 export fn Lathe.step(edit self, pedal_force: Newtons, chisel: Chisel) -> Report {
+  // **Wood is cut only while it turns toward the tool.**
+  claim @angle == (old @angle + result.turn).floor_mod(full_turn)
+  claim if result.turn <= 0 { @leg.rings == old @leg.rings }
+  claim every shaving in result.shavings { passes_tool(shaving.sector, old @angle, result.turn) }
+
+  // **The cells removed match the shavings.** Each one is reported once, and no other cell is.
+  claim every ring: Int, sector: Int, height: Int {
+    times_reported(result.shavings, ring, sector, height) == Int(
+      has_cell(old @leg.rings, ring, sector, height)
+        and not has_cell(@leg.rings, ring, sector, height)
+    )
+  }
+
+  claim every shaving in result.shavings { shaving.inner < shaving.outer }
+
+  // **A leg that's too thin snaps,** and can't be turned further.
+  claim (result.activity is not :snapped)
+    == every ring in @leg.rings { holds(ring, @leg.breaking_thickness) }
+  claim if old @leg.snapped_at is not none { identical(self, old self) and result.turn == 0 }
+
+  // **No damage comes unannounced.**
+  claim every shaving in result.shavings { is_under(chisel, shaving.ring) }
+  claim if result.activity is not :gouging | :snapped {
+    every shaving in result.shavings { shaving.inner >= chisel.distance }
+  }
+
   if @leg.snapped_at is not none {
     return Report { activity: :snapped, turn: 0, resistance: 0.0, shavings: [] }
   }

@@ -1,4 +1,5 @@
 import math { pi }
+import random
 import ./chisel { Blade }
 import ./shapes { cylinder }
 
@@ -122,4 +123,64 @@ test "the leg's inertia starts as a cylinder's, and falls as it's cut" {
 
 test "the cord has to be on the blank" {
   expect mount(cylinder(20, 25_000), cord_ring: 20) fails :cord_off_end
+}
+
+// The test's leg is six rings long, so this keeps the chisel on it or near it.
+type Along = i32 where -2000 <= it <= 8000
+
+data Move { pedal_force: Newtons, chisel: Chisel, along: Along, steps: u8 }
+
+// Checks what the claims on `step` leave out, which is whatever depends on the forces.
+fn expect_sound_steps(edit lathe: Lathe, steps: Size, pedal_force: Newtons, chisel: Chisel) {
+  for _ in 0..steps {
+    pedal = lathe.pose().pedal
+    report = lathe.step(pedal_force, chisel)
+    expect report.resistance.is_finite() and report.resistance >= 0.0
+    expect 0.0 <= lathe.pose().pedal <= 1.0
+    if report.activity is :stalled { expect report.turn == 0 }
+
+    for shaving in report.shavings {
+      expect lathe.pose().pedal > pedal
+      if report.activity is :gouging | :snapped { continue }
+      expect report.activity == :cutting and chisel.angle > 0.0 and chisel.pressure > 0.0
+      expect F64(shaving.outer - shaving.inner) * (20.0 + chisel.angle) <= 30_000.001
+    }
+  }
+}
+
+test "any wood, rig and controls give sound steps" (
+  radius: leg.Radius,
+  timber: Timber,
+  rig: Rig,
+  moves: List<Move>,
+) {
+  rings = cylinder(6, radius)
+  var lathe = Lathe.new(
+    Blank { rings, timber, breaking_thickness: 1000, cord_ring: 0 },
+    rig,
+  ) catch _ {
+    expect radius < 500
+    return
+  }
+
+  for move in moves {
+    expect_sound_steps(edit lathe, move.steps, move.pedal_force, Chisel {
+      ..move.chisel,
+      along: move.along,
+    })
+  }
+}
+
+test "on a rough blank, a clumsy learner never takes a deep shaving without a gouge" {
+  var rng = random.new(each(0..20))
+  var rings = cylinder(20, 20_000)
+  for edit ring in rings {
+    for sector in 0..sectors { ring.radii[sector] += rng.below(3000) }
+  }
+
+  var lathe = mount(rings)
+  for _ in 0..20 {
+    chisel = Chisel { ..light_cut, angle: 70.0 * rng.float() - 10.0, pressure: 100.0 * rng.float() }
+    expect_sound_steps(edit lathe, 100, 900.0 * rng.float() * F64(rng.below(3) / 2), chisel)
+  }
 }

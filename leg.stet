@@ -69,17 +69,6 @@ pub spec fn times_reported(shavings: [Shaving], ring: Int, sector: Int, height: 
   })
 }
 
-// How many times a cell is found, in the leg and among the shavings. Cutting never changes that.
-pub spec fn times_found(
-  rings: [Ring],
-  shavings: [Shaving],
-  ring: Int,
-  sector: Int,
-  height: Int,
-) -> Int {
-  Int(has_cell(rings, ring, sector, height)) + times_reported(shavings, ring, sector, height)
-}
-
 pub fn Ring.mean_radius_meters(self) -> F64 { F64(@radii.sum()) / F64(sectors) / 1e6 }
 
 fn Ring.is_thinner_than(self, thickness: Thickness) -> Bool {
@@ -114,10 +103,18 @@ pub fn Leg.shave(edit self, edge: Edge, passed: [Sector]) -> List<Shaving> {
   require edge.first_ring + edge.radii.size <= @rings.size
 
   claim nothing_grew(old @rings, @rings)
-  claim every ring: Int, around: Int, height: Int {
-    times_found(@rings, result, ring, around, height)
-      == Int(has_cell(old @rings, ring, around, height))
+  claim every ring: Int, sector: Int, height: Int {
+    times_reported(result, ring, sector, height) + Int(has_cell(@rings, ring, sector, height))
+      == Int(has_cell(old @rings, ring, sector, height))
   }
+
+  claim every shaving in result {
+    passed.has(shaving.sector)
+      and edge.radii.get(shaving.ring - edge.first_ring) == shaving.inner
+      and shaving.inner < shaving.outer
+  }
+
+  claim if passed.is_empty() { @rings == old @rings }
 
   var shavings = List<Shaving>()
   for sector in passed {
