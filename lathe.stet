@@ -6,6 +6,7 @@ must only panic explicitly
 
 import ./chisel { Chisel, Cut, is_under }
 import ./drive { Cord, Drag, Motion, Newtons, Rig, Spindle, Turn }
+import ./drying { Drying }
 import ./leg {
   BadBlank, Leg, Ring, Sector, Shaving, Thickness, has_cell, holds, nothing_grew, sectors,
   times_reported,
@@ -95,6 +96,13 @@ export fn Lathe.new(blank: Blank, rig: Rig) -> Lathe fails BadBlank {
 
 // Returns the leg as it is now. It's borrowed, and lasts until the next step.
 export fn Lathe.shape(self) -> [Ring] { @leg.rings }
+
+// Returns the shape that the leg would have after drying. The leg on the lathe stays green.
+export fn Lathe.dried(self, drying: Drying) -> List<Ring> {
+  claim nothing_grew(@shape(), result)
+
+  drying.apply(@leg.rings)
+}
 
 // Returns the ring where the leg snapped, if it has.
 export fn Lathe.snapped_at(self) -> Size? {
