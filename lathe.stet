@@ -116,6 +116,10 @@ export fn Lathe.pose(self) -> Pose {
   Pose { angle: @angle, pedal: @cord.pulled / @rig.stroke, spring_pull: @rig.spring_pull(@cord) }
 }
 
+// Stops if `step` would reject these controls, and otherwise does nothing. A `step` that stops
+// loses its lathe, so try this first on whatever comes from an input device.
+export fn check_controls(_pedal_force: Newtons, _chisel: Chisel) {}
+
 // Whether a turn from this angle carries the far side of a sector forward past the tool.
 spec fn passes_tool(sector: Int, angle: Int, turn: Int) -> Bool {
   far_side = (sector + 1) * 5_000_000

@@ -1,0 +1,140 @@
+// A C++20 face for the library, which frees its memory and turns its errors into exceptions.
+// The generated lathe.h describes each struct's fields, with their units and ranges.
+#pragma once
+
+#include <cstdint>
+#include <memory>
+#include <new>
+#include <optional>
+#include <span>
+#include <stdexcept>
+#include <string>
+#include <vector>
+
+// Without this the C types have hidden visibility, and gcc warns about each class that holds one.
+#ifndef STET_HIDES_NOTHING
+#define STET_HIDES_NOTHING
+#endif
+#include "lathe.h"
+
+namespace pole_lathe {
+
+using Blade = lathe_Blade;
+using Chisel = lathe_Chisel;
+using Drying = lathe_Drying;
+using Pose = lathe_Pose;
+using Rig = lathe_Rig;
+using Ring = lathe_Ring;
+using Shaving = lathe_Shaving;
+using Timber = lathe_Timber;
+
+inline constexpr int sectors = lathe_sectors;
+inline constexpr int ring_width = lathe_ring_width;
+inline constexpr int steps_per_second = lathe_steps_per_second;
+
+enum class Activity {
+  clear = lathe_Activity_clear,
+  rubbing = lathe_Activity_rubbing,
+  cutting = lathe_Activity_cutting,
+  gouging = lathe_Activity_gouging,
+  stalled = lathe_Activity_stalled,
+  snapped = lathe_Activity_snapped,
+};
+
+struct Blank {
+  std::vector<Ring> rings;
+  std::int64_t breaking_thickness;  // In micrometers.
+  std::int64_t cord_ring = 0;
+  Timber timber = lathe_Timber_green_ash();
+};
+
+struct Report {
+  Activity activity;
+  std::int64_t turn;  // In millionths of a degree, and positive toward the tool.
+  double resistance;  // In newtons.
+  std::vector<Shaving> shavings;
+};
+
+// Each call throws std::invalid_argument for a value that's out of range, and then changes nothing.
+class Lathe {
+ public:
+  explicit Lathe(const Blank &blank, const Rig &rig = lathe_Rig_typical()) {
+    const lathe_Blank borrowed{
+        .rings = {blank.rings.data(), blank.rings.size()},
+        .timber = blank.timber,
+        .breaking_thickness = blank.breaking_thickness,
+        .cord_ring = blank.cord_ring,
+    };
+    lathe_LatheOrBadBlank mounted;
+    throw_if_stopped(lathe_try_Lathe_new(nullptr, &borrowed, &rig, &mounted));
+    if (mounted.kind != lathe_LatheOrBadBlank_ok) throw std::invalid_argument(why(mounted.failed));
+    handle_ = mounted.ok;
+  }
+
+  Lathe(const Lathe &) = delete;
+  Lathe &operator=(const Lathe &) = delete;
+  ~Lathe() { lathe_drop_Lathe(&handle_); }
+
+  // Runs the lathe for one millisecond.
+  Report step(double pedal_force, const Chisel &chisel) {
+    throw_if_stopped(lathe_try_check_controls(nullptr, pedal_force, &chisel));
+    lathe_Report report = lathe_Lathe_step(&handle_, pedal_force, &chisel);
+    const Owner<lathe_Report> owner(&report, lathe_drop_Report);
+    const Shaving *first = report.shavings.data;
+    return {
+        .activity = Activity{report.activity},
+        .turn = report.turn,
+        .resistance = report.resistance,
+        .shavings = {first, first + report.shavings.size},
+    };
+  }
+
+  // The leg as it is now. The span lasts until the next step.
+  std::span<const Ring> shape() const {
+    const lathe_RingSlice rings = lathe_Lathe_shape(&handle_);
+    return {rings.data, rings.size};
+  }
+
+  // The shape that the leg would have after drying.
+  std::vector<Ring> dried(const Drying &drying = lathe_Drying_ash()) const {
+    lathe_RingList rings;
+    throw_if_stopped(lathe_try_Lathe_dried(nullptr, &handle_, &drying, &rings));
+    const Owner<lathe_RingList> owner(&rings, lathe_drop_RingList);
+    return {rings.data, rings.data + rings.size};
+  }
+
+  Pose pose() const { return lathe_Lathe_pose(&handle_); }
+
+  // The ring where the leg snapped, if it has.
+  std::optional<std::int64_t> snapped_at() const {
+    const lathe_IntOrNone ring = lathe_Lathe_snapped_at(&handle_);
+    return ring.is_some ? std::optional(ring.value) : std::nullopt;
+  }
+
+ private:
+  template <class T>
+  using Owner = std::unique_ptr<T, void (*)(T *)>;
+
+  static void throw_if_stopped(lathe_TryStatus status) {
+    if (status == lathe_RETURNED) return;
+    if (status == lathe_OUT_OF_MEMORY) throw std::bad_alloc();
+    if (status == lathe_PANICKED) throw std::invalid_argument(lathe_stopped());
+    throw std::runtime_error(lathe_stopped());
+  }
+
+  static std::string why(const lathe_BadBlank &bad) {
+    switch (bad.kind) {
+      case lathe_BadBlank_empty:
+        return "the blank has no rings";
+      case lathe_BadBlank_too_thin:
+        return "ring " + std::to_string(bad.too_thin) + " is below the breaking thickness";
+      case lathe_BadBlank_cord_off_end:
+        return "the cord is off the end of the blank";
+    }
+    throw std::logic_error("pole_lathe.hpp is older than the library");
+  }
+
+  lathe_Lathe handle_;
+};
+
+}  // namespace pole_lathe

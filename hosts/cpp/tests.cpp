@@ -1,0 +1,149 @@
+// Tests the library as a C++ program sees it.
+#include <algorithm>
+#include <cmath>
+#include <cstdio>
+#include <cstdlib>
+#include <string_view>
+
+#include "pole_lathe.hpp"
+
+using namespace pole_lathe;
+
+#define CHECK(...) check((__VA_ARGS__), #__VA_ARGS__, __LINE__)
+
+namespace {
+
+void check(bool passed, const char *text, int line) {
+  if (passed) return;
+  std::fprintf(stderr, "tests.cpp:%d: failed: %s\n", line, text);
+  std::exit(1);
+}
+
+constexpr Chisel light_cut{
+    .blade = {.width = 10'000, .sweep = 0},
+    .along = 20'000,
+    .distance = 0,
+    .angle = 15,
+    .pressure = 18,
+};
+
+Blank cylinder(std::size_t length, std::int64_t radius, std::int64_t breaking_thickness = 10'000) {
+  Ring ring;
+  std::ranges::fill(ring.radii.data, radius);
+  return {.rings = std::vector(length, ring), .breaking_thickness = breaking_thickness};
+}
+
+bool same_shape(std::span<const Ring> a, std::span<const Ring> b) {
+  return std::ranges::equal(a, b, [](const Ring &x, const Ring &y) {
+    return std::ranges::equal(x.radii.data, y.radii.data);
+  });
+}
+
+bool is_refused(auto call, std::string_view reason = "") {
+  try {
+    call();
+  } catch (const std::invalid_argument &error) {
+    return std::string_view(error.what()).find(reason) != std::string_view::npos;
+  }
+  return false;
+}
+
+void the_shavings_alone_rebuild_the_shape_until_the_leg_snaps() {
+  Blank blank = cylinder(40, 25'000);
+  Lathe lathe(blank);
+  for (int step = 0; !lathe.snapped_at(); ++step) {
+    CHECK(step < 60'000);
+    const Report report = lathe.step(step % 1000 < 450 ? 400 : 0, light_cut);
+    CHECK(report.turn > 0 || report.shavings.empty());
+    for (const Shaving &shaving : report.shavings) {
+      std::int64_t &radius = blank.rings.at(shaving.ring).radii.data[shaving.sector];
+      CHECK(radius == shaving.outer && shaving.inner < shaving.outer);
+      radius = shaving.inner;
+    }
+  }
+
+  const Report after = lathe.step(400, light_cut);
+  CHECK(after.activity == Activity::snapped && after.turn == 0 && after.shavings.empty());
+  CHECK(lathe.snapped_at() == 15 && same_shape(lathe.shape(), blank.rings));
+}
+
+void a_jab_gouges_and_then_stalls() {
+  Lathe lathe(cylinder(40, 25'000));
+  for (int step = 0; step < 100; ++step) lathe.step(400, light_cut);
+
+  Chisel jab = light_cut;
+  jab.pressure = 120;
+  CHECK(lathe.step(400, jab).activity == Activity::gouging);
+  for (int step = 0; step < 100; ++step) lathe.step(400, jab);
+
+  const Report stall = lathe.step(400, jab);
+  CHECK(stall.activity == Activity::stalled);
+  CHECK(std::abs(stall.resistance - (200 - lathe.pose().spring_pull)) < 5);
+}
+
+void the_preview_is_oval_and_leaves_the_leg_green() {
+  const Blank blank = cylinder(3, 20'000);
+  const Lathe lathe(blank);
+  const std::vector<Ring> dry = lathe.dried();
+  CHECK(dry.size() == 3 && dry[2].radii.data[0] == 19'300 && dry[2].radii.data[18] == 18'700);
+  CHECK(same_shape(lathe.shape(), blank.rings));
+}
+
+void bad_blanks_and_rigs_are_refused() {
+  CHECK(is_refused([] { Lathe{cylinder(0, 20'000)}; }, "no rings"));
+  CHECK(is_refused([] { Lathe{cylinder(5, 4'999)}; }, "ring 0 is below"));
+  CHECK(is_refused([] { Lathe{cylinder(5, -1)}; }));
+  CHECK(is_refused([] { Lathe{cylinder(5, lathe_max_radius + 1)}; }));
+  CHECK(is_refused([] { Lathe{cylinder(5, 20'000), Rig{}}; }));
+
+  Blank blank = cylinder(5, 20'000);
+  blank.cord_ring = 5;
+  CHECK(is_refused([&] { Lathe{blank}; }, "cord"));
+}
+
+void bad_controls_are_refused_and_the_leg_is_kept() {
+  const Blank blank = cylinder(40, 25'000);
+  Lathe lathe(blank);
+  for (const double bad : {-91.0, 10'001.0, std::nan(""), HUGE_VAL}) {
+    CHECK(is_refused([&] { lathe.step(bad, light_cut); }));
+    CHECK(is_refused([&] { lathe.dried({.radial = bad, .tangential = 0, .bark_sector = 0}); }));
+    for (double Chisel::*field : {&Chisel::angle, &Chisel::pressure}) {
+      Chisel chisel = light_cut;
+      chisel.*field = bad;
+      CHECK(is_refused([&] { lathe.step(400, chisel); }));
+    }
+  }
+
+  CHECK(is_refused([&] { lathe.step(400, Chisel{}); }));
+  CHECK(same_shape(lathe.shape(), blank.rings));
+  CHECK(lathe.step(400, light_cut).activity == Activity::cutting);
+}
+
+// Ten meters of wood under the widest blade, driven as hard as the ranges allow.
+void the_extremes_run(std::int64_t radius) {
+  Blank blank = cylinder(10'000, radius, 1'000);
+  blank.timber = {.density = 1, .hardness = 1};
+  Lathe lathe(blank, {.stroke = 10, .leverage = 10, .spring_preload = 10'000, .spring_rate = 0,
+                      .moving_mass = 0.1, .damping = 0});
+  const Chisel chisel{.blade = {.width = 200'000, .sweep = 0}, .along = 5'000'000,
+                      .distance = 500, .angle = 45, .pressure = 0.05};
+
+  std::size_t shavings = 0;
+  for (int step = 0; step < 1000; ++step) {
+    shavings += lathe.step(step % 200 < 50 ? 10'000 : 0, chisel).shavings.size();
+  }
+  CHECK(shavings > 0 && !lathe.snapped_at() && lathe.dried().size() == 10'000);
+}
+
+}  // namespace
+
+int main() {
+  the_shavings_alone_rebuild_the_shape_until_the_leg_snaps();
+  a_jab_gouges_and_then_stalls();
+  the_preview_is_oval_and_leaves_the_leg_green();
+  bad_blanks_and_rigs_are_refused();
+  bad_controls_are_refused_and_the_leg_is_kept();
+  the_extremes_run(600);
+  the_extremes_run(lathe_max_radius);
+  std::puts("The C++ tests passed.");
+}
