@@ -15,3 +15,16 @@
 5. A snapped leg can't be turned further.
 6. The chisel takes only wood that's under it, and never goes deeper than I hold it unless I'm told that it gouged or the leg snapped.
 7. A cut that's too deep stalls the lathe or gouges the leg.
+
+## Other rules
+- The cord never slips or stretches. It winds at the mean radius of its ring, so thinner wood there gives more turns and less torque. The chisel can cut under it.
+- The pedal stops dead at each end of its travel, and so does the wood. That isn't a stall, and the resistance there is 0.
+- A sector is cut all at once, as its far side passes the tool.
+- The bevel rides on the highest wood under the blade, so corners come off first.
+- The bite grows with pressure, is greatest at 45°, and is less in hard wood or with a wide blade. At 0° or less the bevel only rubs.
+- A cut gouges if it's deeper than the bevel supports: 1.5 mm near 0°, 0.75 mm at 20° and 0.46 mm at 45°. The edge then goes 2 mm deeper.
+- The lathe stalls when the cut needs more than the cord's pull and the wood's momentum is spent. So a deep cut from rest may stall without a mark, where the same cut into spinning wood leaves a scar.
+- A chisel that's left on the wood slows the return, and can stall it.
+- A ring's thickness is the least sum of two opposite radii. At exactly the breaking thickness it holds.
+- A cut ends with the shaving that snaps the leg, and that shaving is reported. The pedal stays where it was.
+- Drying keeps the leg's length, and works on a snapped leg too.
