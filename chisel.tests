@@ -1,5 +1,7 @@
 import ./shapes { cylinder }
 
+const ash = Timber.green_ash()
+
 const flat = Chisel {
   blade: Blade { width: 20_000, sweep: 0 },
   along: 20_000,
@@ -8,11 +10,13 @@ const flat = Chisel {
   pressure: 36.0,
 }
 
-fn cut_by(chisel: Chisel, rings: [Ring], ahead: [Sector]) -> Cut {
-  chisel.plan(rings, Timber.green_ash(), ahead) else panic("the chisel should touch the wood")
+fn cut_by(chisel: Chisel, rings: [Ring], ahead: [Sector], timber: Timber = ash) -> Cut {
+  chisel.plan(rings, timber, ahead) else panic("the chisel should touch the wood")
 }
 
-fn cut_in_cylinder(chisel: Chisel) -> Cut { cut_by(chisel, cylinder(40, 25_000), [0]) }
+fn cut_in_cylinder(chisel: Chisel, timber: Timber = ash) -> Cut {
+  cut_by(chisel, cylinder(40, 25_000), [0], timber)
+}
 
 fn depth_of_cut(angle: F64, pressure: Newtons, distance: Radius) -> (Int, Bool) {
   cut = cut_in_cylinder(Chisel { ..flat, angle, pressure, distance })
@@ -43,6 +47,20 @@ test "resistance comes from the shaving's section and the bevel's friction" {
   expect (cut.drag.cutting / cut.arm).is_near(20.0 * 0.3 * 12.0 * 1.067, 0.01)
   expect cut.drag.rubbing.is_near(0.27, 1e-9)
   expect cut_in_cylinder(Chisel { ..flat, distance: 24_900 }).drag.rubbing.is_near(0.09, 1e-9)
+}
+
+test "harder wood takes more force for the same shaving" {
+  (hardness, force) = each((3.0, 6.402), (12.0, 25.608), (30.0, 64.019))
+  held = Chisel { ..flat, distance: 24_900 }
+  cut = cut_in_cylinder(held, Timber { density: 850.0, hardness })
+  expect cut.edge.radii == List.filled(20, 24_900)
+  expect (cut.drag.cutting / cut.arm).is_near(force, 0.001)
+}
+
+test "harder wood gives a thinner shaving for the same pressure" {
+  (hardness, depth) = each((6.0, 600), (36.0, 100), (1000.0, 4))
+  cut = cut_in_cylinder(flat, Timber { density: 850.0, hardness })
+  expect cut.edge.radii == List.filled(20, 25_000 - depth)
 }
 
 test "a curved blade is deepest in the middle" {
@@ -78,5 +96,5 @@ test "a chisel that's held back, or is off the end, is clear of the wood" {
     Chisel { ..flat, along: i32.min_value() },
     Chisel { ..flat, along: i32.max_value() },
   )
-  expect chisel.plan(cylinder(40, 25_000), Timber.green_ash(), [0]) is none
+  expect chisel.plan(cylinder(40, 25_000), ash, [0]) is none
 }

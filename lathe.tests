@@ -13,11 +13,13 @@ const light_cut = Chisel {
 
 const lifted = Chisel { ..light_cut, distance: 100_000 }
 
-fn mount(rings: [Ring], breaking_thickness: Thickness = 10_000, cord_ring: Size = 0) -> Lathe {
-  Lathe.new(
-    Blank { rings, timber: Timber.green_ash(), breaking_thickness, cord_ring },
-    Rig.typical(),
-  )
+fn mount(
+  rings: [Ring],
+  breaking_thickness: Thickness = 10_000,
+  cord_ring: Size = 0,
+  timber: Timber = Timber.green_ash(),
+) -> Lathe {
+  Lathe.new(Blank { rings, timber, breaking_thickness, cord_ring }, Rig.typical())
 }
 
 fn Lathe.run(edit self, steps: Size, pedal_force: Newtons, chisel: Chisel) -> List<Report> {
@@ -115,10 +117,60 @@ test "a cord on thinner wood gives more turns" {
 }
 
 test "the leg's inertia starts as a cylinder's, and falls as it's cut" {
-  var lathe = mount(cylinder(20, 25_000))
-  expect lathe.inertia.is_near(850.0 * pi * 0.025.powi(4) * 0.02 / 2.0, 1e-15)
+  timber = Timber { density: each(400.0, 850.0, 1200.0, 10_000.0), hardness: 12.0 }
+  var lathe = mount(cylinder(20, 25_000), timber: timber)
+  expect lathe.inertia.is_near(timber.density * pi * 0.025.powi(4) * 0.02 / 2.0, 1e-15)
   _ = lathe.run(500, 400.0, light_cut)
-  expect lathe.inertia.is_near(Timber.green_ash().inertia(lathe.shape()), 1e-15)
+  expect lathe.inertia.is_near(timber.inertia(lathe.shape()), 1e-15)
+}
+
+test "denser wood is slower to start" {
+  // The cord feels half of a cylinder's mass, and in the first step the damping adds 50 g.
+  density = each(400.0, 1200.0, 10_000.0)
+  mass = 2.05 + density * pi * 0.025.powi(2) * 0.4 / 2.0
+  radians = 150.0 / mass * 1e-6 / 0.025
+
+  var lathe = mount(cylinder(400, 25_000), timber: Timber { density, hardness: 12.0 })
+  expect F64(lathe.step(400.0, lifted).turn).is_near(radians.to_degrees() * 1e6, 0.5)
+}
+
+test "the blank's hardness sets the resistance" {
+  // A shaving of 1 mm², and the friction of the share of the pressure that it needs.
+  hardness = each(6.0, 12.0, 30.0)
+  var lathe = mount(cylinder(20, 25_000), timber: Timber { density: 850.0, hardness })
+  report = lathe.step(400.0, Chisel { ..light_cut, distance: 24_900 })
+  expect report.resistance.is_near((1.067 + 0.15) * hardness, 0.001)
+}
+
+test "the pose follows the wood down a stroke and back" {
+  var lathe = mount(cylinder(20, 25_000))
+  expect lathe.pose() == Pose { angle: 0, pedal: 0.0, spring_pull: 50.0 }
+
+  var turned = 0
+  for step in 0..1000 {
+    turned += lathe.step(if step < 500 { 400.0 } else { 0.0 }, lifted).turn
+    pose = lathe.pose()
+    expect pose.angle == turned.floor_mod(360_000_000)
+
+    // A whole stroke is 18 radians, and bends the pole by 45 N.
+    expect pose.pedal.is_near((F64(turned) / 1e6).to_radians() / 18.0, 1e-6)
+    expect pose.spring_pull.is_near(50.0 + 45.0 * pose.pedal, 1e-9)
+    if step == 499 { expect pose.angle / 1000 == 311_324 }
+  }
+
+  expect lathe.pose().pedal == 0.0
+}
+
+test "the preview is of the leg as it's been cut, with the caller's shrinkage and bark" {
+  var lathe = mount(cylinder(20, 25_000))
+  _ = lathe.run(200, 400.0, Chisel { ..light_cut, distance: 24_800 })
+
+  for bark_sector in 0..sectors {
+    dry = lathe.dried(Drying { radial: 0.05, tangential: 0.1, bark_sector })
+    quarters = [0, 18, 36, 54].map(offset => (bark_sector + offset) % sectors)
+    expect quarters.map(sector => dry[0].radii[sector]) == [23_750, 22_500, 23_750, 22_500]
+    expect quarters.map(sector => dry[10].radii[sector]) == [23_560, 22_320, 23_560, 22_320]
+  }
 }
 
 test "the cord has to be on the blank" {
