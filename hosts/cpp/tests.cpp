@@ -67,6 +67,55 @@ void the_shavings_alone_rebuild_the_shape_until_the_leg_snaps() {
   CHECK(lathe.snapped_at() == 15 && same_shape(lathe.shape(), blank.rings));
 }
 
+void a_chisel_is_clear_then_rubs_then_cuts() {
+  Lathe lathe(cylinder(40, 25'000));
+  Chisel chisel = light_cut;
+  chisel.distance = 25'000;
+  const Report clear = lathe.step(400, chisel);
+  CHECK(clear.activity == Activity::clear && clear.resistance == 0);
+
+  chisel.distance = 0;
+  chisel.angle = 0;
+  const Report rub = lathe.step(400, chisel);
+  CHECK(rub.activity == Activity::rubbing && std::abs(rub.resistance - 5.4) < 1e-6);
+
+  const Report cut = lathe.step(400, light_cut);
+  CHECK(cut.activity == Activity::cutting && std::abs(cut.resistance - 43.81) < 0.01);
+}
+
+void the_pose_follows_the_reported_turns_on_the_callers_rig() {
+  Rig rig = lathe_Rig_typical();
+  rig.stroke = 0.2;
+  Blank blank = cylinder(40, 25'000);
+  blank.cord_ring = 39;
+  std::ranges::fill(blank.rings[39].radii.data, 20'000);
+  Lathe lathe(blank, rig);
+
+  std::int64_t turned = 0;
+  for (int step = 0; step < 500; ++step) {
+    turned += lathe.step(400, light_cut).turn;
+    CHECK(lathe.pose().angle == turned % lathe_full_turn);
+  }
+
+  // 200 mm of cord around a radius of 20 mm is 10 radians.
+  CHECK(turned / 1000 == 572'957 && lathe.pose().pedal == 1 && lathe.pose().spring_pull == 70);
+}
+
+void the_callers_timber_is_used() {
+  const auto first_step = [](Timber timber) {
+    Blank blank = cylinder(400, 25'000);
+    blank.timber = timber;
+    Chisel chisel = light_cut;
+    chisel.distance = 24'900;
+    return Lathe(blank).step(400, chisel);
+  };
+
+  const Report ash = first_step({.density = 850, .hardness = 12});
+  const Report harder = first_step({.density = 850, .hardness = 24});
+  CHECK(std::abs(harder.resistance - 2 * ash.resistance) < 1e-6 && ash.resistance > 0);
+  CHECK(first_step({.density = 1200, .hardness = 12}).turn < ash.turn);
+}
+
 void a_jab_gouges_and_then_stalls() {
   Lathe lathe(cylinder(40, 25'000));
   for (int step = 0; step < 100; ++step) lathe.step(400, light_cut);
@@ -86,6 +135,9 @@ void the_preview_is_oval_and_leaves_the_leg_green() {
   const Lathe lathe(blank);
   const std::vector<Ring> dry = lathe.dried();
   CHECK(dry.size() == 3 && dry[2].radii.data[0] == 19'300 && dry[2].radii.data[18] == 18'700);
+
+  const Ring other = lathe.dried({.radial = 0.05, .tangential = 0.1, .bark_sector = 7})[0];
+  CHECK(other.radii.data[7] == 19'000 && other.radii.data[25] == 18'000);
   CHECK(same_shape(lathe.shape(), blank.rings));
 }
 
@@ -139,6 +191,9 @@ void the_extremes_run(std::int64_t radius) {
 
 int main() {
   the_shavings_alone_rebuild_the_shape_until_the_leg_snaps();
+  a_chisel_is_clear_then_rubs_then_cuts();
+  the_pose_follows_the_reported_turns_on_the_callers_rig();
+  the_callers_timber_is_used();
   a_jab_gouges_and_then_stalls();
   the_preview_is_oval_and_leaves_the_leg_green();
   bad_blanks_and_rigs_are_refused();
