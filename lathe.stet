@@ -8,7 +8,7 @@ import ./chisel { Chisel, Cut, is_under }
 import ./drive { Cord, Drag, Motion, Newtons, Rig, Spindle, Turn }
 import ./drying { Drying }
 import ./leg {
-  BadBlank, Leg, Ring, Sector, Shaving, Thickness, has_cell, holds, nothing_grew, sectors,
+  BadBlank, Edge, Leg, Ring, Sector, Shaving, Thickness, has_cell, holds, nothing_grew, sectors,
   times_reported,
 }
 import ./timber { Timber }
@@ -168,12 +168,21 @@ export fn Lathe.step(edit self, pedal_force: Newtons, chisel: Chisel) -> Report 
   }
 
   motion = @rig.motion(@cord, pedal_force, spindle, cut.drag)
-  shavings = @leg.shave(cut.edge, sectors_from(@angle, sectors_passed(@angle, motion.turn)))
-  @inertia -= @timber.inertia_lost(shavings)
+  shavings = @shave(cut.edge, sectors_from(@angle, sectors_passed(@angle, motion.turn)))
   @follow(motion)
 
   activity = if @leg.snapped_at is not none { Activity.snapped } else { activity_of(cut, motion) }
   Report { activity, turn: motion.turn, resistance: motion.tool_torque / cut.arm, shavings }
+}
+
+fn Lathe.shave(edit self, edge: Edge, passed: [Sector]) -> List<Shaving> {
+  require edge.first_ring + edge.radii.size <= @leg.rings.size
+
+  shavings = @leg.shave(edge, passed)
+
+  // When nearly all of the wood has gone, rounding can take off more than is left.
+  @inertia = max(@inertia - @timber.inertia_lost(shavings), 0.0)
+  shavings
 }
 
 fn Lathe.follow(edit self, motion: Motion) {

@@ -124,6 +124,28 @@ test "the leg's inertia starts as a cylinder's, and falls as it's cut" {
   expect lathe.inertia.is_near(timber.inertia(lathe.shape()), 1e-15)
 }
 
+// Rounding in the huge log's inertia used to leave the twig with less than none, and then the
+// pedal worked backward. Whittling it by `step` would take three million steps.
+test "the pedal still works when a huge log has been cut down to a twig" {
+  (length, blade_rings) = each((4000, 200), (2000, 1))
+  timber = Timber { density: 10_000.0, hardness: 1.0 }
+  blank = Blank {
+    rings: cylinder(length, 1_000_000),
+    timber,
+    breaking_thickness: 1000,
+    cord_ring: 0,
+  }
+
+  var lathe = Lathe.new(blank, Rig { ..Rig.typical(), moving_mass: 0.1, damping: 0.0 })
+  for place in 0..length / blade_rings {
+    edge = Edge { first_ring: place * blade_rings, radii: List.filled(blade_rings, 500) }
+    for sector in 0..sectors { _ = lathe.shave(edge, [sector]) }
+  }
+
+  expect lathe.step(0.0, lifted).turn == 0
+  expect lathe.step(400.0, lifted).turn > 0
+}
+
 test "denser wood is slower to start" {
   // The cord feels half of a cylinder's mass, and in the first step the damping adds 50 g.
   density = each(400.0, 1200.0, 10_000.0)

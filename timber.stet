@@ -17,10 +17,13 @@ export fn Timber.green_ash() -> Timber { Timber { density: 850.0, hardness: 12.0
 // Returns a leg's moment of inertia about the lathe's axis, in SI units.
 pub fn Timber.inertia(self, rings: [Ring]) -> F64 {
   var total = 0.0
-  for ring in rings {
-    for radius in ring.radii { total += @wedge_inertia(radius) }
-  }
+  for ring in rings { total += @ring_inertia(ring) }
+  total
+}
 
+fn Timber.ring_inertia(self, ring: Ring) -> F64 {
+  var total = 0.0
+  for radius in ring.radii { total += @wedge_inertia(radius) }
   total
 }
 
