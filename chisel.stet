@@ -7,6 +7,7 @@
 import ./drive { Drag, Newtons }
 import ./leg { Edge, Radius, Ring, Sector, max_radius, ring_width, sectors }
 import ./timber { Timber }
+import ./trig { Share, sine }
 
 // The shape of a cutting edge, in micrometers.
 pub data Blade {
@@ -48,7 +49,7 @@ pub spec fn is_under(chisel: Chisel, ring: Int) -> Bool {
 
 // Returns the first ring under the blade, and the one after the last.
 fn Chisel.span(self, ring_count: Size) -> (Size, Size) {
-  claim result.0 <= result.1 <= ring_count
+  claim result.0 <= result.1 <= ring_count and result.1 - result.0 <= 200
   claim every ring in 0..ring_count { is_under(self, ring) == (result.0 <= ring < result.1) }
 
   twice_middle = 2 * Int(@along) - ring_width
@@ -59,19 +60,26 @@ fn Chisel.span(self, ring_count: Size) -> (Size, Size) {
 
 // Returns how far the edge stands back from its tip at a ring that's under it. It's a parabola.
 fn Chisel.setback(self, ring: Int) -> Radius {
-  offset = (F64(ring) + 0.5) * F64(ring_width) - F64(@along)
-  setback = F64(@blade.sweep) * (2.0 * offset / F64(@blade.width)).powi(2)
-  setback.round().to_int(0, max_radius) else panic("the ring is between the blade's corners")
+  proved require is_under(self, ring)
+
+  twice_offset = (2 * ring + 1) * ring_width - 2 * Int(@along)
+  width_squared = @blade.width * @blade.width
+  prove 0 <= twice_offset * twice_offset <= width_squared <= 200_000 * 200_000
+  (@blade.sweep * (twice_offset * twice_offset) + width_squared / 2) / width_squared
 }
 
 // Returns the most that the edge takes in one pass, in micrometers.
 fn Chisel.bite(self, timber: Timber) -> Size {
-  if @angle <= 0.0 { return 0 }
+  if @angle <= 0.0 { 0 } else { @bite_with(sine(2.0 * @angle), timber) }
+}
 
-  force = bite_per_newton * @pressure * (2.0 * @angle).to_radians().sin()
+// `keenness` is how well the edge bites at its angle, as a share of the best.
+fn Chisel.bite_with(self, keenness: Share, timber: Timber) -> Size {
+  claim result <= 1 << 32
+
+  force = bite_per_newton * @pressure * keenness
   square_micrometers = force / timber.hardness * 1e6
-  (square_micrometers / F64(@blade.width)).round().to_int(0, 1 << 32)
-    else panic("the ranges of pressure, hardness and width limit the bite")
+  (square_micrometers / F64(@blade.width)).round().to_int(0, 1 << 32) else never
 }
 
 // Returns the deepest cut that the bevel supports, in micrometers. It's less at a steep angle.
@@ -101,27 +109,33 @@ fn resting_height(rings: [Ring], setbacks: [Radius]) -> Radius {
 
 // The wood that stands above an edge: its greatest depth in micrometers, and its mean section in
 // square millimeters.
-data Chip { depth: Int = 0, section: F64 = 0.0 }
+data Chip { depth: Radius, section: F64 } where 0.0 <= section <= 2e7
 
 fn chip_above(edge: Edge, rings: [Ring], ahead: [Sector]) -> Chip {
-  require rings.size == edge.radii.size
+  require rings.size == edge.radii.size <= 200, 0 < ahead.size <= sectors
 
-  var chip = Chip {}
+  var depth: Radius = 0, cells = 0
   for at, inner in edge.radii {
-    for sector in ahead {
+    invariant 0 <= cells <= at * sectors * max_radius
+
+    for done, sector in ahead {
+      invariant 0 <= cells <= (at * sectors + done) * max_radius
+
       outer = rings[at].radii[sector]
       if outer <= inner { continue }
 
-      chip.depth = max(chip.depth, outer - inner)
-      chip.section += F64((outer - inner) * ring_width) / 1e6 / F64(ahead.size)
+      depth = max(depth, outer - inner)
+      cells += outer - inner
     }
   }
 
-  chip
+  Chip { depth, section: F64(cells * ring_width) / 1e6 / F64(ahead.size) }
 }
 
 // Plans the cut through the sectors `ahead`. Returns none if the chisel is clear of the wood.
 pub fn Chisel.plan(self, rings: [Ring], timber: Timber, ahead: [Sector]) -> Cut? {
+  require 0 < ahead.size <= sectors
+
   claim if result is some(cut) {
     cut.edge.first_ring + cut.edge.radii.size <= rings.size
       and every ring in cut.edge.first_ring..cut.edge.first_ring + cut.edge.radii.size {
@@ -144,14 +158,30 @@ pub fn Chisel.plan(self, rings: [Ring], timber: Timber, ahead: [Sector]) -> Cut?
   edge = place_edge(first, setbacks, if is_gouge { tip - gouge_depth } else { tip })
   chip = chip_above(edge, under, ahead)
 
-  // A steep edge scrapes, which takes up to twice the force of slicing.
-  cutting_force = chip.section * timber.hardness * (1.0 + @angle.to_radians().sin().powi(2))
-
   // If the learner stops the edge short of its bite, their hand takes the rest of the pressure.
-  share = if room < bite { F64(room) / F64(bite) } else { 1.0 }
-  rubbing_force = bevel_friction * @pressure * share
-
+  pressed = if room < bite { fraction(room, bite) } else { 1.0 }
   arm = F64(rest) / 1e6
-  drag = Drag { cutting: cutting_force * arm, rubbing: rubbing_force * arm }
-  Cut { edge, is_gouge, drag, arm }
+  Cut { edge, is_gouge, drag: @drag(chip, timber, sine(@angle.abs()), pressed, arm), arm }
+}
+
+fn fraction(part: Size, whole: Size) -> Share {
+  proved require 0 < part < whole <= 1 << 32
+
+  F64(part) / F64(whole)
+}
+
+fn Chisel.drag(
+  self,
+  chip: Chip,
+  timber: Timber,
+  steepness: Share,
+  pressed: Share,
+  arm: F64,
+) -> Drag {
+  proved require 0.0 <= arm <= 1.0
+
+  // A steep edge scrapes, which takes up to twice the force of slicing.
+  cutting_force = chip.section * timber.hardness * (1.0 + steepness.powi(2))
+  rubbing_force = bevel_friction * @pressure * pressed
+  Drag { cutting: cutting_force * arm, rubbing: rubbing_force * arm }
 }

@@ -3,6 +3,8 @@
 // The cord runs from the pedal, around the leg, and up to the pole. It neither slips nor stretches,
 // so all of them move as one, and everything here is measured along the cord, in SI units.
 
+import ./timber { Inertia }
+
 // How many steps make a second.
 export const steps_per_second = 1000
 
@@ -45,13 +47,17 @@ export fn Rig.typical() -> Rig {
 }
 
 // How much cord the pedal has pulled, and how fast. Both are positive toward the tool.
+// A cord any faster would run out the longest stroke in one step, and be stopped.
 pub data Cord { pulled: F64 = 0.0, speed: F64 = 0.0 }
+  where 0.0 <= pulled <= 10.0 and -20_000.0 <= speed <= 20_000.0
 
 // The leg as the cord feels it: its radius under the cord, and its moment of inertia.
-pub data Spindle { radius: F64, inertia: F64 }
+// The radius is from half a millimeter to a meter, with room for rounding.
+pub data Spindle { radius: F64, inertia: Inertia } where 0.000_499 <= radius <= 1.001
 
 // The chisel's torques on the leg. Cutting only resists a forward turn, and rubbing resists both.
 pub data Drag { cutting: F64 = 0.0, rubbing: F64 = 0.0 }
+  where 0.0 <= cutting <= 1e12 and 0.0 <= rubbing <= 10_000.0
 
 // More than the longest stroke gives around the thinnest leg.
 const max_turn = 1 << 42
@@ -98,6 +104,8 @@ pub fn Rig.motion(self, cord: Cord, pedal_force: Newtons, spindle: Spindle, drag
 }
 
 fn microdegrees(radians: F64) -> Turn {
-  (radians.to_degrees() * 1e6).round().to_int(-max_turn, max_turn)
-    else panic("a step pulls at most one stroke of cord, around wood that has some thickness")
+  // A step pulls at most one stroke of cord, around wood that has some thickness.
+  proved require -21_000.0 <= radians <= 21_000.0
+
+  (radians.to_degrees() * 1e6).round().to_int(-max_turn, max_turn) else never
 }

@@ -2,8 +2,8 @@
 // turned round dries oval. A leg is cleft from the side of a log, so its growth rings are taken to
 // be straight.
 
-import math { tau }
 import ./leg { Radius, Ring, Sector, nothing_grew, sectors }
+import ./trig { Share, cosine_squared }
 
 // The share of its green width that wood loses.
 pub type Shrinkage = F64 where 0.0 <= it <= 0.5
@@ -26,9 +26,22 @@ type Millionths = Int where 0 <= it <= million
 
 // Returns the radius of the ellipse that a unit circle dries to.
 fn Drying.share_left(self, sector: Sector) -> Millionths {
-  from_bark = tau * F64(sector - @bark_sector) / F64(sectors)
-  share = 1.0 / (from_bark.cos() / (1.0 - @radial)).hypot(from_bark.sin() / (1.0 - @tangential))
-  (share * F64(million)).round().to_int(0, million) else panic("the ellipse lies inside the circle")
+  @ellipse_radius(cosine_squared((sector - @bark_sector) * 360 / sectors))
+}
+
+// `across` is the squared cosine of the angle from the bark.
+fn Drying.ellipse_radius(self, across: Share) -> Millionths {
+  inverse_square = axis_term(across, @radial) + axis_term(1.0 - across, @tangential)
+
+  // The ellipse lies inside the circle, apart from rounding.
+  prove 0.999_999_9 <= inverse_square <= 11.0
+  (F64(million) / inverse_square.sqrt()).round().to_int(0, million) else never
+}
+
+fn axis_term(weight: Share, shrinkage: Shrinkage) -> F64 {
+  claim weight <= result <= 5.0
+
+  weight / (1.0 - shrinkage).powi(2)
 }
 
 fn shrink(radius: Radius, share: Millionths) -> Radius {

@@ -2,7 +2,7 @@
 // graphics, and calls `step` for each millisecond.
 
 // A panic would cost the learner their leg.
-must only panic explicitly
+must not panic
 
 import ./chisel { Chisel, Cut, is_under }
 import ./drive { Cord, Drag, Motion, Newtons, Rig, Spindle, Turn }
@@ -11,7 +11,7 @@ import ./leg {
   BadBlank, Edge, Leg, Ring, Sector, Shaving, Thickness, has_cell, holds, nothing_grew, sectors,
   times_reported,
 }
-import ./timber { Timber }
+import ./timber { Inertia, Timber }
 
 // A whole turn of the wood, in millionths of a degree.
 export const full_turn = 360_000_000
@@ -67,7 +67,7 @@ pub type Lathe {
   leg: Leg,
   timber: Timber,
   // The leg's moment of inertia, which is kept so that a step needn't read the whole grid.
-  inertia: F64,
+  inertia: Inertia,
   rig: Rig,
   cord_ring: Size,
   cord: Cord = Cord {},
