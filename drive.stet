@@ -71,7 +71,33 @@ pub data Motion { cord: Cord, turn: Turn, tool_torque: F64, is_stalled: Bool }
 
 pub fn Rig.spring_pull(self, cord: Cord) -> F64 { @spring_preload + @spring_rate * cord.pulled }
 
+// Returns how far down the pedal is, from 0 to 1.
+pub fn Rig.pedal(self, cord: Cord) -> F64 { cord.pulled / @stroke }
+
+// Whether a turn of wood of this radius takes this much cord, to within 10 nanometers.
+pub spec fn unwinds(turn: Turn, radius: F64, length: F64) -> Bool {
+  (F64(turn) * 1.745_329_251_994_33e-8 * radius - length).abs() <= 1e-8
+}
+
 pub fn Rig.motion(self, cord: Cord, pedal_force: Newtons, spindle: Spindle, drag: Drag) -> Motion {
+  require cord.pulled <= @stroke
+
+  claim result.cord.pulled <= @stroke
+
+  // The wood turns with the cord, and by as much as the cord unwinds.
+  claim if result.turn > 0 { result.cord.pulled - cord.pulled >= 1e-12 }
+  claim if result.turn < 0 { cord.pulled - result.cord.pulled >= 1e-12 }
+  claim unwinds(result.turn, spindle.radius, result.cord.pulled - cord.pulled)
+
+  // Only the foot can start it forward.
+  claim if result.turn > 0 {
+    cord.speed > 0.0 or pedal_force * @leverage > @spring_pull(cord)
+  }
+
+  claim if result.is_stalled {
+    result.turn == 0 and result.cord == Cord { pulled: cord.pulled }
+  }
+
   mass = @moving_mass + spindle.inertia / spindle.radius.powi(2)
   pull = pedal_force * @leverage - @spring_pull(cord)
   forward_drag = (drag.cutting + drag.rubbing) / spindle.radius
@@ -86,21 +112,41 @@ pub fn Rig.motion(self, cord: Cord, pedal_force: Newtons, spindle: Spindle, drag
   }
 
   speed = momentum / (mass + @damping * step_seconds)
-
-  // The pedal stops dead at each end of its travel.
-  unstopped = cord.pulled + speed * step_seconds
-  pulled = unstopped.clamp(0.0, @stroke)
+  moved = @advance(cord, speed)
 
   is_resting = if free_momentum > 0.0 { cord.pulled == @stroke } else { cord.pulled == 0.0 }
   met_drag = (free_momentum - momentum).abs() / step_seconds
   is_held = not is_resting and (0.0 < pull <= forward_drag or 0.0 < -pull <= backward_drag)
 
   Motion {
-    cord: Cord { pulled, speed: if pulled == unstopped { speed } else { 0.0 } },
-    turn: microdegrees((pulled - cord.pulled) / spindle.radius),
+    cord: moved,
+    turn: spindle.turn(moved.pulled - cord.pulled),
     tool_torque: if is_resting { 0.0 } else { met_drag * spindle.radius },
     is_stalled: speed == 0.0 and is_held,
   }
+}
+
+// Moves the cord for one step. The pedal stops dead at each end of its travel.
+fn Rig.advance(self, cord: Cord, speed: F64) -> Cord {
+  proved require -1e30 <= speed <= 1e30
+
+  claim result.pulled <= @stroke
+
+  unstopped = cord.pulled + speed * step_seconds
+  if unstopped < 0.0 { return Cord {} }
+  if unstopped > @stroke { return Cord { pulled: @stroke } }
+  Cord { pulled: unstopped, speed }
+}
+
+// Returns how far this much cord turns the wood.
+fn Spindle.turn(self, length: F64) -> Turn {
+  proved require -10.0 <= length <= 10.0
+
+  claim if result > 0 { length >= 1e-12 }
+  claim if result < 0 { length <= -1e-12 }
+  claim unwinds(result, @radius, length)
+
+  microdegrees(length / @radius)
 }
 
 fn microdegrees(radians: F64) -> Turn {
@@ -108,4 +154,11 @@ fn microdegrees(radians: F64) -> Turn {
   proved require -21_000.0 <= radians <= 21_000.0
 
   (radians.to_degrees() * 1e6).round().to_int(-max_turn, max_turn) else never
+}
+
+// The least cord that can turn the wood is enough to show in the pedal.
+pub proof fn pedal_follows_cord(rig: Rig, higher: Cord, lower: Cord) {
+  require higher.pulled <= rig.stroke, lower.pulled <= rig.stroke
+
+  claim if lower.pulled - higher.pulled >= 1e-12 { rig.pedal(lower) > rig.pedal(higher) }
 }

@@ -5,7 +5,7 @@
 must not panic
 
 import ./chisel { Chisel, Cut, is_under }
-import ./drive { Cord, Drag, Motion, Newtons, Rig, Spindle, Turn }
+import ./drive { Cord, Drag, Motion, Newtons, Rig, Spindle, Turn, pedal_follows_cord, unwinds }
 import ./drying { Drying }
 import ./leg {
   BadBlank, Edge, Leg, Ring, Sector, Shaving, Thickness, has_cell, holds, nothing_grew, sectors,
@@ -47,7 +47,7 @@ pub type Activity =
 pub data Report {
   activity: Activity,
   // How far the wood turned, in millionths of a degree. It's positive toward the tool.
-  turn: Int,
+  turn: Turn,
   // How hard the wood drags on the tool, in newtons.
   resistance: F64,
   shavings: List<Shaving>,
@@ -74,9 +74,13 @@ pub type Lathe {
   angle: Angle = 0,
 }
   claim @cord_ring < @leg.rings.size
+  claim @cord.pulled <= @rig.stroke
   // **No radius ever grows.**
   claim every method { nothing_grew(old @leg.rings, @leg.rings) }
   claim every method { @leg.breaking_thickness == old @leg.breaking_thickness }
+  claim every method {
+    identical((@rig, @timber, @cord_ring), old (@rig, @timber, @cord_ring))
+  }
 
 // Mounts a copy of the blank, at rest and with the pedal up.
 export fn Lathe.new(blank: Blank, rig: Rig) -> Lathe fails BadBlank {
@@ -85,6 +89,12 @@ export fn Lathe.new(blank: Blank, rig: Rig) -> Lathe fails BadBlank {
       and every ring in blank.rings { holds(ring, blank.breaking_thickness) })
   claim if succeeds {
     result.shape() == blank.rings and result.leg.breaking_thickness == blank.breaking_thickness
+  }
+
+  claim if succeeds {
+    identical((result.rig, result.timber, result.cord_ring), (rig, blank.timber, blank.cord_ring))
+      and result.cord == Cord {}
+      and result.pose().angle == 0
   }
 
   leg = Leg.new(blank.rings, blank.breaking_thickness)
@@ -113,7 +123,9 @@ export fn Lathe.snapped_at(self) -> Size? {
 }
 
 export fn Lathe.pose(self) -> Pose {
-  Pose { angle: @angle, pedal: @cord.pulled / @rig.stroke, spring_pull: @rig.spring_pull(@cord) }
+  claim 0.0 <= result.pedal <= 1.0
+
+  Pose { angle: @angle, pedal: @rig.pedal(@cord), spring_pull: @rig.spring_pull(@cord) }
 }
 
 // Stops if `step` would reject these controls, and otherwise does nothing. A `step` that stops
@@ -128,10 +140,33 @@ spec fn passes_tool(sector: Int, angle: Int, turn: Int) -> Bool {
 
 // Runs the lathe for one millisecond.
 export fn Lathe.step(edit self, pedal_force: Newtons, chisel: Chisel) -> Report {
+  spec before = (old self).pose()
+
+  // **The wood turns toward the tool as the pedal goes down,** and the pose shows both.
+  claim @pose().angle == (before.angle + result.turn).floor_mod(full_turn)
+  claim if result.turn > 0 { @pose().pedal > before.pedal } by {
+    pedal_follows_cord(@rig, old @cord, @cord)
+  }
+
+  claim if result.turn < 0 { @pose().pedal < before.pedal } by {
+    pedal_follows_cord(@rig, @cord, old @cord)
+  }
+
+  claim if old @leg.snapped_at is none {
+    unwinds(
+      result.turn,
+      (old @leg.rings)[@cord_ring].mean_radius_meters(),
+      @cord.pulled - old @cord.pulled,
+    )
+  }
+
+  claim if result.turn > 0 {
+    old @cord.speed > 0.0 or pedal_force * @rig.leverage > before.spring_pull
+  }
+
   // **Wood is cut only while it turns toward the tool.**
-  claim @angle == (old @angle + result.turn).floor_mod(full_turn)
   claim if result.turn <= 0 { @leg.rings == old @leg.rings }
-  claim every shaving in result.shavings { passes_tool(shaving.sector, old @angle, result.turn) }
+  claim every shaving in result.shavings { passes_tool(shaving.sector, before.angle, result.turn) }
 
   // **The cells removed match the shavings.** Each one is reported once, and no other cell is.
   claim every ring: Int, sector: Int, height: Int {
@@ -186,6 +221,8 @@ fn Lathe.shave(edit self, edge: Edge, passed: [Sector]) -> List<Shaving> {
 }
 
 fn Lathe.follow(edit self, motion: Motion) {
+  proved require motion.cord.pulled <= @rig.stroke
+
   @cord = motion.cord
   @angle = (@angle + motion.turn).floor_mod(full_turn)
 }
