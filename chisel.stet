@@ -4,6 +4,8 @@
 // Pressure and angle sink the edge below that by its bite. That's why a rough blank loses its
 // corners first.
 
+part chisel_terms
+
 import ./drive { Drag, Newtons }
 import ./leg { Edge, Radius, Ring, Sector, max_radius, ring_width, sectors }
 import ./timber { Timber }
@@ -42,11 +44,6 @@ const bevel_friction = 0.3
 // How much further the wood pulls in an edge that has caught, in micrometers.
 const gouge_depth = 2000
 
-// Whether the middle of a ring lies between the blade's corners.
-pub spec fn is_under(chisel: Chisel, ring: Int) -> Bool {
-  -chisel.blade.width <= 2 * (1000 * ring + 500 - chisel.along) < chisel.blade.width
-}
-
 // Returns the first ring under the blade, and the one after the last.
 fn Chisel.span(self, ring_count: Size) -> (Size, Size) {
   claim result.0 <= result.1 <= ring_count and result.1 - result.0 <= 200
@@ -62,6 +59,8 @@ fn Chisel.span(self, ring_count: Size) -> (Size, Size) {
 fn Chisel.setback(self, ring: Int) -> Radius {
   proved require is_under(self, ring)
 
+  claim result == curve(self, ring)
+
   twice_offset = (2 * ring + 1) * ring_width - 2 * Int(@along)
   width_squared = @blade.width * @blade.width
   prove 0 <= twice_offset * twice_offset <= width_squared <= 200_000 * 200_000
@@ -70,12 +69,16 @@ fn Chisel.setback(self, ring: Int) -> Radius {
 
 // Returns the most that the edge takes in one pass, in micrometers.
 fn Chisel.bite(self, timber: Timber) -> Size {
+  claim if @angle <= 0.0 or @pressure == 0.0 { result == 0 }
+  claim if @angle > 0.0 { is_bite(result, self, sine(2.0 * @angle), timber) }
+
   if @angle <= 0.0 { 0 } else { @bite_with(sine(2.0 * @angle), timber) }
 }
 
 // `keenness` is how well the edge bites at its angle, as a share of the best.
 fn Chisel.bite_with(self, keenness: Share, timber: Timber) -> Size {
-  claim result <= 1 << 32
+  claim result <= 1 << 32 and is_bite(result, self, keenness, timber)
+  claim if @pressure == 0.0 { result == 0 }
 
   force = bite_per_newton * @pressure * keenness
   square_micrometers = force / timber.hardness * 1e6
@@ -83,7 +86,13 @@ fn Chisel.bite_with(self, keenness: Share, timber: Timber) -> Size {
 }
 
 // Returns the deepest cut that the bevel supports, in micrometers. It's less at a steep angle.
-fn Chisel.safe_depth(self) -> F64 { 1500.0 / (1.0 + max(@angle, 0.0) / 20.0) }
+pub fn Chisel.safe_depth(self) -> Radius {
+  claim 272 <= result <= 1500
+  claim F64(result) * (20.0 + max(@angle, 0.0)) <= 30_000.001
+  claim F64(result + 1) * (20.0 + max(@angle, 0.0)) >= 29_999.999
+
+  (1500.0 / (1.0 + max(@angle, 0.0) / 20.0)).to_int(0, max_radius) else never
+}
 
 // Returns the edge with its tip at a distance from the axis. It can't cut past the axis.
 fn place_edge(first_ring: Size, setbacks: [Radius], tip: Int) -> Edge {
@@ -91,6 +100,7 @@ fn place_edge(first_ring: Size, setbacks: [Radius], tip: Int) -> Edge {
 
   claim result.first_ring == first_ring and result.radii.size == setbacks.size
   claim every radius in result.radii { radius >= tip }
+  claim every at, radius in result.radii { radius == (tip + setbacks[at]).clamp(0, max_radius) }
 
   Edge { first_ring, radii: setbacks.map(setback => (tip + setback).clamp(0, max_radius)) }
 }
@@ -98,6 +108,14 @@ fn place_edge(first_ring: Size, setbacks: [Radius], tip: Int) -> Edge {
 // Returns how far the tip is from the axis when the edge rests on the highest of these rings.
 fn resting_height(rings: [Ring], setbacks: [Radius]) -> Radius {
   require rings.size == setbacks.size
+
+  claim every at, ring in rings {
+    every radius in ring.radii { radius <= result + setbacks[at] }
+  }
+
+  claim result == 0 or any at, ring in rings {
+    any radius in ring.radii { radius == result + setbacks[at] }
+  }
 
   var height: Radius = 0
   for at, ring in rings {
@@ -114,12 +132,22 @@ data Chip { depth: Radius, section: F64 } where 0.0 <= section <= 2e7
 fn chip_above(edge: Edge, rings: [Ring], ahead: [Sector]) -> Chip {
   require rings.size == edge.radii.size <= 200, 0 < ahead.size <= sectors
 
+  claim every at, inner in edge.radii {
+    every sector in ahead { rings[at].radii[sector] <= inner + result.depth }
+  }
+
+  claim result.depth == 0 or any at, inner in edge.radii {
+    any sector in ahead { rings[at].radii[sector] == inner + result.depth }
+  }
+
+  claim if result.depth > 0 { result.section >= 1e-5 } else { result.section == 0.0 }
+
   var depth: Radius = 0, cells = 0
   for at, inner in edge.radii {
-    invariant 0 <= cells <= at * sectors * max_radius
+    invariant 0 <= cells <= at * sectors * max_radius and (cells > 0) == (depth > 0)
 
     for done, sector in ahead {
-      invariant 0 <= cells <= (at * sectors + done) * max_radius
+      invariant 0 <= cells <= (at * sectors + done) * max_radius and (cells > 0) == (depth > 0)
 
       outer = rings[at].radii[sector]
       if outer <= inner { continue }
@@ -144,17 +172,39 @@ pub fn Chisel.plan(self, rings: [Ring], timber: Timber, ahead: [Sector]) -> Cut?
       and (cut.is_gouge or every radius in cut.edge.radii { radius >= @distance })
   }
 
+  spec aim = intended_tip(self, rings, timber)
+
+  claim (result is none) == (ride_height(self, rings) <= @distance)
+  claim if result is some(cut) {
+    lies_at(self, cut.edge, rings.size, if cut.is_gouge { aim - 2000 } else { aim })
+  }
+
+  claim if result is some(cut) {
+    cut.is_gouge == any sector in ahead { stands_above(self, rings, sector, aim + @safe_depth()) }
+  }
+
+  claim if result is some(cut) {
+    (cut.drag.cutting > 0.0) == any sector in ahead { stands_above(self, rings, sector, aim) }
+  }
+
   (first, end) = @span(rings.size)
   under = rings[first..end]
   setbacks = List.filled_by(under.size, at => @setback(first + at))
   rest = resting_height(under, setbacks)
+  prove every ring in first..end {
+    setbacks[ring - first] == curve(self, ring) and under[ring - first] == rings[ring]
+  }
+
+  prove every sector in 0..sectors { not stands_above(self, rings, sector, rest) }
+  prove rest == 0 or any sector in 0..sectors { stands_above(self, rings, sector, rest - 1) }
+  prove rest == ride_height(self, rings)
   room = rest - @distance
   if room <= 0 { return none }
 
   bite = @bite(timber)
   tip = rest - min(bite, room)
   intended = chip_above(place_edge(first, setbacks, tip), under, ahead)
-  is_gouge = F64(intended.depth) > @safe_depth()
+  is_gouge = intended.depth > @safe_depth()
   edge = place_edge(first, setbacks, if is_gouge { tip - gouge_depth } else { tip })
   chip = chip_above(edge, under, ahead)
 
@@ -178,7 +228,10 @@ fn Chisel.drag(
   pressed: Share,
   arm: F64,
 ) -> Drag {
-  proved require 0.0 <= arm <= 1.0
+  proved require 9e-7 <= arm <= 1.0
+
+  claim if chip.section >= 1e-5 { result.cutting > 0.0 }
+  claim if chip.section == 0.0 { result.cutting == 0.0 }
 
   // A steep edge scrapes, which takes up to twice the force of slicing.
   cutting_force = chip.section * timber.hardness * (1.0 + steepness.powi(2))

@@ -1,0 +1,77 @@
+// The terms in which claims say where the chisel cuts. None of this runs.
+
+part of chisel
+
+// Whether the middle of a ring lies between the blade's corners.
+pub spec fn is_under(chisel: Chisel, ring: Int) -> Bool {
+  -chisel.blade.width <= 2 * (1000 * ring + 500 - chisel.along) < chisel.blade.width
+}
+
+// How far the edge stands back from its tip at a ring, to the nearest micrometer.
+pub spec fn curve(chisel: Chisel, ring: Int) -> Int {
+  opaque
+
+  twice_offset = 2 * (1000 * ring + 500 - chisel.along)
+  width_squared = chisel.blade.width * chisel.blade.width
+  (chisel.blade.sweep * (twice_offset * twice_offset) + width_squared / 2) / width_squared
+}
+
+// Whether a sector has wood that stands above the edge, with its tip this far from the axis.
+pub spec fn stands_above(chisel: Chisel, rings: [Ring], sector: Sector, tip: Int) -> Bool {
+  any ring in 0..rings.size {
+    is_under(chisel, ring) and rings[ring].radii[sector] > tip + curve(chisel, ring)
+  }
+}
+
+// How close the tip can come to the axis before the edge meets any wood.
+pub spec fn ride_height(chisel: Chisel, rings: [Ring]) -> Int {
+  opaque
+
+  claim result >= 0
+  claim every sector in 0..sectors { not stands_above(chisel, rings, sector, result) }
+  claim result == 0 or any sector in 0..sectors { stands_above(chisel, rings, sector, result - 1) }
+
+  var height = 0
+  for ring in 0..rings.size {
+    invariant height >= 0
+    invariant every done in 0..ring {
+      if is_under(chisel, done) {
+        every sector in 0..sectors { rings[done].radii[sector] <= height + curve(chisel, done) }
+      }
+    }
+
+    invariant height == 0
+      or any sector in 0..sectors { stands_above(chisel, rings, sector, height - 1) }
+
+    if is_under(chisel, ring) {
+      height = max(height, (rings[ring].radii.max() else 0) - curve(chisel, ring))
+    }
+  }
+
+  height
+}
+
+// Where the learner's cut puts the tip: one bite into the wood, but no closer than it's held.
+pub spec fn intended_tip(chisel: Chisel, rings: [Ring], timber: Timber) -> Int {
+  max(ride_height(chisel, rings) - chisel.bite(timber), chisel.distance)
+}
+
+// Whether an edge is the part of this chisel's that's over the leg, with its tip at a distance.
+pub spec fn lies_at(chisel: Chisel, edge: Edge, ring_count: Int, tip: Int) -> Bool {
+  every ring in 0..ring_count {
+    at = ring - edge.first_ring
+    if 0 <= at < edge.radii.size {
+      is_under(chisel, ring)
+        and edge.radii[at] == min(max(tip + curve(chisel, ring), 0), max_radius)
+    } else {
+      not is_under(chisel, ring)
+    }
+  }
+}
+
+// Whether a bite is, to the nearest micrometer, the depth of the shaving that takes four times the
+// pressure to slice, scaled by how keen the edge is at its angle.
+spec fn is_bite(depth: Size, chisel: Chisel, keenness: Share, timber: Timber) -> Bool {
+  exact = 4e6 * chisel.pressure * keenness / timber.hardness / F64(chisel.blade.width)
+  (F64(depth) - exact).abs() <= 0.501
+}
