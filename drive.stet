@@ -3,6 +3,8 @@
 // The cord runs from the pedal, around the leg, and up to the pole. It neither slips nor stretches,
 // so all of them move as one, and everything here is measured along the cord, in SI units.
 
+part proofs/drive
+
 import ./timber { Inertia }
 
 // How many steps make a second.
@@ -98,20 +100,14 @@ pub fn Rig.motion(self, cord: Cord, pedal_force: Newtons, spindle: Spindle, drag
     result.turn == 0 and result.cord == Cord { pulled: cord.pulled }
   }
 
-  mass = @moving_mass + spindle.inertia / spindle.radius.powi(2)
-  pull = pedal_force * @leverage - @spring_pull(cord)
-  forward_drag = (drag.cutting + drag.rubbing) / spindle.radius
-  backward_drag = drag.rubbing / spindle.radius
+  mass = @mass(spindle)
+  pull = @net_pull(cord, pedal_force)
+  forward_drag = drag.forward(spindle)
+  backward_drag = drag.backward(spindle)
 
-  // Drag and damping can stop the wood, but however large they are, they mustn't throw it back.
-  free_momentum = mass * cord.speed + pull * step_seconds
-  momentum = if free_momentum > 0.0 {
-    max(free_momentum - forward_drag * step_seconds, 0.0)
-  } else {
-    min(free_momentum + backward_drag * step_seconds, 0.0)
-  }
-
-  speed = momentum / (mass + @damping * step_seconds)
+  free_momentum = pulled_on(mass, cord, pull)
+  momentum = resisted(free_momentum, forward_drag, backward_drag)
+  speed = @damped_speed(momentum, mass)
   moved = @advance(cord, speed)
 
   is_resting = if free_momentum > 0.0 { cord.pulled == @stroke } else { cord.pulled == 0.0 }
@@ -126,10 +122,68 @@ pub fn Rig.motion(self, cord: Cord, pedal_force: Newtons, spindle: Spindle, drag
   }
 }
 
-// Moves the cord for one step. The pedal stops dead at each end of its travel.
-fn Rig.advance(self, cord: Cord, speed: F64) -> Cord {
-  proved require -1e30 <= speed <= 1e30
+// These ranges follow from those of the rig, the cord, the spindle and the drag.
+type Mass = F64 where 0.1 <= it <= 1e24
+type Force = F64 where -1e16 <= it <= 1e16
+type Momentum = F64 where -1e29 <= it <= 1e29
+type Speed = F64 where -1e31 <= it <= 1e31
 
+fn Rig.mass(self, spindle: Spindle) -> Mass {
+  claim never panics
+
+  @moving_mass + spindle.inertia / spindle.radius.powi(2)
+}
+
+// Returns how much harder the foot pulls on the cord than the pole does.
+pub fn Rig.net_pull(self, cord: Cord, pedal_force: Newtons) -> Force {
+  claim never panics
+
+  pedal_force * @leverage - @spring_pull(cord)
+}
+
+// Returns the pull that it takes to turn the wood forward against this drag.
+pub fn Drag.forward(self, spindle: Spindle) -> Force {
+  claim result >= 0.0
+
+  (@cutting + @rubbing) / spindle.radius
+}
+
+// Returns the pull that it takes to turn the wood back against this drag.
+pub fn Drag.backward(self, spindle: Spindle) -> Force {
+  claim result >= 0.0
+
+  @rubbing / spindle.radius
+}
+
+// Returns the momentum after a step of this pull, with nothing to resist it.
+fn pulled_on(mass: Mass, cord: Cord, pull: Force) -> Momentum {
+  claim never panics
+
+  mass * cord.speed + pull * step_seconds
+}
+
+// Drag and damping can stop the wood, but however large they are, they mustn't throw it back.
+fn resisted(momentum: Momentum, forward_drag: Force, backward_drag: Force) -> Momentum {
+  proved require forward_drag >= 0.0 and backward_drag >= 0.0
+
+  claim if momentum > 0.0 { 0.0 <= result <= momentum } else { momentum <= result <= 0.0 }
+  claim if forward_drag == 0.0 and backward_drag == 0.0 { result == momentum }
+
+  if momentum > 0.0 {
+    max(momentum - forward_drag * step_seconds, 0.0)
+  } else {
+    min(momentum + backward_drag * step_seconds, 0.0)
+  }
+}
+
+fn Rig.damped_speed(self, momentum: Momentum, mass: Mass) -> Speed {
+  claim never panics
+
+  momentum / (mass + @damping * step_seconds)
+}
+
+// Moves the cord for one step. The pedal stops dead at each end of its travel.
+fn Rig.advance(self, cord: Cord, speed: Speed) -> Cord {
   claim result.pulled <= @stroke
 
   unstopped = cord.pulled + speed * step_seconds
@@ -154,11 +208,4 @@ fn microdegrees(radians: F64) -> Turn {
   proved require -21_000.0 <= radians <= 21_000.0
 
   (radians.to_degrees() * 1e6).round().to_int(-max_turn, max_turn) else never
-}
-
-// The least cord that can turn the wood is enough to show in the pedal.
-pub proof fn pedal_follows_cord(rig: Rig, higher: Cord, lower: Cord) {
-  require higher.pulled <= rig.stroke, lower.pulled <= rig.stroke
-
-  claim if lower.pulled - higher.pulled >= 1e-12 { rig.pedal(lower) > rig.pedal(higher) }
 }

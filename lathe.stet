@@ -4,8 +4,10 @@
 // A panic would cost the learner their leg.
 must not panic
 
-import ./chisel { Chisel, Cut, is_under }
-import ./drive { Cord, Drag, Motion, Newtons, Rig, Spindle, Turn, pedal_follows_cord, unwinds }
+import ./chisel { Chisel, Cut, intended_tip, is_under, stands_above }
+import ./drive {
+  Cord, Drag, Motion, Newtons, Rig, Spindle, Turn, drag_only_slows, pedal_follows_cord, unwinds,
+}
 import ./drying { Drying }
 import ./leg {
   BadBlank, Edge, Leg, Ring, Sector, Shaving, Thickness, has_cell, holds, nothing_grew, sectors,
@@ -183,6 +185,19 @@ export fn Lathe.step(edit self, pedal_force: Newtons, chisel: Chisel) -> Report 
     == every ring in @leg.rings { holds(ring, @leg.breaking_thickness) }
   claim if old @leg.snapped_at is not none { identical(self, old self) and result.turn == 0 }
 
+  // **The activity is true.**
+  claim if result.activity is :clear | :rubbing | :stalled { result.shavings.is_empty() }
+  claim if result.activity is :cutting | :gouging { result.turn > 0 }
+  claim if result.activity is :stalled {
+    result.turn == 0 and @cord == Cord { pulled: old @cord.pulled }
+  }
+
+  claim if old @leg.snapped_at is none {
+    (result.activity is not :clear) == any sector in 0..sectors {
+      stands_above(chisel, old @leg.rings, sector, chisel.distance)
+    }
+  }
+
   // **No damage comes unannounced.**
   claim every shaving in result.shavings { is_under(chisel, shaving.ring) }
   claim if result.activity is not :gouging | :snapped {
@@ -203,7 +218,21 @@ export fn Lathe.step(edit self, pedal_force: Newtons, chisel: Chisel) -> Report 
   }
 
   motion = @rig.motion(@cord, pedal_force, spindle, cut.drag)
-  shavings = @shave(cut.edge, sectors_from(@angle, sectors_passed(@angle, motion.turn)))
+  proof drag_only_slows(@rig, @cord, pedal_force, spindle, cut.drag)
+  passed = sectors_from(@angle, sectors_passed(@angle, motion.turn))
+  prove passed.is_prefix_of(ahead)
+  shavings = @shave(cut.edge, passed)
+  prove every shaving in shavings {
+    stands_above(
+      chisel,
+      old @leg.rings,
+      shaving.sector,
+      intended_tip(chisel, old @leg.rings, @timber),
+    ) or cut.is_gouge
+  }
+
+  prove if not shavings.is_empty() { ahead.has(shavings[0].sector) }
+  prove if not shavings.is_empty() { motion.turn > 0 and (cut.is_gouge or cut.drag.cutting > 0.0) }
   @follow(motion)
 
   activity = if @leg.snapped_at is not none { Activity.snapped } else { activity_of(cut, motion) }

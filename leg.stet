@@ -128,6 +128,10 @@ pub fn Leg.shave(edit self, edge: Edge, passed: [Sector]) -> List<Shaving> {
       and shaving.inner < shaving.outer
   }
 
+  claim every shaving in result {
+    shaving.ring < @rings.size and shaving.outer <= (old @rings)[shaving.ring].radii[shaving.sector]
+  }
+
   claim if passed.is_empty() { @rings == old @rings }
 
   var shavings = List<Shaving>()
