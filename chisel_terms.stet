@@ -11,6 +11,8 @@ pub spec fn is_under(chisel: Chisel, ring: Int) -> Bool {
 pub spec fn curve(chisel: Chisel, ring: Int) -> Int {
   opaque
 
+  claim result >= 0
+
   twice_offset = 2 * (1000 * ring + 500 - chisel.along)
   width_squared = chisel.blade.width * chisel.blade.width
   (chisel.blade.sweep * (twice_offset * twice_offset) + width_squared / 2) / width_squared

@@ -4,7 +4,9 @@
 // A panic would cost the learner their leg.
 must not panic
 
-import ./chisel { Chisel, Cut, intended_tip, is_under, stands_above }
+part proofs/lathe
+
+import ./chisel { Chisel, Cut, curve, intended_tip, is_under, lies_at, stands_above }
 import ./drive {
   Cord, Drag, Motion, Newtons, Rig, Spindle, Turn, drag_only_slows, pedal_follows_cord, unwinds,
 }
@@ -140,6 +142,25 @@ spec fn passes_tool(sector: Int, angle: Int, turn: Int) -> Bool {
   angle < far_side <= angle + turn or far_side + 360_000_000 <= angle + turn
 }
 
+// Whether any part of a sector is at the tool during a turn from this angle.
+spec fn meets_tool(sector: Int, angle: Int, turn: Int) -> Bool {
+  passes_tool(sector, angle, max(turn, 0) + 5_000_000)
+}
+
+// Whether a turn brings the tool any wood that stands above its edge, with its tip at a distance.
+spec fn meets_wood(chisel: Chisel, rings: [Ring], angle: Int, turn: Int, tip: Int) -> Bool {
+  opaque
+
+  any sector in 0..sectors {
+    meets_tool(sector, angle, turn) and stands_above(chisel, rings, sector, tip)
+  }
+}
+
+spec fn Lathe.free_turn(self, pedal_force: Newtons) -> Int {
+  if @leg.snapped_at is not none { return 0 }
+  @rig.motion(@cord, pedal_force, @spindle(), Drag {}).turn
+}
+
 // Runs the lathe for one millisecond.
 export fn Lathe.step(edit self, pedal_force: Newtons, chisel: Chisel) -> Report {
   spec before = (old self).pose()
@@ -204,12 +225,56 @@ export fn Lathe.step(edit self, pedal_force: Newtons, chisel: Chisel) -> Report 
     every shaving in result.shavings { shaving.inner >= chisel.distance }
   }
 
+  claim every shaving in result.shavings { shaving.inner >= chisel.distance - 2000 }
+  claim if result.activity is :cutting {
+    every shaving in result.shavings { shaving.outer - shaving.inner <= chisel.safe_depth() }
+  }
+
+  // **The chisel cuts** all the wood that passes it down to its edge, which a gouge pulls 2 mm
+  // deeper.
+  spec wood = old @leg.rings
+  spec aim = intended_tip(chisel, wood, old @timber)
+
+  claim if result.activity is not :snapped {
+    tip = if result.activity is :gouging { aim - 2000 } else { aim }
+    every ring in 0..wood.size {
+      every sector in 0..sectors {
+        if is_under(chisel, ring) and passes_tool(sector, before.angle, result.turn) {
+          @leg.rings[ring].radii[sector] <= max(tip + curve(chisel, ring), 0)
+        }
+      }
+    }
+  }
+
+  claim every shaving in result.shavings {
+    edge = aim + curve(chisel, shaving.ring)
+    (shaving.inner == edge and result.activity is :cutting | :snapped)
+      or (shaving.inner == max(edge - 2000, 0) and result.activity is :gouging | :snapped)
+  }
+
+  // How far the wood would turn with no chisel on it.
+  spec reach = (old self).free_turn(pedal_force)
+
+  claim if result.activity is :cutting { meets_wood(chisel, wood, before.angle, reach, aim) }
+  claim if result.activity is :rubbing and result.turn > 0 {
+    not meets_wood(chisel, wood, before.angle, result.turn, aim)
+  }
+
+  // **A cut that's too deep gouges,** if the wood turns into it at all. No other cut does.
+  spec too_deep = aim + chisel.safe_depth()
+
+  claim if result.turn > 0 and meets_wood(chisel, wood, before.angle, result.turn, too_deep) {
+    result.activity is :gouging | :snapped
+  }
+
+  claim if result.activity is :gouging { meets_wood(chisel, wood, before.angle, reach, too_deep) }
+
   if @leg.snapped_at is not none {
     return Report { activity: :snapped, turn: 0, resistance: 0.0, shavings: [] }
   }
 
   // The chisel can only slow the wood, so it meets no sector that a free turn wouldn't bring.
-  spindle = Spindle { radius: @leg.rings[@cord_ring].mean_radius_meters(), inertia: @inertia }
+  spindle = @spindle()
   free = @rig.motion(@cord, pedal_force, spindle, Drag {})
   ahead = sectors_from(@angle, sectors_passed(@angle, free.turn) + 1)
   cut = chisel.plan(@leg.rings, @timber, ahead) else {
@@ -218,25 +283,32 @@ export fn Lathe.step(edit self, pedal_force: Newtons, chisel: Chisel) -> Report 
   }
 
   motion = @rig.motion(@cord, pedal_force, spindle, cut.drag)
-  proof drag_only_slows(@rig, @cord, pedal_force, spindle, cut.drag)
   passed = sectors_from(@angle, sectors_passed(@angle, motion.turn))
-  prove passed.is_prefix_of(ahead)
   shavings = @shave(cut.edge, passed)
-  prove every shaving in shavings {
-    stands_above(
-      chisel,
-      old @leg.rings,
-      shaving.sector,
-      intended_tip(chisel, old @leg.rings, @timber),
-    ) or cut.is_gouge
-  }
-
+  proof drag_only_slows(@rig, @cord, pedal_force, spindle, cut.drag)
+  proof finds_those_that_pass(@angle, motion.turn)
+  proof finds_wood_ahead(chisel, wood, @angle, motion.turn, free.turn, aim)
+  proof finds_wood_ahead(chisel, wood, @angle, motion.turn, free.turn, too_deep)
+  proof shavings_end_at_edge(chisel, wood, cut.edge, shavings, aim - 2000 * Int(cut.is_gouge))
+  prove reach == free.turn
+  prove passed.is_prefix_of(ahead)
+  prove every shaving in shavings { ahead.has(shaving.sector) }
   prove if not shavings.is_empty() { ahead.has(shavings[0].sector) }
   prove if not shavings.is_empty() { motion.turn > 0 and (cut.is_gouge or cut.drag.cutting > 0.0) }
+  prove cut.is_gouge
+    or every shaving in shavings { not stands_above(chisel, wood, shaving.sector, too_deep) }
+  prove cut.is_gouge
+    or every shaving in shavings { shaving.outer - shaving.inner <= chisel.safe_depth() }
   @follow(motion)
 
   activity = if @leg.snapped_at is not none { Activity.snapped } else { activity_of(cut, motion) }
   Report { activity, turn: motion.turn, resistance: motion.tool_torque / cut.arm, shavings }
+}
+
+fn Lathe.spindle(self) -> Spindle {
+  proved require @leg.snapped_at is none
+
+  Spindle { radius: @leg.rings[@cord_ring].mean_radius_meters(), inertia: @inertia }
 }
 
 fn Lathe.shave(edit self, edge: Edge, passed: [Sector]) -> List<Shaving> {
@@ -263,6 +335,10 @@ fn sectors_passed(angle: Angle, turn: Turn) -> Size {
 
 // Returns the sector at the tool and those that follow it, with none of them twice.
 fn sectors_from(angle: Angle, count: Size) -> List<Sector> {
+  claim every sector in 0..sectors {
+    result.has(sector) == ((sector - angle / sector_turn).floor_mod(sectors) < count)
+  }
+
   List.filled_by(min(count, sectors), offset => (angle / sector_turn + offset) % sectors)
 }
 

@@ -132,6 +132,14 @@ pub fn Leg.shave(edit self, edge: Edge, passed: [Sector]) -> List<Shaving> {
     shaving.ring < @rings.size and shaving.outer <= (old @rings)[shaving.ring].radii[shaving.sector]
   }
 
+  claim if @snapped_at is none {
+    every sector in passed {
+      every offset, radius in edge.radii {
+        @rings[edge.first_ring + offset].radii[sector] <= radius
+      }
+    }
+  }
+
   claim if passed.is_empty() { @rings == old @rings }
 
   var shavings = List<Shaving>()

@@ -1,0 +1,58 @@
+// Lemmas for the claims on `Lathe.step`.
+
+part of lathe
+
+proof fn finds_those_that_pass(angle: Angle, turn: Turn) {
+  claim every sector in 0..sectors {
+    sectors_from(angle, sectors_passed(angle, turn)).has(sector) == passes_tool(sector, angle, turn)
+  }
+
+  claim every sector in 0..sectors {
+    sectors_from(angle, sectors_passed(angle, turn) + 1).has(sector)
+      == meets_tool(sector, angle, turn)
+  }
+}
+
+// The sectors that a cut is planned for are those of a free turn, and include a shorter turn's.
+proof fn finds_wood_ahead(
+  chisel: Chisel,
+  rings: [Ring],
+  angle: Angle,
+  turn: Turn,
+  free_turn: Turn,
+  tip: Int,
+) {
+  require turn <= max(free_turn, 0)
+
+  spec ahead = sectors_from(angle, sectors_passed(angle, free_turn) + 1)
+
+  claim meets_wood(chisel, rings, angle, free_turn, tip)
+    == any sector in ahead { stands_above(chisel, rings, sector, tip) }
+  claim if meets_wood(chisel, rings, angle, turn, tip) {
+    meets_wood(chisel, rings, angle, free_turn, tip)
+  }
+
+  finds_those_that_pass(angle, free_turn)
+}
+
+proof fn shavings_end_at_edge(
+  chisel: Chisel,
+  rings: [Ring],
+  edge: Edge,
+  shavings: [Shaving],
+  tip: Int,
+) {
+  require lies_at(chisel, edge, rings.size, tip)
+  require every shaving in shavings {
+    edge.radii.get(shaving.ring - edge.first_ring) == shaving.inner
+      and shaving.ring < rings.size
+      and shaving.inner < shaving.outer <= rings[shaving.ring].radii[shaving.sector]
+  }
+
+  claim every shaving in shavings {
+    is_under(chisel, shaving.ring)
+      and shaving.inner == max(tip + curve(chisel, shaving.ring), 0)
+      and shaving.inner >= tip
+      and stands_above(chisel, rings, shaving.sector, tip)
+  }
+}
