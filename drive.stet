@@ -81,6 +81,25 @@ pub spec fn unwinds(turn: Turn, radius: F64, length: F64) -> Bool {
   (F64(turn) * 1.745_329_251_994_33e-8 * radius - length).abs() <= 1e-8
 }
 
+// Whether the foot is beating the pole, with room to go down and no return to stop first.
+pub spec fn is_treading(rig: Rig, cord: Cord, pedal_force: Newtons) -> Bool {
+  rig.net_pull(cord, pedal_force) > 0.000_001 and cord.pulled < rig.stroke and cord.speed >= 0.0
+}
+
+// Whether the pole is beating the foot, with room to go up and no stroke to stop first.
+pub spec fn is_returning(rig: Rig, cord: Cord, pedal_force: Newtons) -> Bool {
+  rig.net_pull(cord, pedal_force) < -0.000_001 and cord.pulled > 0.0 and cord.speed <= 0.0
+}
+
+// Whether a drag is as great as a pull, to a millionth of a newton.
+pub spec fn is_match_for(drag: Drag, spindle: Spindle, pull: F64) -> Bool {
+  if pull > 0.0 {
+    pull <= drag.forward(spindle) + 1e-6
+  } else {
+    0.0 < -pull <= drag.backward(spindle) + 1e-6
+  }
+}
+
 pub fn Rig.motion(self, cord: Cord, pedal_force: Newtons, spindle: Spindle, drag: Drag) -> Motion {
   require cord.pulled <= @stroke
 
@@ -100,6 +119,26 @@ pub fn Rig.motion(self, cord: Cord, pedal_force: Newtons, spindle: Spindle, drag
     result.turn == 0 and result.cord == Cord { pulled: cord.pulled }
   }
 
+  // It stalls only if the drag is a match for the pull. If not, the foot or the pole moves it.
+  claim if result.is_stalled { is_match_for(drag, spindle, @net_pull(cord, pedal_force)) }
+  claim if is_treading(self, cord, pedal_force) {
+    result.is_stalled or result.cord.speed > 0.0 or result.cord.pulled == @stroke
+  }
+
+  claim if is_returning(self, cord, pedal_force) {
+    result.is_stalled or result.cord.speed < 0.0 or result.cord.pulled == 0.0
+  }
+
+  claim if is_treading(self, cord, pedal_force)
+      and cord.speed == 0.0
+      and @net_pull(cord, pedal_force) <= drag.forward(spindle) {
+    result.is_stalled
+  }
+
+  claim if result.cord.speed != 0.0 {
+    result.cord.pulled == cord.pulled + result.cord.speed * 0.001
+  }
+
   mass = @mass(spindle)
   pull = @net_pull(cord, pedal_force)
   forward_drag = drag.forward(spindle)
@@ -107,12 +146,16 @@ pub fn Rig.motion(self, cord: Cord, pedal_force: Newtons, spindle: Spindle, drag
 
   free_momentum = pulled_on(mass, cord, pull)
   momentum = resisted(free_momentum, forward_drag, backward_drag)
+  proof unheld_pull_moves(pull, forward_drag, backward_drag, free_momentum)
+  prove if is_treading(self, cord, pedal_force) { free_momentum > 0.0 }
+  prove if is_returning(self, cord, pedal_force) { free_momentum < 0.0 }
+  proof held_pull_stays(pull, forward_drag, backward_drag, free_momentum)
   speed = @damped_speed(momentum, mass)
   moved = @advance(cord, speed)
 
   is_resting = if free_momentum > 0.0 { cord.pulled == @stroke } else { cord.pulled == 0.0 }
   met_drag = (free_momentum - momentum).abs() / step_seconds
-  is_held = not is_resting and (0.0 < pull <= forward_drag or 0.0 < -pull <= backward_drag)
+  is_held = not is_resting and (can_hold(forward_drag, pull) or can_hold(backward_drag, -pull))
 
   Motion {
     cord: moved,
@@ -137,6 +180,7 @@ fn Rig.mass(self, spindle: Spindle) -> Mass {
 // Returns how much harder the foot pulls on the cord than the pole does.
 pub fn Rig.net_pull(self, cord: Cord, pedal_force: Newtons) -> Force {
   claim never panics
+  claim -200_000.0 <= result <= 200_000.0
 
   pedal_force * @leverage - @spring_pull(cord)
 }
@@ -155,9 +199,14 @@ pub fn Drag.backward(self, spindle: Spindle) -> Force {
   @rubbing / spindle.radius
 }
 
+// A pull that beats the drag by a hair is lost in rounding, so that counts as held too.
+fn can_hold(drag: Force, pull: Force) -> Bool { 0.0 < pull <= drag + 1e-6 }
+
 // Returns the momentum after a step of this pull, with nothing to resist it.
 fn pulled_on(mass: Mass, cord: Cord, pull: Force) -> Momentum {
   claim never panics
+  claim if cord.speed >= 0.0 { result >= pull * step_seconds }
+  claim if cord.speed <= 0.0 { result <= pull * step_seconds }
 
   mass * cord.speed + pull * step_seconds
 }
@@ -178,6 +227,9 @@ fn resisted(momentum: Momentum, forward_drag: Force, backward_drag: Force) -> Mo
 
 fn Rig.damped_speed(self, momentum: Momentum, mass: Mass) -> Speed {
   claim never panics
+  claim if momentum >= 1e-10 { result > 0.0 }
+  claim if momentum == 0.0 { result == 0.0 }
+  claim if momentum <= -1e-10 { result < 0.0 }
 
   momentum / (mass + @damping * step_seconds)
 }

@@ -42,6 +42,14 @@ test "a cut stalls the wood only if it needs more than the cord's pull" {
   expect held.tool_torque.is_near(3.75, 1e-9) and moved.tool_torque.is_near(3.7, 1e-9)
 }
 
+test "wood that a cut holds by a hair is reported as stalled" {
+  for force in 101..1000 {
+    pull = F64(force) / 2.0 - 50.0
+    motion = run(Rig.typical(), Cord {}, 1, F64(force), Drag { cutting: pull / 40.0 })
+    expect motion.is_stalled == (motion.cord.speed == 0.0)
+  }
+}
+
 test "spinning wood runs a little way into a cut that stalls it" {
   motion = run(Rig.typical(), Cord { pulled: 0.1, speed: 2.0 }, 100, 400.0, Drag { cutting: 20.0 })
   expect motion.is_stalled and 0.103 < motion.cord.pulled < 0.11

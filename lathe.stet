@@ -8,7 +8,8 @@ part proofs/lathe
 
 import ./chisel { Chisel, Cut, curve, intended_tip, is_under, lies_at, stands_above }
 import ./drive {
-  Cord, Drag, Motion, Newtons, Rig, Spindle, Turn, drag_only_slows, pedal_follows_cord, unwinds,
+  Cord, Drag, Motion, Newtons, Rig, Spindle, Turn, drag_only_slows, is_match_for, is_returning,
+  is_treading, pedal_follows_cord, unwinds,
 }
 import ./drying { Drying }
 import ./leg {
@@ -156,9 +157,14 @@ spec fn meets_wood(chisel: Chisel, rings: [Ring], angle: Int, turn: Int, tip: In
   }
 }
 
-spec fn Lathe.free_turn(self, pedal_force: Newtons) -> Int {
+spec fn Lathe.free_turn(self, pedal_force: Newtons) -> Turn {
   if @leg.snapped_at is not none { return 0 }
   @rig.motion(@cord, pedal_force, @spindle(), Drag {}).turn
+}
+
+spec fn Lathe.planned_cut(self, pedal_force: Newtons, chisel: Chisel) -> Cut? {
+  ahead = sectors_from(@angle, sectors_passed(@angle, @free_turn(pedal_force)) + 1)
+  chisel.plan(@leg.rings, @timber, ahead)
 }
 
 // Runs the lathe for one millisecond.
@@ -268,6 +274,27 @@ export fn Lathe.step(edit self, pedal_force: Newtons, chisel: Chisel) -> Report 
   }
 
   claim if result.activity is :gouging { meets_wood(chisel, wood, before.angle, reach, too_deep) }
+
+  // **Otherwise it stalls.** Only a stall keeps the foot or the pole from moving the wood, and it
+  // takes a cut whose drag is a match for them.
+  claim if result.activity is not :stalled | :snapped
+      and is_treading(@rig, old @cord, pedal_force) {
+    @cord.speed > 0.0 or @cord.pulled == @rig.stroke
+  }
+
+  claim if result.activity is not :stalled | :snapped
+      and is_returning(@rig, old @cord, pedal_force) {
+    @cord.speed < 0.0 or @cord.pulled == 0.0
+  }
+
+  claim if result.activity is not :snapped and @cord.speed != 0.0 {
+    @cord.pulled == old @cord.pulled + @cord.speed * 0.001
+  }
+
+  claim if result.activity is :stalled {
+    (old self).planned_cut(pedal_force, chisel) is some(planned)
+      and is_match_for(planned.drag, (old self).spindle(), @rig.net_pull(old @cord, pedal_force))
+  }
 
   if @leg.snapped_at is not none {
     return Report { activity: :snapped, turn: 0, resistance: 0.0, shavings: [] }

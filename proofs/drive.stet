@@ -1,4 +1,4 @@
-// Lemmas that compare two positions of the cord, or two motions.
+// Lemmas about rounding, for the claims on `Rig.motion` and `Lathe.step`.
 
 part of drive
 
@@ -74,4 +74,35 @@ proof fn more_cord_turns_further(spindle: Spindle, less: F64, more: F64) {
   prove near.to_degrees() <= far.to_degrees()
   prove near.to_degrees() * 1e6 <= far.to_degrees() * 1e6
   prove (near.to_degrees() * 1e6).round() <= (far.to_degrees() * 1e6).round()
+}
+
+// A pull that the drag can't hold leaves more momentum than rounding could lose.
+proof fn unheld_pull_moves(pull: Force, forward: Force, backward: Force, momentum: Momentum) {
+  require -200_000.0 <= pull <= 200_000.0, forward >= 0.0, backward >= 0.0
+
+  claim if pull > forward + 1e-6 and momentum >= pull * step_seconds {
+    resisted(momentum, forward, backward) >= 1e-10
+  } by {
+    prove forward <= 200_000.0
+    prove pull * step_seconds - forward * step_seconds >= 1e-10
+    prove momentum - forward * step_seconds >= pull * step_seconds - forward * step_seconds
+  }
+
+  claim if -pull > backward + 1e-6 and momentum <= pull * step_seconds {
+    resisted(momentum, forward, backward) <= -1e-10
+  } by {
+    prove backward <= 200_000.0
+    prove pull * step_seconds + backward * step_seconds <= -1e-10
+    prove momentum + backward * step_seconds <= pull * step_seconds + backward * step_seconds
+  }
+}
+
+proof fn held_pull_stays(pull: Force, forward: Force, backward: Force, momentum: Momentum) {
+  require forward >= 0.0, backward >= 0.0
+
+  claim if pull <= forward and 0.0 < momentum <= pull * step_seconds {
+    resisted(momentum, forward, backward) == 0.0
+  } by {
+    prove pull * step_seconds <= forward * step_seconds
+  }
 }
