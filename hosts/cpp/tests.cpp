@@ -171,6 +171,52 @@ void bad_controls_are_refused_and_the_leg_is_kept() {
   CHECK(lathe.step(400, light_cut).activity == Activity::cutting);
 }
 
+// Takes a step through lathe.h alone, and checks that `check_controls` foretold how it would end.
+bool is_accepted_without_the_wrapper(double pedal_force, const Chisel &chisel) {
+  const Blank wood = cylinder(40, 25'000);
+  const lathe_Blank blank{{wood.rings.data(), wood.rings.size()}, wood.timber, 10'000, 0};
+  const Rig rig = lathe_Rig_typical();
+  lathe_Heap heap{};
+  lathe_LatheOrBadBlank mounted;
+  CHECK(lathe_try_Lathe_new(&heap, &blank, &rig, &mounted) == lathe_RETURNED);
+  CHECK(mounted.kind == lathe_LatheOrBadBlank_ok);
+
+  const lathe_TryStatus foretold = lathe_try_check_controls(nullptr, pedal_force, &chisel);
+  lathe_Report report;
+  CHECK(lathe_try_Lathe_step(&heap, &mounted.ok, pedal_force, &chisel, &report) == foretold);
+  if (foretold != lathe_RETURNED) {
+    Pose pose;
+    CHECK(foretold == lathe_PANICKED);
+    CHECK(lathe_try_Lathe_pose(&heap, &mounted.ok, &pose) == lathe_HEAP_LOST);
+    return false;
+  }
+
+  CHECK(lathe_TRY(&heap, lathe_drop_Report(&report)) == lathe_RETURNED);
+  CHECK(lathe_TRY(&heap, lathe_drop_Lathe(&mounted.ok)) == lathe_RETURNED);
+  return true;
+}
+
+void check_controls_refuses_just_what_would_lose_the_lathe() {
+  const auto accepts = [](auto field, auto value) {
+    Chisel chisel = light_cut;
+    chisel.*field = value;
+    return is_accepted_without_the_wrapper(400, chisel);
+  };
+
+  for (const double x : {-90.01, -90.0, -0.01, 0.0, 90.0, 90.01, 1e4, 10'000.01, std::nan("")}) {
+    CHECK(is_accepted_without_the_wrapper(x, light_cut) == (0 <= x && x <= 10'000));
+    CHECK(accepts(&Chisel::pressure, x) == (0 <= x && x <= 10'000));
+    CHECK(accepts(&Chisel::angle, x) == (-90 <= x && x <= 90));
+  }
+
+  for (const int n : {INT32_MIN, -1, 0, 999, 1000, 200'000, 200'001, 1'000'000, 1'000'001}) {
+    CHECK(accepts(&Chisel::along, n));
+    CHECK(accepts(&Chisel::distance, n) == (0 <= n && n <= 1'000'000));
+    CHECK(accepts(&Chisel::blade, Blade{n, 0}) == (1000 <= n && n <= 200'000));
+    CHECK(accepts(&Chisel::blade, Blade{10'000, n}) == (0 <= n && n <= 200'000));
+  }
+}
+
 // Ten meters of wood under the widest blade, driven as hard as the ranges allow.
 void the_extremes_run(std::int64_t radius) {
   Blank blank = cylinder(10'000, radius, 1'000);
@@ -198,6 +244,7 @@ int main() {
   the_preview_is_oval_and_leaves_the_leg_green();
   bad_blanks_and_rigs_are_refused();
   bad_controls_are_refused_and_the_leg_is_kept();
+  check_controls_refuses_just_what_would_lose_the_lathe();
   the_extremes_run(600);
   the_extremes_run(lathe_max_radius);
   std::puts("The C++ tests passed.");
