@@ -32,6 +32,10 @@ test depth_of_cut {
   0.0, 500.0, 0       => (0, false)
   -20.0, 500.0, 0     => (0, false)
 
+  // Past 45° it bites less again.
+  75.0, 36.0, 0       => (300, false)
+  90.0, 500.0, 0      => (0, false)
+
   // However hard it's pushed, the edge stops where it's held.
   15.0, 500.0, 24_900 => (100, false)
 
@@ -57,10 +61,27 @@ test "harder wood takes more force for the same shaving" {
   expect (cut.drag.cutting / cut.arm).is_near(force, 0.001)
 }
 
+test "the drag grows with the leg's radius, and as the edge gets steeper" {
+  radius = each(4000, 25_000, 90_000)
+  (angle, scraping) = each((30.0, 1.25), (45.0, 1.5), (60.0, 1.75))
+  pressure = each(5.0, 20.0)
+  cut = cut_by(Chisel { ..flat, angle, pressure }, cylinder(40, radius), [0])
+  section = 20.0 * F64(radius - cut.edge.radii[0]) / 1000.0
+  expect cut.arm == F64(radius) / 1e6 and section > 0.0
+  expect cut.drag.cutting.is_near(section * 12.0 * scraping * cut.arm, 1e-9)
+  expect cut.drag.rubbing.is_near(0.3 * pressure * cut.arm, 1e-9)
+}
+
 test "harder wood gives a thinner shaving for the same pressure" {
   (hardness, depth) = each((6.0, 600), (36.0, 100), (1000.0, 4))
   cut = cut_in_cylinder(flat, Timber { density: 850.0, hardness })
   expect cut.edge.radii == List.filled(20, 25_000 - depth)
+}
+
+test "a wider blade gives a thinner shaving for the same pressure" {
+  (width, depth) = each((10_000, 600), (40_000, 150), (200_000, 30))
+  cut = cut_in_cylinder(Chisel { ..flat, blade: Blade { width, sweep: 0 } })
+  expect cut.edge.radii[0] == 25_000 - depth
 }
 
 test "a curved blade is deepest in the middle" {

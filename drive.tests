@@ -1,3 +1,5 @@
+import random
+
 const billet = Spindle { radius: 0.025, inertia: 0.0003 }
 
 // Takes several steps, and returns the last one's motion with the turn of them all.
@@ -79,5 +81,56 @@ test "on any rig, the wood turns the way that the pedal moves" (rig: Rig, forces
       1e-8,
     )
     cord = motion.cord
+  }
+}
+
+// A plain model of the drive. It's in torques and radians, where the library works along the cord.
+data Flywheel { angle: F64 = 0.0, spin: F64 = 0.0, tool_torque: F64 = 0.0 }
+
+fn Flywheel.step(edit self, rig: Rig, force: Newtons, spindle: Spindle, drag: Drag) {
+  radius = spindle.radius
+  inertia = spindle.inertia + rig.moving_mass * radius * radius
+  torque = (force * rig.leverage - rig.spring_preload - rig.spring_rate * @angle * radius) * radius
+
+  // The tool gives the torque that would stop the wood in this step, if it can.
+  stopping_torque = torque + inertia * @spin * 1000.0
+  resisting = stopping_torque.clamp(-drag.rubbing, drag.cutting + drag.rubbing)
+  @spin = (stopping_torque - resisting) / (inertia * 1000.0 + rig.damping * radius * radius)
+
+  end = rig.stroke / radius
+  @tool_torque = if @angle == (if stopping_torque > 0.0 { end } else { 0.0 }) {
+    0.0
+  } else {
+    resisting.abs()
+  }
+
+  @angle += @spin / 1000.0
+  if @angle < 0.0 or @angle > end { @spin = 0.0 }
+  @angle = @angle.clamp(0.0, end)
+}
+
+test "other rigs and legs move as a plain model does" (seed: u32) {
+  var rng = random.new(seed)
+  rig = Rig {
+    stroke: 0.05 + 0.5 * rng.float(),
+    leverage: 0.2 + 2.0 * rng.float(),
+    spring_preload: 200.0 * rng.float(),
+    spring_rate: 1000.0 * rng.float(),
+    moving_mass: 0.1 + 5.0 * rng.float(),
+    damping: 200.0 * rng.float(),
+  }
+
+  spindle = Spindle { radius: 0.005 + 0.1 * rng.float(), inertia: 0.002 * rng.float() }
+  var cord = Cord {}, model = Flywheel {}
+  for stroke in 0..6 {
+    force = if stroke % 2 == 0 { 1000.0 * rng.float() } else { 0.0 }
+    drag = Drag { cutting: 10.0 * rng.float(), rubbing: 3.0 * rng.float() }
+    for _ in 0..200 {
+      motion = rig.motion(cord, force, spindle, drag)
+      model.step(rig, force, spindle, drag)
+      cord = motion.cord
+      expect cord.pulled.is_near(model.angle * spindle.radius, 1e-9)
+      expect motion.tool_torque.is_near(model.tool_torque, 1e-6)
+    }
   }
 }

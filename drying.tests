@@ -14,6 +14,15 @@ test "a section loses as much area as the two shrinkages say" (drying: Drying) {
   expect share.is_near((1.0 - drying.radial) * (1.0 - drying.tangential), 2e-5)
 }
 
+test "swelling the dried oval again gives back the circle" (drying: Drying) {
+  for sector, radius in drying.apply(cylinder(1, 1_000_000))[0].radii {
+    from_bark = F64(5 * (sector - drying.bark_sector)).to_radians()
+    across = F64(radius) * from_bark.cos() / (1.0 - drying.radial)
+    along = F64(radius) * from_bark.sin() / (1.0 - drying.tangential)
+    expect across.hypot(along).is_near(1e6, 1.001)
+  }
+}
+
 test "wood that doesn't shrink keeps its shape" (ring: Ring, bark_sector: Sector) {
   expect Drying { radial: 0.0, tangential: 0.0, bark_sector }.apply([ring]) == [ring]
 }

@@ -116,6 +116,13 @@ test "a cord on thinner wood gives more turns" {
   expect lathe.run(500, 400.0, lifted).sum(report => report.turn) / 1_000_000 == 2062
 }
 
+test "a cord on a rough ring winds at its mean radius" {
+  var rings = cylinder(3, 24_900)
+  rings[0].radii[each(0, 17, 71)] += 7200
+  var lathe = mount(rings)
+  expect lathe.run(500, 400.0, lifted).sum(report => report.turn) / 1000 == 1_031_324
+}
+
 test "the leg's inertia starts as a cylinder's, and falls as it's cut" {
   timber = Timber { density: each(400.0, 850.0, 1200.0, 10_000.0), hardness: 12.0 }
   var lathe = mount(cylinder(20, 25_000), timber: timber)
