@@ -291,9 +291,19 @@ export fn Lathe.step(edit self, pedal_force: Newtons, chisel: Chisel) -> Report 
     @cord.pulled == old @cord.pulled + @cord.speed * 0.001
   }
 
+  spec planned = (old self).planned_cut(pedal_force, chisel)
+  spec pull = (old @rig).net_pull(old @cord, pedal_force)
+
   claim if result.activity is :stalled {
-    (old self).planned_cut(pedal_force, chisel) is some(planned)
-      and is_match_for(planned.drag, (old self).spindle(), @rig.net_pull(old @cord, pedal_force))
+    planned is some(heavy) and is_match_for(heavy.drag, (old self).spindle(), pull)
+  }
+
+  claim if old @leg.snapped_at is none
+      and old @cord.speed == 0.0
+      and is_treading(@rig, old @cord, pedal_force) {
+    if planned is some(heavy) and pull <= heavy.drag.forward((old self).spindle()) {
+      result.activity is :stalled
+    }
   }
 
   if @leg.snapped_at is not none {
