@@ -73,16 +73,8 @@ pub fn Ring.mean_radius_meters(self) -> F64 {
   claim result <= 1.001
   claim if holds(self, 1000) { result >= 0.000_499 }
 
-  prove if holds(self, 1000) { @radii.sum() >= 36_000 } by { opposites_add_up(self, half_turn) }
+  prove if holds(self, 1000) { @radii.sum() >= 36_000 }
   F64(@radii.sum()) / F64(sectors) / 1e6
-}
-
-proof fn opposites_add_up(ring: Ring, count: Int) {
-  require holds(ring, 1000), 0 <= count <= half_turn
-
-  claim ring.radii[..count].sum() + ring.radii[half_turn..half_turn + count].sum() >= 1000 * count
-
-  if count > 0 { opposites_add_up(ring, count - 1) }
 }
 
 fn Ring.is_thinner_than(self, thickness: Thickness) -> Bool {

@@ -21,10 +21,6 @@ pub proof fn drag_only_slows(rig: Rig, cord: Cord, force: Newtons, spindle: Spin
   slow = resisted(momentum, drag.forward(spindle), drag.backward(spindle))
   fast = resisted(momentum, Drag {}.forward(spindle), Drag {}.backward(spindle))
   prove Drag {}.forward(spindle) == 0.0 and Drag {}.backward(spindle) == 0.0
-  prove rig.motion(cord, force, spindle, drag).turn
-    == turn_at(rig, cord, spindle, rig.damped_speed(slow, mass))
-  prove rig.motion(cord, force, spindle, Drag {}).turn
-    == turn_at(rig, cord, spindle, rig.damped_speed(fast, mass))
   more_momentum_is_faster(rig, mass, slow, fast)
   faster_turns_further(
     rig,
@@ -84,8 +80,6 @@ proof fn unheld_pull_moves(pull: Force, forward: Force, backward: Force, momentu
     resisted(momentum, forward, backward) >= 1e-10
   } by {
     prove forward <= 200_000.0
-    prove pull * step_seconds - forward * step_seconds >= 1e-10
-    prove momentum - forward * step_seconds >= pull * step_seconds - forward * step_seconds
   }
 
   claim if -pull > backward + 1e-6 and momentum <= pull * step_seconds {
@@ -102,7 +96,5 @@ proof fn held_pull_stays(pull: Force, forward: Force, backward: Force, momentum:
 
   claim if pull <= forward and 0.0 < momentum <= pull * step_seconds {
     resisted(momentum, forward, backward) == 0.0
-  } by {
-    prove pull * step_seconds <= forward * step_seconds
   }
 }

@@ -31,8 +31,6 @@ proof fn finds_wood_ahead(
   claim if meets_wood(chisel, rings, angle, turn, tip) {
     meets_wood(chisel, rings, angle, free_turn, tip)
   }
-
-  finds_those_that_pass(angle, free_turn)
 }
 
 proof fn shavings_end_at_edge(
