@@ -203,10 +203,13 @@ pub fn Chisel.plan(self, rings: [Ring], timber: Timber, ahead: [Sector]) -> Cut?
 
   bite = @bite(timber)
   tip = rest - min(bite, room)
-  intended = chip_above(place_edge(first, setbacks, tip), under, ahead)
-  is_gouge = intended.depth > @safe_depth()
-  edge = place_edge(first, setbacks, if is_gouge { tip - gouge_depth } else { tip })
-  chip = chip_above(edge, under, ahead)
+  var edge = place_edge(first, setbacks, tip)
+  var chip = chip_above(edge, under, ahead)
+  is_gouge = chip.depth > @safe_depth()
+  if is_gouge {
+    edge = place_edge(first, setbacks, tip - gouge_depth)
+    chip = chip_above(edge, under, ahead)
+  }
 
   // If the learner stops the edge short of its bite, their hand takes the rest of the pressure.
   pressed = if room < bite { fraction(room, bite) } else { 1.0 }
