@@ -8,21 +8,25 @@
 - **The spec has no figures.** Those for bite, gouging, friction, ash and the lathe are plausible, and not measured. A turner should try them.
 
 ## Rules that must always hold
-1. Wood is cut only while it turns toward the tool.
+1. Wood is cut only while it turns toward the tool, which it does only as the pedal goes down.
 2. No radius ever grows, on the lathe or in the drying preview.
 3. The cells removed match the reported shavings exactly.
 4. A leg snaps when it's cut below its breaking thickness, and at no other time.
 5. A snapped leg can't be turned further.
 6. The chisel takes only wood that's under it, and never goes deeper than I hold it unless I'm told that it gouged or the leg snapped.
-7. A cut that's too deep stalls the lathe or gouges the leg.
+7. A cut that's too deep stalls the lathe or gouges the leg. No lighter cut gouges, and a gouge goes at most 2 mm deeper.
+8. A step that reports `clear`, `rubbing` or `stalled` takes no wood.
+9. No call whose numbers are in range panics.
 
 ## Other rules
 - The cord never slips or stretches. It winds at the mean radius of its ring, so thinner wood there gives more turns and less torque. The chisel can cut under it.
 - The pedal stops dead at each end of its travel, and so does the wood. That isn't a stall, and the resistance there is 0.
-- A sector is cut all at once, as its far side passes the tool.
+- A sector is cut all at once, as its far side passes the tool, and at most once in a step. So a step can report `cutting` or `gouging` and have no shavings yet.
 - The bevel rides on the highest wood under the blade, so corners come off first.
 - The bite grows with pressure, is greatest at 45°, and is less in hard wood or with a wide blade. At 0° or less the bevel only rubs.
 - A cut gouges if it's deeper than the bevel supports: 1.5 mm near 0°, 0.75 mm at 20° and 0.46 mm at 45°. The edge then goes 2 mm deeper.
+- A step judges the cut by all the wood that would meet the tool if the chisel didn't slow it. So a gouge can begin up to one step's turn before the high spot that causes it.
+- Wood that creeps by less than half a millionth of a degree in a step hasn't turned, and the chisel on it is `rubbing`, however deep it's held.
 - The lathe stalls when the cut needs more than the cord's pull and the wood's momentum is spent. So a deep cut from rest may stall without a mark, where the same cut into spinning wood leaves a scar.
 - A chisel that's left on the wood slows the return, and can stall it.
 - A ring's thickness is the least sum of two opposite radii. At exactly the breaking thickness it holds.

@@ -55,21 +55,50 @@ int main() {
 - **For another lathe or wood,** pass your own `Rig`, `Timber` or `Drying`. out/lathe.h gives each field's unit and range.
 - Nothing else may use a `Lathe` while a thread steps it.
 
+### Bad numbers
+
+Each number that C++ passes in is checked against its range at run time. What a bad one does, such as a NaN from an input device, depends on how you call:
+
+- **Through pole_lathe.hpp,** it throws `std::invalid_argument` and changes nothing.
+- **Through lathe.h,** it aborts the process. A `lathe_try_` call returns a status instead, but **a step that's refused loses the lathe,** and the leg with it. So call `lathe_try_check_controls` before each step, with a null heap, and skip the step unless it gives `lathe_RETURNED`.
+
+Either way, running out of memory in a plain `lathe_Lathe_step`, which the wrapper uses, aborts the process.
+
 ## What's proved
 
-These hold for every blank and every sequence of controls:
+These hold for every blank, rig and sequence of controls whose numbers are in range.
 
+**The wood**
 - Wood is cut only in a step that turns it toward the tool, and only in the sectors that pass the tool.
 - No radius ever grows, on the lathe or in the drying preview.
 - Each cell that's removed is in exactly one reported shaving, and no other cell is in any.
 - A step reports `snapped` exactly when the leg is somewhere below its breaking thickness. After that, no step changes anything.
-- The chisel takes only wood that's under its blade. It cuts no closer to the axis than it's held, unless that step reports `gouging` or `snapped`.
-- A blank whose numbers are in range is mounted as given, unless it's empty, is already too thin, or has the cord off its end.
-- No index is out of range, and no integer overflows.
+- A blank is mounted as given, at rest, unless it's empty, is already too thin, or has the cord off its end.
 
-**Only tested:** all that depends on forces. That's how the pedal and pole turn the wood, that the chisel cuts and by how much, when it stalls or gouges, and its resistance. So are the shape of the dried oval, and the C++ wrapper. The figures are plausible, but weren't measured on a real lathe.
+**The pedal**
+- In a step that turns the wood toward the tool, `pose()` shows the pedal go down, and in one that turns it back, go up. The pose's angle moves by exactly the reported turn.
+- That turn matches the cord that moved, to 10 nanometers.
+- Unless it's already moving that way, a step turns the wood toward the tool only if the foot pulls harder than the pole.
 
-**Checked at run time:** the range of each number that C++ passes in. A bad one, such as a NaN, throws `std::invalid_argument` and changes nothing. Four conversions from floats to integers are checked too, and those ranges are meant to keep them from failing.
+**The chisel**
+- It takes only wood that's under its blade. Unless the leg snaps, all such wood that passes is cut down to the edge, and no further. The edge lies one bite below the highest wood under the blade, but no closer to the axis than it's held.
+- If the wood turns forward into a cut that's deeper than the bevel supports, the step reports `gouging` or `snapped`. It reports `gouging` only if there's such a cut in the wood that would have met the tool in that step, had the chisel not slowed it.
+- A gouge goes exactly 2 mm deeper, or to the axis. No cut goes deeper than that, even one that snaps the leg.
+- A step that reports `clear`, `rubbing` or `stalled` has no shavings. On a whole leg, it reports `clear` exactly when the edge is held clear of all the wood.
+- A step that reports `stalled` leaves the wood still, and the chisel's drag is at least the cord's pull. Treading from rest against such a drag always stalls. On a whole leg, only a stall or the end of its travel keeps the foot or the pole from setting the pedal moving. Forces are compared to a millionth of a newton.
+
+**No call panics.** That covers every index, all integer arithmetic and every conversion from a float. It doesn't cover running out of memory.
+
+### Where the proofs stop
+
+These are only tested:
+
+- **The sizes of the forces:** the chisel's drag and resistance, the pull of the foot and the pole, the leg's inertia, the radius that the cord winds at, and so how fast the wood turns. The proofs about the pedal and stalls take these as the code works them out. The drive is compared with a plain model on generated rigs.
+- **How the tool's angle scales the bite.** The bite is proved to follow from the pressure, the hardness, the blade's width and a sine. That the sine is right, and so that a lifted bevel bites at all, is tested.
+- **The shape of the dried oval,** and which way it lies.
+- **The C++ wrapper,** and that `check_controls` refuses just what a step would.
+
+Nothing checks the figures against a real lathe. They're plausible, but weren't measured.
 
 ## Files
 
@@ -79,6 +108,9 @@ These hold for every blank and every sequence of controls:
 | leg.stet | The grid of radii, shavings and snapping |
 | drive.stet | The pedal, cord and pole |
 | chisel.stet | The depth of a cut, gouging and drag |
+| chisel_terms.stet | The terms in which claims say where the chisel cuts |
 | timber.stet, drying.stet | The wood's weight and hardness, and how it shrinks |
+| trig.stet | Sines and cosines whose ranges the prover can see |
+| proofs/ | Lemmas, and saved searches |
 | hosts/cpp/ | The C++ wrapper, the demo and their tests, which test/hosts.sh runs |
 | NOTES.md | Open questions, and the model's other rules |
