@@ -86,6 +86,24 @@ test "a heavy cut stalls the lathe, until the foot pushes harder or the hand eas
   expect freed.all(report => report.activity == :cutting) and cells(freed) > 0
 }
 
+test "a cut that stops the pedal partway down is a stall" {
+  // The cut needs 122 N, and the cord's pull falls from 150 N to 105 N as the pole bends.
+  heavy = Chisel { ..light_cut, blade: Blade { width: 20_000, sweep: 0 }, pressure: 50.0 }
+  var lathe = mount(cylinder(40, 25_000), cord_ring: 39)
+  reports = lathe.run(10_000, 400.0, heavy)
+  expect lathe.pose().pedal.is_near(0.67, 0.01)
+  expect reports[3500..].all(report => report.activity == :stalled)
+  expect reports.all(report => report.activity is :cutting | :stalled)
+}
+
+test "a bevel that stops the pedal partway up is a stall" {
+  var lathe = mount(cylinder(20, 25_000))
+  _ = lathe.run(500, 400.0, lifted)
+  reports = lathe.run(10_000, 0.0, Chisel { ..light_cut, angle: 0.0, pressure: 250.0 })
+  expect lathe.pose().spring_pull.is_near(75.0, 0.1)
+  expect reports[3500..].all(report => report.activity == :stalled)
+}
+
 test "a jab into spinning wood gouges it deeper than the chisel is held, and then stalls" {
   var lathe = mount(cylinder(20, 25_000))
   _ = lathe.run(100, 400.0, lifted)
