@@ -287,6 +287,16 @@ export fn Lathe.step(edit self, pedal_force: Newtons, chisel: Chisel) -> Report 
     @cord.speed < 0.0 or @cord.pulled == 0.0
   }
 
+  // **No stall goes unreported.** If the foot or the pole would have turned the wood by as little
+  // as a thousandth of a degree, and the chisel keeps it still, the learner is told.
+  claim if is_treading(@rig, old @cord, pedal_force) and reach >= 1000 {
+    result.turn > 0 or result.activity is :stalled
+  }
+
+  claim if is_returning(@rig, old @cord, pedal_force) and reach <= -1000 {
+    result.turn < 0 or result.activity is :stalled
+  }
+
   claim if result.activity is not :snapped and @cord.speed != 0.0 {
     @cord.pulled == old @cord.pulled + @cord.speed * 0.001
   }
