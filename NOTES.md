@@ -16,7 +16,8 @@
 6. The chisel takes only wood that's under it, and never goes deeper than I hold it unless I'm told that it gouged or the leg snapped.
 7. A cut that's too deep stalls the lathe or gouges the leg. No lighter cut gouges, and a gouge goes at most 2 mm deeper.
 8. A step that reports `clear`, `rubbing` or `stalled` takes no wood.
-9. No call whose numbers are in range panics.
+9. If the chisel holds the wood still against the foot or the pole, the step reports `stalled`.
+10. No call whose numbers are in range panics.
 
 ## Other rules
 - The cord never slips or stretches. It winds at the mean radius of its ring, so thinner wood there gives more turns and less torque. The chisel can cut under it.
@@ -26,8 +27,8 @@
 - The bite grows with pressure, is greatest at 45°, and is less in hard wood or with a wide blade. At 0° or less the bevel only rubs.
 - A cut gouges if it's deeper than the bevel supports: 1.5 mm near 0°, 0.75 mm at 20° and 0.46 mm at 45°. The edge then goes 2 mm deeper.
 - A step judges the cut by all the wood that would meet the tool if the chisel didn't slow it. So a gouge can begin up to one step's turn before the high spot that causes it.
-- Wood that creeps by less than half a millionth of a degree in a step hasn't turned, and the chisel on it is `rubbing`, however deep it's held.
-- The lathe stalls when the cut needs more than the cord's pull and the wood's momentum is spent. So a deep cut from rest may stall without a mark, where the same cut into spinning wood leaves a scar.
+- Wood that creeps by less than half a millionth of a degree in a step hasn't turned. Unless that's a stall, the chisel on it is `rubbing`.
+- The lathe stalls when the cord is slower than 1 mm a second, and its pull doesn't beat the chisel's drag by over 0.1%. So a deep cut from rest may stall without a mark, where the same cut into spinning wood leaves a scar. The pull fades as the pole bends, so a cut can stall partway down.
 - A chisel that's left on the wood slows the return, and can stall it.
 - A ring's thickness is the least sum of two opposite radii. At exactly the breaking thickness it holds.
 - A cut ends with the shaving that snaps the leg, and that shaving is reported. The pedal stays where it was.

@@ -85,7 +85,8 @@ These hold for every blank, rig and sequence of controls whose numbers are in ra
 - If the wood turns forward into a cut that's deeper than the bevel supports, the step reports `gouging` or `snapped`. It reports `gouging` only if there's such a cut in the wood that would have met the tool in that step, had the chisel not slowed it.
 - A gouge goes exactly 2 mm deeper, or to the axis. No cut goes deeper than that, even one that snaps the leg.
 - A step that reports `clear`, `rubbing` or `stalled` has no shavings. On a whole leg, it reports `clear` exactly when the edge is held clear of all the wood.
-- A step that reports `stalled` leaves the wood still, and the chisel's drag is at least the cord's pull. Treading from rest against such a drag always stalls. On a whole leg, only a stall or the end of its travel keeps the foot or the pole from setting the pedal moving. Forces are compared to a millionth of a newton.
+- A step that reports `stalled` leaves the wood still, and the cord's pull is at most 0.1% more than the chisel's drag. Treading from rest against a drag that's as great as the pull always stalls.
+- If the foot or the pole would have turned the wood by a thousandth of a degree, and the chisel keeps it still, the step reports `stalled`. That leaves out a step that begins with the wood moving against the pull. Here and above, a pull has to be over a millionth of a newton to force a stall.
 
 **No call panics.** That covers every index, all integer arithmetic and every conversion from a float. It doesn't cover running out of memory.
 

@@ -12,6 +12,12 @@ export const steps_per_second = 1000
 
 const step_seconds = 1.0 / F64(steps_per_second)
 
+// A pull that fades toward the chisel's drag would only slow the wood for ever. So the chisel stops
+// a cord that's slower than this many meters a second, unless the pull is over `grip` times its
+// drag.
+const crawl = 0.001
+const grip = 1.001
+
 // A force of up to about a tonne's weight.
 pub type Newtons = F64 where 0.0 <= it <= 10_000.0
 
@@ -91,12 +97,12 @@ pub spec fn is_returning(rig: Rig, cord: Cord, pedal_force: Newtons) -> Bool {
   rig.net_pull(cord, pedal_force) < -0.000_001 and cord.pulled > 0.0 and cord.speed <= 0.0
 }
 
-// Whether a drag is as great as a pull, to a millionth of a newton.
+// Whether a drag is as great as a pull, to one part in a thousand.
 pub spec fn is_match_for(drag: Drag, spindle: Spindle, pull: F64) -> Bool {
   if pull > 0.0 {
-    pull <= drag.forward(spindle) + 1e-6
+    pull <= drag.forward(spindle) * 1.001
   } else {
-    0.0 < -pull <= drag.backward(spindle) + 1e-6
+    0.0 < -pull <= drag.backward(spindle) * 1.001
   }
 }
 
@@ -151,17 +157,18 @@ pub fn Rig.motion(self, cord: Cord, pedal_force: Newtons, spindle: Spindle, drag
   prove if is_returning(self, cord, pedal_force) { free_momentum < 0.0 }
   proof held_pull_stays(pull, forward_drag, backward_drag, free_momentum)
   speed = @damped_speed(momentum, mass)
-  moved = @advance(cord, speed)
 
   is_resting = if free_momentum > 0.0 { cord.pulled == @stroke } else { cord.pulled == 0.0 }
-  met_drag = (free_momentum - momentum).abs() / step_seconds
   is_held = not is_resting and (can_hold(forward_drag, pull) or can_hold(backward_drag, -pull))
+  is_stalled = is_held and speed.abs() < crawl
+  moved = @advance(cord, if is_stalled { 0.0 } else { speed })
+  met_drag = (free_momentum - momentum).abs() / step_seconds
 
   Motion {
     cord: moved,
     turn: spindle.turn(moved.pulled - cord.pulled),
     tool_torque: if is_resting { 0.0 } else { met_drag * spindle.radius },
-    is_stalled: speed == 0.0 and is_held,
+    is_stalled,
   }
 }
 
@@ -199,8 +206,7 @@ pub fn Drag.backward(self, spindle: Spindle) -> Force {
   @rubbing / spindle.radius
 }
 
-// A pull that beats the drag by a hair is lost in rounding, so that counts as held too.
-fn can_hold(drag: Force, pull: Force) -> Bool { 0.0 < pull <= drag + 1e-6 }
+fn can_hold(drag: Force, pull: Force) -> Bool { 0.0 < pull <= drag * grip }
 
 // Returns the momentum after a step of this pull, with nothing to resist it.
 fn pulled_on(mass: Mass, cord: Cord, pull: Force) -> Momentum {
@@ -227,9 +233,9 @@ fn resisted(momentum: Momentum, forward_drag: Force, backward_drag: Force) -> Mo
 
 fn Rig.damped_speed(self, momentum: Momentum, mass: Mass) -> Speed {
   claim never panics
-  claim if momentum >= 1e-10 { result > 0.0 }
+  claim if momentum >= 1e-13 { result > 0.0 }
   claim if momentum == 0.0 { result == 0.0 }
-  claim if momentum <= -1e-10 { result < 0.0 }
+  claim if momentum <= -1e-13 { result < 0.0 }
 
   momentum / (mass + @damping * step_seconds)
 }

@@ -98,11 +98,12 @@ fn Flywheel.step(edit self, rig: Rig, force: Newtons, spindle: Spindle, drag: Dr
   @spin = (stopping_torque - resisting) / (inertia * 1000.0 + rig.damping * radius * radius)
 
   end = rig.stroke / radius
-  @tool_torque = if @angle == (if stopping_torque > 0.0 { end } else { 0.0 }) {
-    0.0
-  } else {
-    resisting.abs()
-  }
+  is_at_end = @angle == (if stopping_torque > 0.0 { end } else { 0.0 })
+  @tool_torque = if is_at_end { 0.0 } else { resisting.abs() }
+
+  // Wood that's down to a crawl sticks, unless the torque clearly beats the tool's.
+  is_matched = -drag.rubbing <= torque / 1.001 <= drag.cutting + drag.rubbing
+  if is_matched and not is_at_end and (@spin * radius).abs() < 0.001 { @spin = 0.0 }
 
   @angle += @spin / 1000.0
   if @angle < 0.0 or @angle > end { @spin = 0.0 }

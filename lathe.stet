@@ -9,7 +9,7 @@ part proofs/lathe
 import ./chisel { Chisel, Cut, curve, intended_tip, is_under, lies_at, stands_above }
 import ./drive {
   Cord, Drag, Motion, Newtons, Rig, Spindle, Turn, drag_only_slows, is_match_for, is_returning,
-  is_treading, pedal_follows_cord, unwinds,
+  is_treading, pedal_follows_cord, turns_or_stalls, unwinds,
 }
 import ./drying { Drying }
 import ./leg {
@@ -333,6 +333,7 @@ export fn Lathe.step(edit self, pedal_force: Newtons, chisel: Chisel) -> Report 
   passed = sectors_from(@angle, sectors_passed(@angle, motion.turn))
   shavings = @shave(cut.edge, passed)
   proof drag_only_slows(@rig, @cord, pedal_force, spindle, cut.drag)
+  proof turns_or_stalls(@rig, @cord, pedal_force, spindle, cut.drag)
   proof finds_those_that_pass(@angle, motion.turn)
   proof finds_wood_ahead(chisel, wood, @angle, motion.turn, free.turn, aim)
   proof finds_wood_ahead(chisel, wood, @angle, motion.turn, free.turn, too_deep)

@@ -31,6 +31,119 @@ pub proof fn drag_only_slows(rig: Rig, cord: Cord, force: Newtons, spindle: Spin
   )
 }
 
+// A chisel that doesn't stall the wood leaves it enough of its free turn to show.
+pub proof fn turns_or_stalls(rig: Rig, cord: Cord, force: Newtons, spindle: Spindle, drag: Drag) {
+  require cord.pulled <= rig.stroke
+
+  spec free = rig.motion(cord, force, spindle, Drag {})
+  spec dragged = rig.motion(cord, force, spindle, drag)
+
+  claim if is_treading(rig, cord, force) and free.turn >= 1000 {
+    dragged.turn > 0 or dragged.is_stalled
+  }
+
+  claim if is_returning(rig, cord, force) and free.turn <= -1000 {
+    dragged.turn < 0 or dragged.is_stalled
+  }
+
+  mass = rig.mass(spindle)
+  pull = rig.net_pull(cord, force)
+  momentum = pulled_on(mass, cord, pull)
+  left = resisted(momentum, drag.forward(spindle), drag.backward(spindle))
+  slow = unstalled_speed(rig, cord, force, spindle, drag)
+  fast = unstalled_speed(rig, cord, force, spindle, Drag {})
+  prove Drag {}.forward(spindle) == 0.0 and Drag {}.backward(spindle) == 0.0
+  prove not free.is_stalled
+  prove fast == rig.damped_speed(momentum, mass)
+  turns_by_its_speed(rig, cord, force, spindle, Drag {})
+  turns_by_its_speed(rig, cord, force, spindle, drag)
+  unheld_pull_moves(pull, drag.forward(spindle), drag.backward(spindle), momentum)
+  speed_keeps_its_share(rig, mass, left, momentum)
+  prove if is_treading(rig, cord, force) and not dragged.is_stalled {
+    slow >= crawl or slow * 1200.0 >= fast
+  } by {
+    prove momentum > 0.0 and slow >= 0.0
+  }
+
+  prove if is_returning(rig, cord, force) and not dragged.is_stalled {
+    slow <= -crawl or slow * 1200.0 <= fast
+  } by {
+    prove momentum < 0.0 and slow <= 0.0
+  }
+
+  slower_still_turns(rig, cord, spindle, slow, fast)
+}
+
+spec fn unstalled_speed(
+  rig: Rig,
+  cord: Cord,
+  force: Newtons,
+  spindle: Spindle,
+  drag: Drag,
+) -> Speed {
+  mass = rig.mass(spindle)
+  momentum = pulled_on(mass, cord, rig.net_pull(cord, force))
+  rig.damped_speed(resisted(momentum, drag.forward(spindle), drag.backward(spindle)), mass)
+}
+
+proof fn turns_by_its_speed(rig: Rig, cord: Cord, force: Newtons, spindle: Spindle, drag: Drag) {
+  require cord.pulled <= rig.stroke
+
+  spec motion = rig.motion(cord, force, spindle, drag)
+
+  claim motion.is_stalled
+    or motion.turn == turn_at(rig, cord, spindle, unstalled_speed(rig, cord, force, spindle, drag))
+}
+
+proof fn speed_keeps_its_share(rig: Rig, mass: Mass, part: Momentum, whole: Momentum) {
+  spec slow = rig.damped_speed(part, mass)
+  spec fast = rig.damped_speed(whole, mass)
+
+  claim if part >= 1e-13 and part * 1100.0 >= whole >= part { slow * 1200.0 >= fast }
+  claim if part <= -1e-13 and part * 1100.0 <= whole <= part { slow * 1200.0 <= fast }
+
+  prove 0.09 <= mass + rig.damping * step_seconds <= 2e24
+}
+
+proof fn slower_still_turns(rig: Rig, cord: Cord, spindle: Spindle, slow: Speed, fast: Speed) {
+  require cord.pulled <= rig.stroke
+
+  spec near = rig.advance(cord, slow).pulled - cord.pulled
+  spec far = rig.advance(cord, fast).pulled - cord.pulled
+
+  claim if turn_at(rig, cord, spindle, fast) >= 1000 and (slow >= crawl or slow * 1200.0 >= fast) {
+    turn_at(rig, cord, spindle, slow) > 0
+  } by {
+    prove far >= 1.7e-5 * spindle.radius
+    prove near >= 1e-8 * spindle.radius
+  }
+
+  claim if turn_at(rig, cord, spindle, fast) <= -1000
+      and (slow <= -crawl or slow * 1200.0 <= fast) {
+    turn_at(rig, cord, spindle, slow) < 0
+  } by {
+    prove far <= -1.7e-5 * spindle.radius
+    prove fast <= -0.016 * spindle.radius
+    prove slow <= -1.2e-5 * spindle.radius
+    prove cord.pulled >= 1.6e-5 * spindle.radius
+    prove slow < -20_000.0
+      or cord.pulled + slow * step_seconds - cord.pulled <= -1e-8 * spindle.radius
+    prove near <= -1e-8 * spindle.radius
+  }
+
+  cord_for_small_turns(spindle, near)
+  cord_for_small_turns(spindle, far)
+}
+
+proof fn cord_for_small_turns(spindle: Spindle, length: F64) {
+  require -10.0 <= length <= 10.0
+
+  claim if length >= 1e-8 * spindle.radius { spindle.turn(length) > 0 }
+  claim if length <= -1e-8 * spindle.radius { spindle.turn(length) < 0 }
+  claim if spindle.turn(length) >= 1000 { length >= 1.7e-5 * spindle.radius }
+  claim if spindle.turn(length) <= -1000 { length <= -1.7e-5 * spindle.radius }
+}
+
 spec fn turn_at(rig: Rig, cord: Cord, spindle: Spindle, speed: Speed) -> Int {
   spindle.turn(rig.advance(cord, speed).pulled - cord.pulled)
 }
@@ -76,18 +189,18 @@ proof fn more_cord_turns_further(spindle: Spindle, less: F64, more: F64) {
 proof fn unheld_pull_moves(pull: Force, forward: Force, backward: Force, momentum: Momentum) {
   require -200_000.0 <= pull <= 200_000.0, forward >= 0.0, backward >= 0.0
 
-  claim if pull > forward + 1e-6 and momentum >= pull * step_seconds {
-    resisted(momentum, forward, backward) >= 1e-10
+  claim if pull > forward * grip and pull > 1e-6 and momentum >= pull * step_seconds {
+    resisted(momentum, forward, backward) >= 1e-13
+      and resisted(momentum, forward, backward) * 1100.0 >= momentum
   } by {
     prove forward <= 200_000.0
   }
 
-  claim if -pull > backward + 1e-6 and momentum <= pull * step_seconds {
-    resisted(momentum, forward, backward) <= -1e-10
+  claim if -pull > backward * grip and pull < -1e-6 and momentum <= pull * step_seconds {
+    resisted(momentum, forward, backward) <= -1e-13
+      and resisted(momentum, forward, backward) * 1100.0 <= momentum
   } by {
     prove backward <= 200_000.0
-    prove pull * step_seconds + backward * step_seconds <= -1e-10
-    prove momentum + backward * step_seconds <= pull * step_seconds + backward * step_seconds
   }
 }
 
