@@ -115,6 +115,31 @@ test "a jab into spinning wood gouges it deeper than the chisel is held, and the
   expect 2 <= radii.count(radius => radius == 22_000) <= 12
 }
 
+// The chisel is held 1 mm clear of the cylinder, and 1 mm into the knot, which is too deep.
+const into_knot = Chisel { ..light_cut, distance: 26_000, pressure: 100.0 }
+
+fn knotted_cylinder() -> List<Ring> {
+  var rings = cylinder(20, 25_000)
+  rings[10].radii[40] = 27_000
+  rings
+}
+
+test "at any speed, a gouge in a knot spares the wood that the chisel is held clear of" {
+  var lathe = mount(knotted_cylinder())
+  reports = lathe.run(500, each(400.0, 1500.0, 10_000.0), into_knot)
+  shavings = reports.flat_map(report => report.shavings)
+  expect shavings.map(shaving => (shaving.sector, shaving.inner)) == List.filled(10, (40, 24_000))
+}
+
+test "a knot that hasn't reached the chisel can't snap the leg" {
+  // The leg is thin across the sector before the knot, and thick enough to be gouged at the knot.
+  var rings = knotted_cylinder()
+  rings[10].radii[3] = 20_500
+  var lathe = mount(rings, breaking_thickness: 45_000)
+  _ = lathe.run(500, 400.0, into_knot)
+  expect lathe.snapped_at() is none and lathe.shape()[10].radii[40] == 24_000
+}
+
 test "a leg that's cut too thin snaps, and then nothing moves" {
   var lathe = mount(cylinder(20, 25_000), breaking_thickness: 49_000)
   reports = lathe.run(500, 400.0, light_cut)
