@@ -274,6 +274,10 @@ export fn Lathe.step(edit self, pedal_force: Newtons, chisel: Chisel) -> Report 
   }
 
   claim if result.activity is :gouging { meets_wood(chisel, wood, before.angle, reach, too_deep) }
+  claim every shaving in result.shavings {
+    shaving.inner == aim + curve(chisel, shaving.ring)
+      or stands_above(chisel, wood, shaving.sector, too_deep)
+  }
 
   // **Otherwise it stalls.** Only a stall keeps the foot or the pole from moving the wood, and it
   // takes a cut whose drag is a match for them.
