@@ -26,7 +26,8 @@
 - The bevel rides on the highest wood under the blade, so corners come off first.
 - The bite grows with pressure, is greatest at 45°, and is less in hard wood or with a wide blade. At 0° or less the bevel only rubs.
 - A cut gouges if it's deeper than the bevel supports: 1.5 mm near 0°, 0.75 mm at 20° and 0.46 mm at 45°. The edge then goes 2 mm deeper.
-- A step judges the cut by all the wood that would meet the tool if the chisel didn't slow it. So a gouge can begin up to one step's turn before the high spot that causes it.
+- A gouge goes across the whole blade, but only in the sectors where the cut is too deep.
+- A step takes its drag and its activity from all the wood that would meet the tool if the chisel didn't slow it. So `cutting` or `gouging` can be reported up to one step's turn early.
 - Wood that creeps by less than half a millionth of a degree in a step hasn't turned. Unless that's a stall, the chisel on it is `rubbing`.
 - The lathe stalls when the cord is slower than 1 mm a second, and its pull doesn't beat the chisel's drag by over 0.1%. So a deep cut from rest may stall without a mark, where the same cut into spinning wood leaves a scar. The pull fades as the pole bends, so a cut can stall partway down.
 - A chisel that's left on the wood slows the return, and can stall it.

@@ -83,7 +83,7 @@ These hold for every blank, rig and sequence of controls whose numbers are in ra
 **The chisel**
 - It takes only wood that's under its blade. Unless the leg snaps, all such wood that passes is cut down to the edge, and no further. The edge lies one bite below the highest wood under the blade, but no closer to the axis than it's held.
 - If the wood turns forward into a cut that's deeper than the bevel supports, the step reports `gouging` or `snapped`. It reports `gouging` only if there's such a cut in the wood that would have met the tool in that step, had the chisel not slowed it.
-- A gouge goes exactly 2 mm deeper, or to the axis. No cut goes deeper than that, even one that snaps the leg.
+- A gouge goes exactly 2 mm deeper, or to the axis, in just those sectors where the cut was too deep. No cut goes deeper than that, even one that snaps the leg.
 - A step that reports `clear`, `rubbing` or `stalled` has no shavings. On a whole leg, it reports `clear` exactly when the edge is held clear of all the wood.
 - A step that reports `stalled` leaves the wood still, and the cord's pull is at most 0.1% more than the chisel's drag. Treading from rest against a drag that's as great as the pull always stalls.
 - If the foot or the pole would have turned the wood by a thousandth of a degree, and the chisel keeps it still, the step reports `stalled`. That leaves out a step that begins with the wood moving against the pull. Here and above, a pull has to be over a millionth of a newton to force a stall.

@@ -33,16 +33,15 @@ pub data Chisel {
 
 // What the chisel would do to the sectors that are about to pass it. `arm` is how far from the axis
 // it meets the wood, in meters.
-pub data Cut { edge: Edge, is_gouge: Bool, drag: Drag, arm: F64 }
+pub data Cut { edge: Edge, drag: Drag, arm: F64 }
+
+pub fn Cut.is_gouge(self) -> Bool { not @edge.gouged.is_empty() }
 
 // At the angle that bites most, each newton of pressure holds the edge in a cut of this many.
 const bite_per_newton = 4.0
 
 // The friction of a steel bevel on wet wood.
 const bevel_friction = 0.3
-
-// How much further the wood pulls in an edge that has caught, in micrometers.
-const gouge_depth = 2000
 
 // Returns the first ring under the blade, and the one after the last.
 fn Chisel.span(self, ring_count: Size) -> (Size, Size) {
@@ -94,15 +93,17 @@ pub fn Chisel.safe_depth(self) -> Radius {
   (1500.0 / (1.0 + max(@angle, 0.0) / 20.0)).to_int(0, max_radius) else never
 }
 
-// Returns the edge with its tip at a distance from the axis. It can't cut past the axis.
-fn place_edge(first_ring: Size, setbacks: [Radius], tip: Int) -> Edge {
-  require -gouge_depth <= tip <= max_radius
+// Whether a sector of these rings stands more than `depth` above any of these radii.
+fn is_deeper_than(depth: Radius, rings: [Ring], radii: [Size], sector: Sector) -> Bool {
+  require rings.size == radii.size
 
-  claim result.first_ring == first_ring and result.radii.size == setbacks.size
-  claim every radius in result.radii { radius >= tip }
-  claim every at, radius in result.radii { radius == (tip + setbacks[at]).clamp(0, max_radius) }
+  claim result == any at, inner in radii { rings[at].radii[sector] - inner > depth }
 
-  Edge { first_ring, radii: setbacks.map(setback => (tip + setback).clamp(0, max_radius)) }
+  for at, inner in radii {
+    if rings[at].radii[sector] - inner > depth { return true }
+  }
+
+  false
 }
 
 // Returns how far the tip is from the axis when the edge rests on the highest of these rings.
@@ -125,39 +126,37 @@ fn resting_height(rings: [Ring], setbacks: [Radius]) -> Radius {
   height
 }
 
-// The wood that stands above an edge: its greatest depth in micrometers, and its mean section in
-// square millimeters.
-data Chip { depth: Radius, section: F64 } where 0.0 <= section <= 2e7
+// The mean section of a shaving, in square millimeters.
+type Section = F64 where 0.0 <= it <= 2e7
 
-fn chip_above(edge: Edge, rings: [Ring], ahead: [Sector]) -> Chip {
+// Measures the wood that stands above an edge.
+fn section_above(edge: Edge, rings: [Ring], ahead: [Sector]) -> Section {
   require rings.size == edge.radii.size <= 200, 0 < ahead.size <= sectors
 
-  claim every at, inner in edge.radii {
-    every sector in ahead { rings[at].radii[sector] <= inner + result.depth }
+  spec has_wood = any at, ring in rings {
+    any sector in ahead { ring.radii[sector] > edge.radius(at, sector) }
   }
 
-  claim result.depth == 0 or any at, inner in edge.radii {
-    any sector in ahead { rings[at].radii[sector] == inner + result.depth }
-  }
+  claim if has_wood { result >= 1e-5 } else { result == 0.0 }
 
-  claim if result.depth > 0 { result.section >= 1e-5 } else { result.section == 0.0 }
+  var cells = 0
+  for at, ring in rings {
+    invariant 0 <= cells <= at * sectors * max_radius
+    invariant (cells > 0) == any earlier in 0..at {
+      any sector in ahead { rings[earlier].radii[sector] > edge.radius(earlier, sector) }
+    }
 
-  var depth: Radius = 0, cells = 0
-  for at, inner in edge.radii {
-    invariant 0 <= cells <= at * sectors * max_radius and (cells > 0) == (depth > 0)
-
+    spec before = cells
     for done, sector in ahead {
-      invariant 0 <= cells <= (at * sectors + done) * max_radius and (cells > 0) == (depth > 0)
+      invariant before <= cells <= before + done * max_radius
+      invariant (cells > before)
+        == any earlier in ahead[..done] { ring.radii[earlier] > edge.radius(at, earlier) }
 
-      outer = rings[at].radii[sector]
-      if outer <= inner { continue }
-
-      depth = max(depth, outer - inner)
-      cells += outer - inner
+      cells += max(ring.radii[sector] - edge.radius(at, sector), 0)
     }
   }
 
-  Chip { depth, section: F64(cells * ring_width) / 1e6 / F64(ahead.size) }
+  F64(cells * ring_width) / 1e6 / F64(ahead.size)
 }
 
 // Plans the cut through the sectors `ahead`. Returns none if the chisel is clear of the wood.
@@ -169,18 +168,21 @@ pub fn Chisel.plan(self, rings: [Ring], timber: Timber, ahead: [Sector]) -> Cut?
       and every ring in cut.edge.first_ring..cut.edge.first_ring + cut.edge.radii.size {
         is_under(self, ring)
       }
-      and (cut.is_gouge or every radius in cut.edge.radii { radius >= @distance })
   }
 
   spec aim = intended_tip(self, rings, timber)
 
   claim (result is none) == (ride_height(self, rings) <= @distance)
+  claim if result is some(cut) { lies_at(self, cut.edge, rings.size, aim) }
   claim if result is some(cut) {
-    lies_at(self, cut.edge, rings.size, if cut.is_gouge { aim - 2000 } else { aim })
+    every sector in 0..sectors {
+      cut.edge.gouged.has(sector)
+        == (ahead.has(sector) and stands_above(self, rings, sector, aim + @safe_depth()))
+    }
   }
 
   claim if result is some(cut) {
-    cut.is_gouge == any sector in ahead { stands_above(self, rings, sector, aim + @safe_depth()) }
+    cut.is_gouge() == any sector in ahead { stands_above(self, rings, sector, aim + @safe_depth()) }
   }
 
   claim if result is some(cut) {
@@ -203,18 +205,21 @@ pub fn Chisel.plan(self, rings: [Ring], timber: Timber, ahead: [Sector]) -> Cut?
 
   bite = @bite(timber)
   tip = rest - min(bite, room)
-  var edge = place_edge(first, setbacks, tip)
-  var chip = chip_above(edge, under, ahead)
-  is_gouge = chip.depth > @safe_depth()
-  if is_gouge {
-    edge = place_edge(first, setbacks, tip - gouge_depth)
-    chip = chip_above(edge, under, ahead)
+  radii: List<Size> = setbacks.map(setback => tip + setback)
+  safe_depth = @safe_depth()
+  prove every sector in 0..sectors {
+    is_deeper_than(safe_depth, under, radii, sector)
+      == stands_above(self, rings, sector, aim + safe_depth)
   }
+
+  gouged = ahead.filter(sector => is_deeper_than(safe_depth, under, radii, sector))
+  edge = Edge { first_ring: first, radii, gouged }
+  section = section_above(edge, under, ahead)
 
   // If the learner stops the edge short of its bite, their hand takes the rest of the pressure.
   pressed = if room < bite { fraction(room, bite) } else { 1.0 }
   arm = F64(rest) / 1e6
-  Cut { edge, is_gouge, drag: @drag(chip, timber, sine(@angle.abs()), pressed, arm), arm }
+  Cut { edge, drag: @drag(section, timber, sine(@angle.abs()), pressed, arm), arm }
 }
 
 fn fraction(part: Size, whole: Size) -> Share {
@@ -225,7 +230,7 @@ fn fraction(part: Size, whole: Size) -> Share {
 
 fn Chisel.drag(
   self,
-  chip: Chip,
+  section: Section,
   timber: Timber,
   steepness: Share,
   pressed: Share,
@@ -233,11 +238,11 @@ fn Chisel.drag(
 ) -> Drag {
   proved require 9e-7 <= arm <= 1.0
 
-  claim if chip.section >= 1e-5 { result.cutting > 0.0 }
-  claim if chip.section == 0.0 { result.cutting == 0.0 }
+  claim if section >= 1e-5 { result.cutting > 0.0 }
+  claim if section == 0.0 { result.cutting == 0.0 }
 
   // A steep edge scrapes, which takes up to twice the force of slicing.
-  cutting_force = chip.section * timber.hardness * (1.0 + steepness.powi(2))
+  cutting_force = section * timber.hardness * (1.0 + steepness.powi(2))
   rubbing_force = bevel_friction * @pressure * pressed
   Drag { cutting: cutting_force * arm, rubbing: rubbing_force * arm }
 }

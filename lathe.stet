@@ -6,7 +6,7 @@ must not panic
 
 part proofs/lathe
 
-import ./chisel { Chisel, Cut, curve, intended_tip, is_under, lies_at, stands_above }
+import ./chisel { Chisel, Cut, actual_tip, curve, intended_tip, is_under, lies_at, stands_above }
 import ./drive {
   Cord, Drag, Motion, Newtons, Rig, Spindle, Turn, drag_only_slows, is_match_for, is_returning,
   is_treading, pedal_follows_cord, turns_or_stalls, unwinds,
@@ -242,10 +242,10 @@ export fn Lathe.step(edit self, pedal_force: Newtons, chisel: Chisel) -> Report 
   spec aim = intended_tip(chisel, wood, old @timber)
 
   claim if result.activity is not :snapped {
-    tip = if result.activity is :gouging { aim - 2000 } else { aim }
     every ring in 0..wood.size {
       every sector in 0..sectors {
         if is_under(chisel, ring) and passes_tool(sector, before.angle, result.turn) {
+          tip = actual_tip(chisel, wood, sector, aim)
           @leg.rings[ring].radii[sector] <= max(tip + curve(chisel, ring), 0)
         }
       }
@@ -254,7 +254,7 @@ export fn Lathe.step(edit self, pedal_force: Newtons, chisel: Chisel) -> Report 
 
   claim every shaving in result.shavings {
     edge = aim + curve(chisel, shaving.ring)
-    (shaving.inner == edge and result.activity is :cutting | :snapped)
+    shaving.inner == edge
       or (shaving.inner == max(edge - 2000, 0) and result.activity is :gouging | :snapped)
   }
 
@@ -341,15 +341,29 @@ export fn Lathe.step(edit self, pedal_force: Newtons, chisel: Chisel) -> Report 
   proof finds_those_that_pass(@angle, motion.turn)
   proof finds_wood_ahead(chisel, wood, @angle, motion.turn, free.turn, aim)
   proof finds_wood_ahead(chisel, wood, @angle, motion.turn, free.turn, too_deep)
-  proof shavings_end_at_edge(chisel, wood, cut.edge, shavings, aim - 2000 * Int(cut.is_gouge))
+  proof shavings_end_at_edge(chisel, wood, cut.edge, shavings, aim)
   prove reach == free.turn
   prove passed.is_prefix_of(ahead)
+  prove every sector in 0..sectors {
+    if passed.has(sector) { ahead.has(sector) }
+  }
+
+  prove every sector in 0..sectors {
+    if passed.has(sector) {
+      actual_tip(chisel, wood, sector, aim) == aim - 2000 * Int(cut.edge.gouged.has(sector))
+    }
+  }
+
+  proof cuts_down_to_edge(chisel, @leg.rings, cut.edge, passed, aim)
   prove every shaving in shavings { ahead.has(shaving.sector) }
   prove if not shavings.is_empty() { ahead.has(shavings[0].sector) }
-  prove if not shavings.is_empty() { motion.turn > 0 and (cut.is_gouge or cut.drag.cutting > 0.0) }
-  prove cut.is_gouge
+  prove if not shavings.is_empty() {
+    motion.turn > 0 and (cut.is_gouge() or cut.drag.cutting > 0.0)
+  }
+
+  prove cut.is_gouge()
     or every shaving in shavings { not stands_above(chisel, wood, shaving.sector, too_deep) }
-  prove cut.is_gouge
+  prove cut.is_gouge()
     or every shaving in shavings { shaving.outer - shaving.inner <= chisel.safe_depth() }
   @follow(motion)
 
@@ -399,5 +413,5 @@ fn activity_of(cut: Cut, motion: Motion) -> Activity {
     return if motion.is_stalled { :stalled } else { :rubbing }
   }
 
-  if cut.is_gouge { :gouging } else if cut.drag.cutting > 0.0 { :cutting } else { :rubbing }
+  if cut.is_gouge() { :gouging } else if cut.drag.cutting > 0.0 { :cutting } else { :rubbing }
 }

@@ -31,8 +31,20 @@ pub data Shaving { ring: Size, sector: Sector, inner: Radius, outer: Radius }
 // Why a blank can't be mounted. `too_thin` has the first ring that's below the breaking thickness.
 pub type BadBlank = empty | too_thin(Size) | cord_off_end
 
-// Where a cutting edge lies: its distance from the axis at each ring, from `first_ring` on.
-pub data Edge { first_ring: Size, radii: List<Radius> }
+// How much further the wood pulls in an edge that has caught, in micrometers.
+const gouge_depth = 2000
+
+// Where a cutting edge is held: its distance from the axis at each ring, from `first_ring` on. It
+// goes deeper in the sectors that are `gouged`.
+pub data Edge { first_ring: Size, radii: List<Size>, gouged: List<Sector> = [] }
+
+// Returns how far from the axis the edge cuts a sector, `offset` rings after its first. It can't
+// cut past the axis.
+pub fn Edge.radius(self, offset: Size, sector: Sector) -> Size {
+  require offset < @radii.size
+
+  if @gouged.has(sector) { max(@radii[offset] - gouge_depth, 0) } else { @radii[offset] }
+}
 
 pub type Leg {
   pub readonly rings: List<Ring>,
@@ -116,7 +128,8 @@ pub fn Leg.shave(edit self, edge: Edge, passed: [Sector]) -> List<Shaving> {
 
   claim every shaving in result {
     passed.has(shaving.sector)
-      and edge.radii.get(shaving.ring - edge.first_ring) == shaving.inner
+      and 0 <= shaving.ring - edge.first_ring < edge.radii.size
+      and shaving.inner == edge.radius(shaving.ring - edge.first_ring, shaving.sector)
       and shaving.inner < shaving.outer
   }
 
@@ -126,8 +139,8 @@ pub fn Leg.shave(edit self, edge: Edge, passed: [Sector]) -> List<Shaving> {
 
   claim if @snapped_at is none {
     every sector in passed {
-      every offset, radius in edge.radii {
-        @rings[edge.first_ring + offset].radii[sector] <= radius
+      every offset in 0..edge.radii.size {
+        @rings[edge.first_ring + offset].radii[sector] <= edge.radius(offset, sector)
       }
     }
   }
@@ -136,8 +149,8 @@ pub fn Leg.shave(edit self, edge: Edge, passed: [Sector]) -> List<Shaving> {
 
   var shavings = List<Shaving>()
   for sector in passed {
-    for offset, radius in edge.radii {
-      if @lower(edge.first_ring + offset, sector, radius) is some(shaving) {
+    for offset in 0..edge.radii.size {
+      if @lower(edge.first_ring + offset, sector, edge.radius(offset, sector)) is some(shaving) {
         shavings.push(shaving)
       }
     }
@@ -147,7 +160,7 @@ pub fn Leg.shave(edit self, edge: Edge, passed: [Sector]) -> List<Shaving> {
 }
 
 // Cuts one radius down to `inner`, and returns what came off.
-fn Leg.lower(edit self, ring: Size, sector: Sector, inner: Radius) -> Shaving? {
+fn Leg.lower(edit self, ring: Size, sector: Sector, inner: Size) -> Shaving? {
   require ring < @rings.size
 
   outer = @rings[ring].radii[sector]

@@ -41,16 +41,45 @@ proof fn shavings_end_at_edge(
   tip: Int,
 ) {
   require lies_at(chisel, edge, rings.size, tip)
+  require every sector in 0..sectors {
+    if edge.gouged.has(sector) {
+      stands_above(chisel, rings, sector, tip + chisel.safe_depth())
+    }
+  }
+
   require every shaving in shavings {
-    edge.radii.get(shaving.ring - edge.first_ring) == shaving.inner
+    0 <= shaving.ring - edge.first_ring < edge.radii.size
+      and shaving.inner == edge.radius(shaving.ring - edge.first_ring, shaving.sector)
       and shaving.ring < rings.size
       and shaving.inner < shaving.outer <= rings[shaving.ring].radii[shaving.sector]
   }
 
   claim every shaving in shavings {
+    held = tip + curve(chisel, shaving.ring)
     is_under(chisel, shaving.ring)
-      and shaving.inner == max(tip + curve(chisel, shaving.ring), 0)
-      and shaving.inner >= tip
+      and shaving.inner
+        == (if edge.gouged.has(shaving.sector) { max(held - 2000, 0) } else { held })
       and stands_above(chisel, rings, shaving.sector, tip)
+  }
+}
+
+proof fn cuts_down_to_edge(chisel: Chisel, rings: [Ring], edge: Edge, passed: [Sector], tip: Int) {
+  require lies_at(chisel, edge, rings.size, tip), edge.first_ring + edge.radii.size <= rings.size
+
+  spec is_shaved = every sector in passed {
+    every offset in 0..edge.radii.size {
+      rings[edge.first_ring + offset].radii[sector] <= edge.radius(offset, sector)
+    }
+  }
+
+  claim if is_shaved {
+    every ring in 0..rings.size {
+      every sector in 0..sectors {
+        if is_under(chisel, ring) and passed.has(sector) {
+          held = tip + curve(chisel, ring)
+          rings[ring].radii[sector] <= max(held - 2000 * Int(edge.gouged.has(sector)), 0)
+        }
+      }
+    }
   }
 }
