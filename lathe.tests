@@ -86,6 +86,18 @@ test "a heavy cut stalls the lathe, until the foot pushes harder or the hand eas
   expect freed.all(report => report.activity == :cutting) and cells(freed) > 0
 }
 
+test "a shaving stalls the lathe alike, whichever part of a curved blade takes it" {
+  // Only the collar at ring 10 is in reach, and its shaving needs 24.4 N of the cord.
+  var rings = cylinder(30, 8000)
+  for ring in [10, 29] { rings[ring].radii = [25_000; sectors] }
+
+  blade = Blade { width: 20_000, sweep: 10_000 }
+  chisel = Chisel { ..light_cut, blade, along: each(10_500, 5500, 1500), pressure: 60.0 }
+  var lathe = mount(rings, cord_ring: 29)
+  expect lathe.step(148.0, chisel).activity == :stalled
+  expect lathe.step(150.0, chisel).activity == :cutting
+}
+
 test "a cut that stops the pedal partway down is a stall" {
   // The cut needs 122 N, and the cord's pull falls from 150 N to 105 N as the pole bends.
   heavy = Chisel { ..light_cut, blade: Blade { width: 20_000, sweep: 0 }, pressure: 50.0 }
