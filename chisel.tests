@@ -1,3 +1,4 @@
+import random
 import ./shapes { cylinder }
 
 const ash = Timber.green_ash()
@@ -93,6 +94,38 @@ test "a curved blade is deepest in the middle" {
   })
 
   expect cut.edge == Edge { first_ring: 8, radii: [25_100, 24_800, 24_700, 24_800, 25_100] }
+}
+
+test "any blade drags on any profile at the radius of the wood that it meets" (seed: u32) {
+  var rng = random.new(seed)
+  var rings = List<Ring>(), radius = 60_000
+  for _ in 0..40 {
+    radius += rng.below(1001) - 500
+    rings.push(Ring { radii: [radius; sectors] })
+  }
+
+  chisel = Chisel {
+    ..flat,
+    blade: Blade { width: 1000 + rng.below(40_000), sweep: rng.below(20_000) },
+    along: i32(rng.below(40_000)),
+    angle: each(0.0, 30.0),
+    pressure: 50.0 * rng.float(),
+  }
+
+  // It meets the wood that it cuts, and the wood that's nearest to its edge if it cuts none.
+  cut = cut_by(chisel, rings, [0])
+  gaps = List.filled_by(cut.edge.radii.size, at => {
+    wood = rings[cut.edge.first_ring + at].radii[0]
+    (cut.edge.radius(at, 0) - wood, wood)
+  })
+
+  nearest = gaps.map(((gap, _)) => gap).min() else panic("the blade is over the leg")
+  met = gaps.filter(((gap, _)) => gap < 0 or gap == nearest).map(((_, wood)) => F64(wood) / 1e6)
+  expect met.any(wood => wood <= cut.arm) and met.any(wood => wood >= cut.arm)
+
+  section = F64(gaps.sum(((gap, _)) => max(-gap, 0))) / 1000.0
+  expect cut.drag.cutting.is_near(section * 12.0 * 1.25 * cut.arm, 1e-9)
+  expect cut.drag.rubbing.is_near(0.3 * chisel.pressure * cut.arm, 1e-9)
 }
 
 test "the bevel rides on a corner, so the low side isn't cut" {
