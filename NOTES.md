@@ -30,6 +30,7 @@
 - A step takes its drag and its activity from all the wood that would meet the tool if the chisel didn't slow it. So `cutting` or `gouging` can be reported up to one step's turn early.
 - Wood that creeps by less than half a millionth of a degree in a step hasn't turned. Unless that's a stall, the chisel on it is `rubbing`.
 - The lathe stalls when the cord is slower than 1 mm a second, and its pull doesn't beat the chisel's drag by over 0.1%. So a deep cut from rest may stall without a mark, where the same cut into spinning wood leaves a scar. The pull fades as the pole bends, so a cut can stall partway down.
+- The drag acts at the mean radius of the wood that's being cut, or with no cut, at the highest wood that the blade touches.
 - A chisel that's left on the wood slows the return, and can stall it.
 - A ring's thickness is the least sum of two opposite radii. At exactly the breaking thickness it holds.
 - A cut ends with the shaving that snaps the leg, and that shaving is reported. The pedal stays where it was.

@@ -126,22 +126,37 @@ fn resting_height(rings: [Ring], setbacks: [Radius]) -> Radius {
   height
 }
 
-// The mean section of a shaving, in square millimeters.
-type Section = F64 where 0.0 <= it <= 2e7
+// Returns the radius of the highest wood that the edge touches, when its tip rests at this height.
+fn touching_radius(rings: [Ring], setbacks: [Radius], rest: Radius) -> Radius {
+  require rings.size == setbacks.size
 
-// Measures the wood that stands above an edge.
-fn section_above(edge: Edge, rings: [Ring], ahead: [Sector]) -> Section {
+  claim result >= rest
+
+  var highest = rest
+  for at, ring in rings {
+    radius = rest + setbacks[at]
+    if radius > highest and ring.radii.any(wood => wood == radius) { highest = radius }
+  }
+
+  highest
+}
+
+// The wood that stands above an edge. Its mean section is in square millimeters, and `radius` is
+// the mean radius of the surface over its cells.
+data Chip { section: F64, radius: Radius } where 0.0 <= section <= 2e7 and radius > 0
+
+fn chip_above(edge: Edge, rings: [Ring], ahead: [Sector]) -> Chip? {
   require rings.size == edge.radii.size <= 200, 0 < ahead.size <= sectors
 
-  spec has_wood = any at, ring in rings {
+  claim (result is not none) == any at, ring in rings {
     any sector in ahead { ring.radii[sector] > edge.radius(at, sector) }
   }
 
-  claim if has_wood { result >= 1e-5 } else { result == 0.0 }
+  claim if result is some(chip) { chip.section >= 1e-5 }
 
-  var cells = 0
+  var cells = 0, moment = 0
   for at, ring in rings {
-    invariant 0 <= cells <= at * sectors * max_radius
+    invariant 0 <= cells <= at * sectors * max_radius and cells <= moment <= cells * max_radius
     invariant (cells > 0) == any earlier in 0..at {
       any sector in ahead { rings[earlier].radii[sector] > edge.radius(earlier, sector) }
     }
@@ -149,14 +164,20 @@ fn section_above(edge: Edge, rings: [Ring], ahead: [Sector]) -> Section {
     spec before = cells
     for done, sector in ahead {
       invariant before <= cells <= before + done * max_radius
+      invariant cells <= moment <= cells * max_radius
       invariant (cells > before)
         == any earlier in ahead[..done] { ring.radii[earlier] > edge.radius(at, earlier) }
 
-      cells += max(ring.radii[sector] - edge.radius(at, sector), 0)
+      outer = ring.radii[sector]
+      depth = max(outer - edge.radius(at, sector), 0)
+      prove depth <= depth * outer <= depth * max_radius
+      cells += depth
+      moment += depth * outer
     }
   }
 
-  F64(cells * ring_width) / 1e6 / F64(ahead.size)
+  if cells == 0 { return none }
+  Chip { section: F64(cells * ring_width) / 1e6 / F64(ahead.size), radius: moment / cells }
 }
 
 // Plans the cut through the sectors `ahead`. Returns none if the chisel is clear of the wood.
@@ -214,12 +235,13 @@ pub fn Chisel.plan(self, rings: [Ring], timber: Timber, ahead: [Sector]) -> Cut?
 
   gouged = ahead.filter(sector => is_deeper_than(safe_depth, under, radii, sector))
   edge = Edge { first_ring: first, radii, gouged }
-  section = section_above(edge, under, ahead)
+  chip = chip_above(edge, under, ahead)
+    else Chip { section: 0.0, radius: touching_radius(under, setbacks, rest) }
 
   // If the learner stops the edge short of its bite, their hand takes the rest of the pressure.
   pressed = if room < bite { fraction(room, bite) } else { 1.0 }
-  arm = F64(rest) / 1e6
-  Cut { edge, drag: @drag(section, timber, sine(@angle.abs()), pressed, arm), arm }
+  arm = F64(chip.radius) / 1e6
+  Cut { edge, drag: @drag(chip, timber, sine(@angle.abs()), pressed, arm), arm }
 }
 
 fn fraction(part: Size, whole: Size) -> Share {
@@ -230,7 +252,7 @@ fn fraction(part: Size, whole: Size) -> Share {
 
 fn Chisel.drag(
   self,
-  section: Section,
+  chip: Chip,
   timber: Timber,
   steepness: Share,
   pressed: Share,
@@ -238,11 +260,11 @@ fn Chisel.drag(
 ) -> Drag {
   proved require 9e-7 <= arm <= 1.0
 
-  claim if section >= 1e-5 { result.cutting > 0.0 }
-  claim if section == 0.0 { result.cutting == 0.0 }
+  claim if chip.section >= 1e-5 { result.cutting > 0.0 }
+  claim if chip.section == 0.0 { result.cutting == 0.0 }
 
   // A steep edge scrapes, which takes up to twice the force of slicing.
-  cutting_force = section * timber.hardness * (1.0 + steepness.powi(2))
+  cutting_force = chip.section * timber.hardness * (1.0 + steepness.powi(2))
   rubbing_force = bevel_friction * @pressure * pressed
   Drag { cutting: cutting_force * arm, rubbing: rubbing_force * arm }
 }

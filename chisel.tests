@@ -96,6 +96,16 @@ test "a curved blade is deepest in the middle" {
   expect cut.edge == Edge { first_ring: 8, radii: [25_100, 24_800, 24_700, 24_800, 25_100] }
 }
 
+test "a shaving from wood of two radii drags as its parts would" {
+  // The middle ring loses 300 µm, and the one beside it 100 µm.
+  var rings = cylinder(3, 8000)
+  rings[1].radii = [20_000; sectors]
+  rings[2].radii = [23_800; sectors]
+  blade = Blade { width: 3000, sweep: 9000 }
+  cut = cut_by(Chisel { ..flat, blade, along: 1500, distance: 19_700, angle: 30.0 }, rings, [0])
+  expect cut.drag.cutting.is_near(12.0 * 1.25 * (0.3 * 0.02 + 0.1 * 0.0238), 1e-9)
+}
+
 test "any blade drags on any profile at the radius of the wood that it meets" (seed: u32) {
   var rng = random.new(seed)
   var rings = List<Ring>(), radius = 60_000
