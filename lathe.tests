@@ -49,6 +49,15 @@ test "a stroke takes one bite for each turn, and the return only rubs" {
   expect lathe.pose().pedal == 0.0
 }
 
+test "shavings come in the order that the wood passes, even with several sectors to a step" {
+  var lathe = mount(cylinder(20, 25_000))
+  _ = lathe.run(5, 10_000.0, lifted)
+  start = lathe.pose().angle / 5_000_000
+  reports = lathe.run(100, 10_000.0, Chisel { ..light_cut, distance: 24_800 })
+  shavings = reports.flat_map(report => report.shavings).filter(shaving => shaving.ring == 10)
+  expect shavings.map(shaving => Int(shaving.sector)) == List.filled_by(72, at => (start + at) % 72)
+}
+
 test "a lifted chisel leaves the wood to spin" {
   var lathe = mount(cylinder(20, 25_000))
   reports = lathe.run(100, 400.0, lifted)
@@ -158,7 +167,7 @@ test "a leg that's cut too thin snaps, and then nothing moves" {
   snap = reports.find_where(report => report.activity == :snapped) else panic("it should snap")
   expect reports[snap].shavings.last()
     == Shaving { ring: 5, sector: 36, inner: 24_400, outer: 24_700 }
-  expect lathe.snapped_at() == 5
+  expect lathe.snapped_at() == 5 and reports[snap].resistance.is_near(43.8, 0.1)
 
   before = copy lathe
   expect lathe.step(each(0.0, 400.0), each(lifted, light_cut))
