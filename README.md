@@ -60,7 +60,7 @@ int main() {
 Each number that C++ passes in is checked against its range at run time. What a bad one does, such as a NaN from an input device, depends on how you call:
 
 - **Through pole_lathe.hpp,** it throws `std::invalid_argument` and changes nothing.
-- **Through lathe.h,** it aborts the process. A `lathe_try_` call returns a status instead, but **a step that's refused loses the lathe,** and the leg with it. So call `lathe_try_check_controls` before each step, with a null heap, and skip the step unless it gives `lathe_RETURNED`.
+- **Through lathe.h,** it aborts the process. A `lathe_try_` call returns a status instead, but **a step that's refused loses the lathe,** and the leg with it. So call `lathe_try_check_controls` before each step, with a null heap, and skip the step unless it gives `lathe_RETURNED`. Any other refused call loses every lathe on the heap that it was given, so give each lathe its own heap, and give `lathe_try_Lathe_dried` a null one.
 
 Either way, running out of memory in a plain `lathe_Lathe_step`, which the wrapper uses, aborts the process.
 

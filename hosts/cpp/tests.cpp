@@ -171,15 +171,20 @@ void bad_controls_are_refused_and_the_leg_is_kept() {
   CHECK(lathe.step(400, light_cut).activity == Activity::cutting);
 }
 
-// Takes a step through lathe.h alone, and checks that `check_controls` foretold how it would end.
-bool is_accepted_without_the_wrapper(double pedal_force, const Chisel &chisel) {
+lathe_LatheOrBadBlank mount_without_the_wrapper(lathe_Heap &heap) {
   const Blank wood = cylinder(40, 25'000);
   const lathe_Blank blank{{wood.rings.data(), wood.rings.size()}, wood.timber, 10'000, 0};
   const Rig rig = lathe_Rig_typical();
-  lathe_Heap heap{};
   lathe_LatheOrBadBlank mounted;
   CHECK(lathe_try_Lathe_new(&heap, &blank, &rig, &mounted) == lathe_RETURNED);
   CHECK(mounted.kind == lathe_LatheOrBadBlank_ok);
+  return mounted;
+}
+
+// Takes a step through lathe.h alone, and checks that `check_controls` foretold how it would end.
+bool is_accepted_without_the_wrapper(double pedal_force, const Chisel &chisel) {
+  lathe_Heap heap{};
+  lathe_LatheOrBadBlank mounted = mount_without_the_wrapper(heap);
 
   const lathe_TryStatus foretold = lathe_try_check_controls(nullptr, pedal_force, &chisel);
   lathe_Report report;
@@ -217,6 +222,18 @@ void check_controls_refuses_just_what_would_lose_the_lathe() {
   }
 }
 
+void a_refused_preview_loses_the_lathe_only_if_they_share_a_heap() {
+  lathe_Heap heap{};
+  const lathe_LatheOrBadBlank mounted = mount_without_the_wrapper(heap);
+  const Drying bad{.radial = std::nan(""), .tangential = 0, .bark_sector = 0};
+  lathe_RingList dry;
+  Pose pose;
+  CHECK(lathe_try_Lathe_dried(nullptr, &mounted.ok, &bad, &dry) == lathe_PANICKED);
+  CHECK(lathe_try_Lathe_pose(&heap, &mounted.ok, &pose) == lathe_RETURNED);
+  CHECK(lathe_try_Lathe_dried(&heap, &mounted.ok, &bad, &dry) == lathe_PANICKED);
+  CHECK(lathe_try_Lathe_pose(&heap, &mounted.ok, &pose) == lathe_HEAP_LOST);
+}
+
 // Ten meters of wood under the widest blade, driven as hard as the ranges allow.
 void the_extremes_run(std::int64_t radius) {
   Blank blank = cylinder(10'000, radius, 1'000);
@@ -245,6 +262,7 @@ int main() {
   bad_blanks_and_rigs_are_refused();
   bad_controls_are_refused_and_the_leg_is_kept();
   check_controls_refuses_just_what_would_lose_the_lathe();
+  a_refused_preview_loses_the_lathe_only_if_they_share_a_heap();
   the_extremes_run(600);
   the_extremes_run(lathe_max_radius);
   std::puts("The C++ tests passed.");
