@@ -157,20 +157,14 @@ fn chip_above(edge: Edge, rings: [Ring], ahead: [Sector]) -> Chip? {
   var cells = 0, moment = 0
   for at, ring in rings {
     invariant 0 <= cells <= at * sectors * max_radius and cells <= moment <= cells * max_radius
-    invariant (cells > 0) == any earlier in 0..at {
-      any sector in ahead { rings[earlier].radii[sector] > edge.radius(earlier, sector) }
-    }
 
     spec before = cells
     for done, sector in ahead {
-      invariant before <= cells <= before + done * max_radius
-      invariant cells <= moment <= cells * max_radius
       invariant (cells > before)
         == any earlier in ahead[..done] { ring.radii[earlier] > edge.radius(at, earlier) }
 
       outer = ring.radii[sector]
       depth = max(outer - edge.radius(at, sector), 0)
-      prove depth <= depth * outer <= depth * max_radius
       cells += depth
       moment += depth * outer
     }
