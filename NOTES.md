@@ -5,6 +5,10 @@
 - **The spec gives the chisel both a position and a pressure. Which sets the depth?** Both. Pressure and angle decide how much comes off in one pass, and the position is where the cutting stops.
 - **Which angle is the tool angle?** Taken to be how far the bevel is lifted off the wood. The chisel can't be skewed.
 - **Who sets the breaking thickness?** The caller, with the blank. It doesn't depend on the load.
+- **Should a short stroke cut a rough blank?** The bevel rides on the highest wood all the way round, so if the strokes never bring a corner to the tool, nothing lower is cut, and the step says `rubbing`. It could ride on just the wood that passes.
+- **Should the bite grow when little of the blade is in the wood?** The pressure is spread over the blade's whole width, even if one corner touches. Spreading it over the part that touches would make corners and curved blades gouge much sooner.
+- **Should every gouge leave a mark?** Wood that stalls within 5° of catching may report `gouging` and lose nothing. The sector could be cut as soon as it catches.
+- **Should lathe.h return an error for bad controls?** It aborts or loses the lathe unless `check_controls` comes first, as it does in the wrapper. An error would mean taking the ranges off the controls' types.
 - **The spec has no figures.** Those for bite, gouging, friction, ash and the lathe are plausible, and not measured. A turner should try them.
 
 ## Rules that must always hold
@@ -24,6 +28,7 @@
 - The pedal stops dead at each end of its travel, and so does the wood. That isn't a stall, and the resistance there is 0.
 - A sector is cut all at once, as its far side passes the tool, and at most once in a step. So a step can report `cutting` or `gouging` and have no shavings yet.
 - The bevel rides on the highest wood under the blade, so corners come off first.
+- The edge sinks for its next pass only between steps, so very fast wood loses a little less than a bite a turn.
 - The bite grows with pressure, is greatest at 45°, and is less in hard wood or with a wide blade. At 0° or less the bevel only rubs.
 - A cut gouges if it's deeper than the bevel supports: 1.5 mm near 0°, 0.75 mm at 20° and 0.46 mm at 45°. The edge then goes 2 mm deeper.
 - A gouge goes across the whole blade, but only in the sectors where the cut is too deep.
@@ -34,4 +39,4 @@
 - A chisel that's left on the wood slows the return, and can stall it.
 - A ring's thickness is the least sum of two opposite radii. At exactly the breaking thickness it holds.
 - A cut ends with the shaving that snaps the leg, and that shaving is reported. The pedal stays where it was.
-- Drying keeps the leg's length, and works on a snapped leg too.
+- Drying keeps the leg's length, leaves each mark in its sector, and works on a snapped leg too.

@@ -94,8 +94,9 @@ These hold for every blank, rig and sequence of controls whose numbers are in ra
 
 These are only tested:
 
-- **The sizes of the forces:** the chisel's drag and resistance, the pull of the foot and the pole, the leg's inertia, the radius that the cord winds at, and so how fast the wood turns. The proofs about the pedal and stalls take these as the code works them out. The drive is compared with a plain model on generated rigs.
+- **The sizes of the forces:** the chisel's drag and resistance, the pull of the foot and the pole, the leg's inertia, the radius that the cord winds at, and so how fast the wood turns. The proofs about the pedal and stalls take these as the code works them out. How slow the wood has to be before it stalls is only tested too. The drive is compared with a plain model on generated rigs.
 - **How the tool's angle scales the bite.** The bite is proved to follow from the pressure, the hardness, the blade's width and a sine. That the sine is right, and so that a lifted bevel bites at all, is tested.
+- **The order of a step's shavings,** and so where a cut snaps the leg if it could in several places.
 - **The shape of the dried oval,** and which way it lies.
 - **The C++ wrapper,** and that `check_controls` refuses just what a step would.
 
