@@ -161,6 +161,95 @@ test "a knot that hasn't reached the chisel can't snap the leg" {
   expect lathe.snapped_at() is none and lathe.shape()[10].radii[40] == 24_000
 }
 
+// These tests are on a leg of full size.
+const wide_jab = Chisel {
+  blade: Blade { width: 20_000, sweep: 0 },
+  along: 200_000,
+  distance: 0,
+  angle: 15.0,
+  pressure: 150.0,
+}
+
+fn long_leg(knot: leg.Radius = 25_000) -> List<Ring> {
+  var rings = cylinder(400, 25_000)
+  for ring in 195..205 { rings[ring].radii[40] = knot }
+  rings
+}
+
+// Returns each activity in turn, with how many steps it lasted.
+fn spells(reports: [Report]) -> List<(Activity, Int)> {
+  reports.chunks_by(report => report.activity).map(spell => (spell[0].activity, spell.size))
+}
+
+// Checks that a step took one sector down to a radius, right across the wide blade.
+fn expect_scar(report: Report, sector: Sector, radius: leg.Radius) {
+  expect report.shavings.map(shaving => (Int(shaving.ring), shaving.sector, shaving.inner))
+    == List.filled_by(20, at => (190 + at, sector, radius))
+}
+
+test "a jab that stalls the lathe before it takes any wood isn't a gouge" {
+  var lathe = mount(long_leg())
+  _ = lathe.run(100, 200.0, lifted)
+  reports = lathe.run(100, 200.0, wide_jab)
+  expect spells(reports) == [(:cutting, 2), (:stalled, 98)]
+  expect cells(reports) == 0 and lathe.shape() == long_leg()
+}
+
+test "a jab is a gouge in just the steps that scar a sector" {
+  var lathe = mount(long_leg())
+  _ = lathe.run(100, 400.0, lifted)
+  reports = lathe.run(100, 400.0, wide_jab)
+  expect spells(reports)
+    == [(:gouging, 3), (:cutting, 2), (:gouging, 1), (:cutting, 1), (:stalled, 93)]
+  for (step, sector) in [(0, 6), (1, 7), (2, 8), (5, 9)] {
+    expect_scar(reports[step], sector, 21_750)
+  }
+
+  expect cells(reports) == 260_000
+}
+
+test "a jab from rest only stalls" {
+  var lathe = mount(long_leg())
+  reports = lathe.run(100, 400.0, wide_jab)
+  expect spells(reports) == [(:stalled, 100)] and cells(reports) == 0
+}
+
+test "a knot is reported as gouged when it comes off, and not as it nears the tool" {
+  var lathe = mount(long_leg(27_000))
+  reports = lathe.run(100, 400.0, Chisel { ..wide_jab, distance: 26_000, angle: 45.0 })
+  expect spells(reports) == [(:rubbing, 70), (:cutting, 1), (:gouging, 1), (:clear, 28)]
+  expect_scar(reports[71], 40, 24_000)
+  expect cells(reports[71..72]) == 40_000 and cells(reports) == 40_000
+}
+
+test "ordinary shavings up to a knot that stalls the lathe aren't a gouge" {
+  var lathe = mount(long_leg(26_000))
+  reports = lathe.run(150, 400.0, Chisel { ..wide_jab, distance: 24_800 })
+  expect spells(reports) == [(:cutting, 128), (:stalled, 22)]
+
+  var expected = long_leg(26_000)
+  for ring in 190..210 {
+    for sector in 0..40 { expected[ring].radii[sector] = 24_800 }
+  }
+
+  expect cells(reports) == 160_000 and lathe.shape() == expected
+}
+
+test "a gouge that snaps the leg is reported as a snap" {
+  var lathe = mount(long_leg(), breaking_thickness: 49_000)
+  _ = lathe.run(100, 400.0, lifted)
+  report = lathe.step(400.0, wide_jab)
+  expect report.activity == :snapped and lathe.snapped_at() == 190
+  expect report.shavings == [Shaving { ring: 190, sector: 6, inner: 21_750, outer: 25_000 }]
+}
+
+test "a stroke that's too short to bring the knot to the tool only rubs" {
+  var lathe = mount(long_leg(27_000))
+  reports = lathe.run(50, 400.0, Chisel { ..wide_jab, distance: 24_000, pressure: 40.0 })
+  expect spells(reports) == [(:rubbing, 50)] and cells(reports) == 0
+  expect (F64(lathe.pose().angle) / 1e6).is_near(121.0, 1.0)
+}
+
 test "a leg that's cut too thin snaps, and then nothing moves" {
   var lathe = mount(cylinder(20, 25_000), breaking_thickness: 49_000)
   reports = lathe.run(500, 400.0, light_cut)
