@@ -279,6 +279,23 @@ export fn Lathe.step(edit self, pedal_force: Newtons, chisel: Chisel) -> Report 
       or stands_above(chisel, wood, shaving.sector, too_deep)
   }
 
+  // **A gouge is reported exactly when the step scars the leg,** and its shavings show the scar.
+  claim if result.activity is not :snapped {
+    (result.activity is :gouging)
+      == any shaving in result.shavings { stands_above(chisel, wood, shaving.sector, too_deep) }
+  }
+
+  claim if result.activity is :gouging {
+    any shaving in result.shavings { shaving.outer - shaving.inner > chisel.safe_depth() }
+  }
+
+  // A cut that's too deep never comes off as an ordinary shaving, even as the leg snaps.
+  claim every shaving in result.shavings {
+    if stands_above(chisel, wood, shaving.sector, too_deep) {
+      shaving.inner == max(aim + curve(chisel, shaving.ring) - 2000, 0)
+    }
+  }
+
   // **Otherwise it stalls.** Only a stall keeps the foot or the pole from moving the wood, and it
   // takes a cut whose drag is a match for them.
   claim if result.activity is not :stalled | :snapped

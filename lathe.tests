@@ -372,6 +372,9 @@ fn expect_sound_steps(edit lathe: Lathe, steps: Size, pedal_force: Newtons, chis
     expect report.resistance.is_finite() and report.resistance >= 0.0
     expect 0.0 <= lathe.pose().pedal <= 1.0
     if report.activity is :stalled { expect report.turn == 0 }
+    if report.activity is :gouging {
+      expect report.shavings.any(shaving => shaving.outer - shaving.inner > chisel.safe_depth())
+    }
 
     for shaving in report.shavings {
       expect lathe.pose().pedal > pedal
