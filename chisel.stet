@@ -35,7 +35,8 @@ pub data Chisel {
 // it meets the wood, in meters.
 pub data Cut { edge: Edge, drag: Drag, arm: F64 }
 
-pub fn Cut.is_gouge(self) -> Bool { not @edge.gouged.is_empty() }
+// Whether the cut scars the leg as these sectors pass the tool.
+pub fn Cut.gouges(self, passed: [Sector]) -> Bool { passed.any(sector => @edge.gouged.has(sector)) }
 
 // At the angle that bites most, each newton of pressure holds the edge in a cut of this many.
 const bite_per_newton = 4.0
@@ -197,7 +198,8 @@ pub fn Chisel.plan(self, rings: [Ring], timber: Timber, ahead: [Sector]) -> Cut?
   }
 
   claim if result is some(cut) {
-    cut.is_gouge() == any sector in ahead { stands_above(self, rings, sector, aim + @safe_depth()) }
+    cut.gouges(ahead)
+      == any sector in ahead { stands_above(self, rings, sector, aim + @safe_depth()) }
   }
 
   claim if result is some(cut) {

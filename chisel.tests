@@ -21,7 +21,7 @@ fn cut_in_cylinder(chisel: Chisel, timber: Timber = ash) -> Cut {
 
 fn depth_of_cut(angle: F64, pressure: Newtons, distance: Radius) -> (Int, Bool) {
   cut = cut_in_cylinder(Chisel { ..flat, angle, pressure, distance })
-  (25_000 - cut.edge.radius(0, 0), cut.is_gouge())
+  (25_000 - cut.edge.radius(0, 0), cut.gouges([0]))
 }
 
 test depth_of_cut {

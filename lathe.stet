@@ -41,8 +41,9 @@ pub type Activity =
   | clear
   // The chisel is touching the wood, but isn't cutting it.
   | rubbing
+  // The wood is turning into a cut. There may be no shavings yet, and the cut may be too deep.
   | cutting
-  // The cut was too deep, and the wood has pulled the edge deeper still.
+  // The cut was too deep, and the wood pulled the edge deeper still. The shavings show the scar.
   | gouging
   // The chisel is holding the wood still, against the pedal or the pole.
   | stalled
@@ -266,11 +267,18 @@ export fn Lathe.step(edit self, pedal_force: Newtons, chisel: Chisel) -> Report 
     not meets_wood(chisel, wood, before.angle, result.turn, aim)
   }
 
-  // **A cut that's too deep gouges,** if the wood turns into it at all. No other cut does.
+  // **A cut that's too deep gouges,** if its sector passes the tool. No other cut does.
   spec too_deep = aim + chisel.safe_depth()
 
   claim if result.turn > 0 and meets_wood(chisel, wood, before.angle, result.turn, too_deep) {
-    result.activity is :gouging | :snapped
+    result.activity is :cutting | :gouging | :snapped
+  }
+
+  claim every sector in 0..sectors {
+    if passes_tool(sector, before.angle, result.turn)
+        and stands_above(chisel, wood, sector, too_deep) {
+      result.activity is :gouging | :snapped
+    }
   }
 
   claim if result.activity is :gouging { meets_wood(chisel, wood, before.angle, reach, too_deep) }
@@ -374,17 +382,30 @@ export fn Lathe.step(edit self, pedal_force: Newtons, chisel: Chisel) -> Report 
   proof cuts_down_to_edge(chisel, @leg.rings, cut.edge, passed, aim)
   prove every shaving in shavings { ahead.has(shaving.sector) }
   prove if not shavings.is_empty() { ahead.has(shavings[0].sector) }
-  prove if not shavings.is_empty() {
-    motion.turn > 0 and (cut.is_gouge() or cut.drag.cutting > 0.0)
+  prove if not shavings.is_empty() { motion.turn > 0 and cut.drag.cutting > 0.0 }
+
+  prove cut.gouges(passed)
+    or every shaving in shavings { not stands_above(chisel, wood, shaving.sector, too_deep) }
+  prove cut.gouges(passed)
+    or every shaving in shavings { shaving.outer - shaving.inner <= chisel.safe_depth() }
+  prove every sector in passed {
+    if @leg.snapped_at is none and cut.edge.gouged.has(sector) {
+      any shaving in shavings {
+        shaving.sector == sector and shaving.outer - shaving.inner > chisel.safe_depth()
+      }
+    }
+  } by {
+    gouge_shows_in_shavings(chisel, wood, @leg.rings, shavings, sector, aim)
   }
 
-  prove cut.is_gouge()
-    or every shaving in shavings { not stands_above(chisel, wood, shaving.sector, too_deep) }
-  prove cut.is_gouge()
-    or every shaving in shavings { shaving.outer - shaving.inner <= chisel.safe_depth() }
   @follow(motion)
 
-  activity = if @leg.snapped_at is not none { Activity.snapped } else { activity_of(cut, motion) }
+  activity = if @leg.snapped_at is not none {
+    Activity.snapped
+  } else {
+    activity_of(cut, motion, passed)
+  }
+
   Report { activity, turn: motion.turn, resistance: motion.tool_torque / cut.arm, shavings }
 }
 
@@ -425,10 +446,10 @@ fn sectors_from(angle: Angle, count: Size) -> List<Sector> {
   List.filled_by(min(count, sectors), offset => (angle / sector_turn + offset) % sectors)
 }
 
-fn activity_of(cut: Cut, motion: Motion) -> Activity {
+fn activity_of(cut: Cut, motion: Motion, passed: [Sector]) -> Activity {
   if motion.turn <= 0 {
     return if motion.is_stalled { :stalled } else { :rubbing }
   }
 
-  if cut.is_gouge() { :gouging } else if cut.drag.cutting > 0.0 { :cutting } else { :rubbing }
+  if cut.gouges(passed) { :gouging } else if cut.drag.cutting > 0.0 { :cutting } else { :rubbing }
 }

@@ -83,3 +83,29 @@ proof fn cuts_down_to_edge(chisel: Chisel, rings: [Ring], edge: Edge, passed: [S
     }
   }
 }
+
+// Wood that's too deep and has been cut down lost its top cell, which some shaving has to report.
+proof fn gouge_shows_in_shavings(
+  chisel: Chisel,
+  before: [Ring],
+  after: [Ring],
+  shavings: [Shaving],
+  sector: Sector,
+  tip: Int,
+) {
+  require after.size == before.size, tip >= 0
+  require stands_above(chisel, before, sector, tip + chisel.safe_depth())
+  require every ring in 0..before.size {
+    if is_under(chisel, ring) { after[ring].radii[sector] <= tip + curve(chisel, ring) }
+  }
+
+  require every shaving in shavings { shaving.inner <= tip + curve(chisel, shaving.ring) }
+  require every ring in 0..before.size {
+    top = before[ring].radii[sector] - 1
+    if after[ring].radii[sector] <= top { times_reported(shavings, ring, sector, top) > 0 }
+  }
+
+  claim any shaving in shavings {
+    shaving.sector == sector and shaving.outer - shaving.inner > chisel.safe_depth()
+  }
+}

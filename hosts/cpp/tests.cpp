@@ -122,7 +122,11 @@ void a_jab_gouges_and_then_stalls() {
 
   Chisel jab = light_cut;
   jab.pressure = 120;
-  CHECK(lathe.step(400, jab).activity == Activity::gouging);
+  // The jab lands early in a sector, which comes off in the next step.
+  const Report entry = lathe.step(400, jab), gouge = lathe.step(400, jab);
+  CHECK(entry.activity == Activity::cutting && entry.shavings.empty());
+  CHECK(gouge.activity == Activity::gouging && gouge.shavings.size() == 10);
+  for (const Shaving &scar : gouge.shavings) CHECK(scar.outer - scar.inner == 4'000);
   for (int step = 0; step < 100; ++step) lathe.step(400, jab);
 
   const Report stall = lathe.step(400, jab);
