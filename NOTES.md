@@ -7,7 +7,6 @@
 - **Who sets the breaking thickness?** The caller, with the blank. It doesn't depend on the load.
 - **Should a short stroke cut a rough blank?** The bevel rides on the highest wood all the way round, so if the strokes never bring a corner to the tool, nothing lower is cut, and the step says `rubbing`. It could ride on just the wood that passes.
 - **Should the bite grow when little of the blade is in the wood?** The pressure is spread over the blade's whole width, even if one corner touches. Spreading it over the part that touches would make corners and curved blades gouge much sooner.
-- **Should every gouge leave a mark?** Wood that stalls within 5° of catching may report `gouging` and lose nothing. The sector could be cut as soon as it catches.
 - **Should lathe.h return an error for bad controls?** It aborts or loses the lathe unless `check_controls` comes first, as it does in the wrapper. An error would mean taking the ranges off the controls' types.
 - **The spec has no figures.** Those for bite, gouging, friction, ash and the lathe are plausible, and not measured. A turner should try them.
 
@@ -18,23 +17,25 @@
 4. A leg snaps when it's cut below its breaking thickness, and at no other time.
 5. A snapped leg can't be turned further.
 6. The chisel takes only wood that's under it, and never goes deeper than I hold it unless I'm told that it gouged or the leg snapped.
-7. A cut that's too deep stalls the lathe or gouges the leg. No lighter cut gouges, and a gouge goes at most 2 mm deeper.
+7. A cut that's too deep stalls the lathe, or gouges the leg as its sector passes the tool. It never comes off as an ordinary shaving. No lighter cut gouges, and a gouge goes at most 2 mm deeper.
 8. A step that reports `clear`, `rubbing` or `stalled` takes no wood.
 9. If the chisel holds the wood still against the foot or the pole, the step reports `stalled`.
-10. No call whose numbers are in range panics.
+10. Whenever I'm told `gouging`, that step's shavings show the scar.
+11. Whenever a step scars the leg, I'm told `gouging` or `snapped`.
+12. No call whose numbers are in range panics.
 
 ## Other rules
 - The cord never slips or stretches. It winds at the mean radius of its ring, so thinner wood there gives more turns and less torque. The chisel can cut under it.
 - The pedal stops dead at each end of its travel, and so does the wood. That isn't a stall, and the resistance there is 0.
-- A sector is cut all at once, as its far side passes the tool, and at most once in a step. So a step can report `cutting` or `gouging` and have no shavings yet.
+- A sector is cut all at once, as its far side passes the tool, and at most once in a step. So a step can report `cutting` and have no shavings yet, even in a cut that's too deep.
 - The bevel rides on the highest wood under the blade, so corners come off first.
 - The edge sinks for its next pass only between steps, so very fast wood loses a little less than a bite a turn.
 - The bite grows with pressure, is greatest at 45°, and is less in hard wood or with a wide blade. At 0° or less the bevel only rubs.
 - A cut gouges if it's deeper than the bevel supports: 1.5 mm near 0°, 0.75 mm at 20° and 0.46 mm at 45°. The edge then goes 2 mm deeper.
 - A gouge goes across the whole blade, but only in the sectors where the cut is too deep.
-- A step takes its drag and its activity from all the wood that would meet the tool if the chisel didn't slow it. So `cutting` or `gouging` can be reported up to one step's turn early.
+- A step takes its drag from all the wood that would meet the tool if the chisel didn't slow it. So `cutting` can be reported up to one step's turn early.
 - Wood that creeps by less than half a millionth of a degree in a step hasn't turned. Unless that's a stall, the chisel on it is `rubbing`.
-- The lathe stalls when the cord is slower than 1 mm a second, and its pull doesn't beat the chisel's drag by over 0.1%. So a deep cut from rest may stall without a mark, where the same cut into spinning wood leaves a scar. The pull fades as the pole bends, so a cut can stall partway down.
+- The lathe stalls when the cord is slower than 1 mm a second, and its pull doesn't beat the chisel's drag by over 0.1%. So a deep cut from rest or into slow wood may stall without a mark, where the same cut into fast wood leaves a scar. The pull fades as the pole bends, so a cut can stall partway down.
 - The drag acts at the mean radius of the wood that's being cut, or with no cut, at the highest wood that the blade touches.
 - A chisel that's left on the wood slows the return, and can stall it.
 - A ring's thickness is the least sum of two opposite radii. At exactly the breaking thickness it holds.

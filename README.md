@@ -51,6 +51,7 @@ int main() {
 - **The grid** has a ring for each millimeter of the leg, with a radius every 5°. A *cell* is one micrometer of one radius.
 - **Call `step` once for each millisecond** that has passed. The demo's half hour at the lathe takes about half a second.
 - **A report** has the shavings, the resistance in newtons, how far the wood turned, and one of `clear`, `rubbing`, `cutting`, `gouging`, `stalled` and `snapped`.
+- **`gouging` means that the step scarred the leg,** and its shavings show where. A cut that's too deep reports `cutting` until its sector has passed the tool, so it may stall the lathe and leave no mark.
 - **To draw,** use `shape()`, `dried()`, `snapped_at()`, and `pose()` for the pedal and the wood's angle.
 - **For another lathe or wood,** pass your own `Rig`, `Timber` or `Drying`. out/lathe.h gives each field's unit and range.
 - Nothing else may use a `Lathe` while a thread steps it.
@@ -82,7 +83,8 @@ These hold for every blank, rig and sequence of controls whose numbers are in ra
 
 **The chisel**
 - It takes only wood that's under its blade. Unless the leg snaps, all such wood that passes is cut down to the edge, and no further. The edge lies one bite below the highest wood under the blade, but no closer to the axis than it's held.
-- If the wood turns forward into a cut that's deeper than the bevel supports, the step reports `gouging` or `snapped`. It reports `gouging` only if there's such a cut in the wood that would have met the tool in that step, had the chisel not slowed it.
+- Unless the leg snaps, a step reports `gouging` exactly when it takes a shaving from a sector whose cut is deeper than the bevel supports. One of its shavings is then thicker than the bevel supports, which no shaving in a `cutting` step is.
+- If such a sector passes the tool, the step reports `gouging` or `snapped`. If the wood only turns forward into it, the step may report `cutting` instead.
 - A gouge goes exactly 2 mm deeper, or to the axis, in just those sectors where the cut was too deep. No cut goes deeper than that, even one that snaps the leg.
 - A step that reports `clear`, `rubbing` or `stalled` has no shavings. On a whole leg, it reports `clear` exactly when the edge is held clear of all the wood.
 - A step that reports `stalled` leaves the wood still, and the cord's pull is at most 0.1% more than the chisel's drag. Treading from rest against a drag that's as great as the pull always stalls.
