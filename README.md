@@ -52,6 +52,7 @@ int main() {
 - **Call `step` once for each millisecond** that has passed. The demo's half hour at the lathe takes about half a second.
 - **A report** has the shavings, the resistance in newtons, how far the wood turned, and one of `clear`, `rubbing`, `cutting`, `gouging`, `stalled` and `snapped`.
 - **`gouging` means that the step scarred the leg,** and its shavings show where. A cut that's too deep reports `cutting` until its sector has passed the tool, so it may stall the lathe and leave no mark.
+- **A pressed chisel can take nothing.** Its bevel rides on the highest wood under the blade, all the way round. So strokes that never bring that wood to the tool cut no more than one bite below it, or 2 mm more if they gouge. If the rest of the wood is lower than that bite, they only report `rubbing`. A longer stroke takes the high spot off.
 - **To draw,** use `shape()`, `dried()`, `snapped_at()`, and `pose()` for the pedal and the wood's angle.
 - **For another lathe or wood,** pass your own `Rig`, `Timber` or `Drying`. out/lathe.h gives each field's unit and range.
 - Nothing else may use a `Lathe` while a thread steps it.

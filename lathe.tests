@@ -250,6 +250,19 @@ test "a stroke that's too short to bring the knot to the tool only rubs" {
   expect (F64(lathe.pose().angle) / 1e6).is_near(121.0, 1.0)
 }
 
+test "short strokes cut one bite below a knot that they never reach, or gouge 2 mm deeper" {
+  // The bites are 333 µm, and 1 mm at an angle where that's too deep.
+  (angle, pressure, lowest) = each((15.0, 40.0, 24_867), (45.0, 60.0, 22_200))
+  var lathe = mount(long_leg(25_200))
+  for _ in 0..3 {
+    _ = lathe.run(10, 4000.0, Chisel { ..wide_jab, angle, pressure })
+    _ = lathe.run(500, 0.0, lifted)
+  }
+
+  radii = lathe.shape()[200].radii
+  expect radii[40] == 25_200 and radii.min() == lowest
+}
+
 test "a leg that's cut too thin snaps, and then nothing moves" {
   var lathe = mount(cylinder(20, 25_000), breaking_thickness: 49_000)
   reports = lathe.run(500, 400.0, light_cut)
