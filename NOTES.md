@@ -1,14 +1,7 @@
 # Notes
 
 ## Open questions
-- **What is a cell?** Taken to be the smallest piece of the grid: 1 mm along the leg, 5° around it and 1 µm deep. So a radius is a count of cells.
-- **The spec gives the chisel both a position and a pressure. Which sets the depth?** Both. Pressure and angle decide how much comes off in one pass, and the position is where the cutting stops.
-- **Which angle is the tool angle?** Taken to be how far the bevel is lifted off the wood. The chisel can't be skewed.
-- **Who sets the breaking thickness?** The caller, with the blank. It doesn't depend on the load.
-- **Should a short stroke cut a rough blank?** The bevel rides on the highest wood all the way round, so if the strokes never bring a corner to the tool, nothing lower is cut, and the step says `rubbing`. It could ride on just the wood that passes.
-- **Should the bite grow when little of the blade is in the wood?** The pressure is spread over the blade's whole width, even if one corner touches. Spreading it over the part that touches would make corners and curved blades gouge much sooner.
-- **Should lathe.h return an error for bad controls?** It aborts or loses the lathe unless `check_controls` comes first, as it does in the wrapper. An error would mean taking the ranges off the controls' types.
-- **The spec has no figures.** Those for bite, gouging, friction, ash and the lathe are plausible, and not measured. A turner should try them.
+None.
 
 ## Rules that must always hold
 1. Wood is cut only while it turns toward the tool, which it does only as the pedal goes down.
@@ -25,12 +18,19 @@
 12. No call whose numbers are in range panics.
 
 ## Other rules
+- A cell is the smallest piece of the grid: 1 mm along the leg, 5° around it and 1 µm deep. So a radius is a count of cells.
+- The chisel's pressure and angle decide how much comes off in one pass, and its position is where the cutting stops.
+- The tool's angle is how far the bevel is lifted off the wood. The chisel can't be skewed.
+- The caller sets the breaking thickness, with the blank. It doesn't depend on the load.
+- A caller of lathe.h checks the controls with `check_controls` before a step, as the wrapper does. Otherwise bad controls abort the process or lose the lathe.
+- The figures for bite, gouging, friction, ash, the lathe and a stall (1 mm a second and 0.1%) are accepted as they are, though they weren't measured.
 - The cord never slips or stretches. It winds at the mean radius of its ring, so thinner wood there gives more turns and less torque. The chisel can cut under it.
 - The pedal stops dead at each end of its travel, and so does the wood. That isn't a stall, and the resistance there is 0.
 - A sector is cut all at once, as its far side passes the tool, and at most once in a step. So a step can report `cutting` and have no shavings yet, even in a cut that's too deep.
-- The bevel rides on the highest wood under the blade, so corners come off first.
+- The bevel rides on the highest wood under the blade, all the way round, so corners come off first. That holds even in a stroke that's too short to bring that wood to the tool.
 - The edge sinks for its next pass only between steps, so very fast wood loses a little less than a bite a turn.
 - The bite grows with pressure, is greatest at 45°, and is less in hard wood or with a wide blade. At 0° or less the bevel only rubs.
+- The pressure is spread over the blade's whole width, even if only one corner touches.
 - A cut gouges if it's deeper than the bevel supports: 1.5 mm near 0°, 0.75 mm at 20° and 0.46 mm at 45°. The edge then goes 2 mm deeper.
 - A gouge goes across the whole blade, but only in the sectors where the cut is too deep.
 - A step takes its drag from all the wood that would meet the tool if the chisel didn't slow it. So `cutting` can be reported up to one step's turn early.

@@ -118,4 +118,4 @@ Nothing checks the figures against a real lathe. They're plausible, but weren't 
 | trig.stet | Sines and cosines whose ranges the prover can see |
 | proofs/ | Lemmas, and saved searches |
 | hosts/cpp/ | The C++ wrapper, the demo and their tests, which test/hosts.sh runs |
-| NOTES.md | Open questions, and the model's other rules |
+| NOTES.md | The rules that must always hold, and the model's other rules |
