@@ -4,6 +4,8 @@
 None.
 
 ## Rules that must always hold
+These hold at any wear.
+
 1. Wood is cut only while it turns toward the tool, which it does only as the pedal goes down.
 2. No radius ever grows, on the lathe or in the drying preview.
 3. The cells removed match the reported shavings exactly.
@@ -16,6 +18,9 @@ None.
 10. Whenever I'm told `gouging`, that step's shavings show the scar.
 11. Whenever a step scars the leg, I'm told `gouging` or `snapped`.
 12. No call whose numbers are in range panics.
+13. A tool's wear rises by exactly what its steps report, and falls only when I hone it.
+14. Held the same way, a duller edge never has a deeper bite.
+15. The finish changes only where a shaving is reported.
 
 ## Other rules
 - A cell is the smallest piece of the grid: 1 mm along the leg, 5° around it and 1 µm deep. So a radius is a count of cells.
@@ -41,3 +46,13 @@ None.
 - A ring's thickness is the least sum of two opposite radii. At exactly the breaking thickness it holds.
 - A cut ends with the shaving that snaps the leg, and that shaving is reported. The pedal stays where it was.
 - Drying keeps the leg's length, leaves each mark in its sector, and works on a snapped leg too.
+- Tools 1 to 8 each have a wear, from 0 (keen) to 1,000,000,000 (blunt). They start keen unless their wear is given with the blank. Tool 0 never wears, and is the tool of a chisel that names none.
+- Only the tool in hand wears. It gains a point for each cell in a step's shavings, or 100 if the step reports `gouging`. So a gouge that snaps the leg costs one point a cell.
+- Wood that turns back costs 500 points for each degree and each newton of reported resistance, to the nearest point in each step. That's free at an angle of 0° or less, and nothing else costs anything.
+- Wear stops at blunt, and a step reports only what it really added.
+- A step uses the wear that it began with. Its share of blunt is the dullness.
+- The bite is a keen edge's, in whole micrometers, times (1 − ¾ × dullness), to the nearest micrometer with halves up. The depth that the bevel supports, and a gouge's 2 mm, are the same at any wear.
+- The drag of cutting a shaving is a keen edge's times (1 + dullness). The bevel's friction has no such factor.
+- If the edge is held short of its bite, the bevel bears only that share of the pressure. A dull edge's bite is less, so held at the same depth it rubs harder, up to the whole pressure.
+- A spot is one sector of one ring. It's `uncut` until a shaving comes off it, and then the latest one decides. That leaves it `torn` if the dullness was a half or more, or the step reported `gouging` or `snapped`, and otherwise `clean`.
+- Honing is 0 to 100 passes of the stone, and each takes off 50,000,000 points, stopping at 0. It takes no time, changes nothing else, and works while the wood spins or after the leg has snapped.
