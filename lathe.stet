@@ -17,6 +17,7 @@ import ./leg {
   times_reported,
 }
 import ./timber { Inertia, Timber }
+import ./tools { Passes, Tool, Toolkit, Wear, tool_count }
 
 // A whole turn of the wood, in millionths of a degree.
 export const full_turn = 360_000_000
@@ -78,6 +79,7 @@ pub type Lathe {
   cord_ring: Size,
   cord: Cord = Cord {},
   angle: Angle = 0,
+  tools: Toolkit = Toolkit.new([0; tool_count]),
 }
   claim @cord_ring < @leg.rings.size
   claim @cord.pulled <= @rig.stroke
@@ -88,7 +90,7 @@ pub type Lathe {
     identical((@rig, @timber, @cord_ring), old (@rig, @timber, @cord_ring))
   }
 
-// Mounts a copy of the blank, at rest and with the pedal up.
+// Mounts a copy of the blank, at rest and with the pedal up. The tools are keen.
 export fn Lathe.new(blank: Blank, rig: Rig) -> Lathe fails BadBlank {
   claim succeeds
     == (blank.cord_ring < blank.rings.size
@@ -108,6 +110,12 @@ export fn Lathe.new(blank: Blank, rig: Rig) -> Lathe fails BadBlank {
 
   inertia = blank.timber.inertia(blank.rings)
   Lathe { leg, timber: blank.timber, inertia, rig, cord_ring: blank.cord_ring }
+}
+
+// Mounts a blank as `new` does, with the wear of tools 1 to 8 in that order.
+export fn Lathe.with_wear(blank: Blank, rig: Rig, wear: [Wear; tool_count]) -> Lathe
+    fails BadBlank {
+  Lathe { ..Lathe.new(blank, rig), tools: Toolkit.new(wear) }
 }
 
 // Returns the leg as it is now. It's borrowed, and lasts until the next step.
@@ -133,6 +141,15 @@ export fn Lathe.pose(self) -> Pose {
 
   Pose { angle: @angle, pedal: @rig.pedal(@cord), spring_pull: @rig.spring_pull(@cord) }
 }
+
+export fn Lathe.wear(self, tool: Tool) -> Wear { @tools.wear(tool) }
+
+// Takes 50,000,000 points off a tool's wear for each pass, until it's keen. It takes no time.
+export fn Lathe.hone(edit self, tool: Tool, passes: Passes) { @tools.hone(tool, passes) }
+
+// Stops if `hone` would reject these numbers, and otherwise does nothing. A `hone` that stops loses
+// its lathe, so try this first.
+export fn check_honing(_tool: Tool, _passes: Passes) {}
 
 // Stops if `step` would reject these controls, and otherwise does nothing. A `step` that stops
 // loses its lathe, so try this first on whatever comes from an input device.

@@ -434,3 +434,23 @@ test "on a rough blank, a clumsy learner never takes a deep shaving without a go
     expect_sound_steps(edit lathe, 100, 900.0 * rng.float() * F64(rng.below(3) / 2), chisel)
   }
 }
+
+// Mounts the leg of full size, with this much wear on tool 1.
+fn mount_worn(wear: Wear, breaking_thickness: Thickness = 10_000) -> Lathe {
+  blank = Blank { rings: long_leg(), timber: Timber.green_ash(), breaking_thickness, cord_ring: 0 }
+  Lathe.with_wear(blank, Rig.typical(), [wear, 0, 0, 0, 0, 0, 0, 0])
+}
+
+test "tools start keen, unless their wear is given" {
+  expect mount(long_leg()) == mount_worn(0)
+  expect mount_worn(0).wear(each(0..=8)) == 0
+  expect mount_worn(77).wear(1) == 77
+}
+
+test "honing while the wood spins changes nothing else" {
+  var lathe = mount_worn(120_000_000), spare = mount_worn(20_000_000)
+  _ = lathe.run(100, 400.0, lifted)
+  _ = spare.run(100, 400.0, lifted)
+  lathe.hone(1, 2)
+  expect lathe == spare
+}

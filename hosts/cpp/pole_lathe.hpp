@@ -2,6 +2,8 @@
 // The generated lathe.h describes each struct's fields, with their units and ranges.
 #pragma once
 
+#include <algorithm>
+#include <array>
 #include <cstdint>
 #include <memory>
 #include <new>
@@ -31,6 +33,11 @@ using Timber = lathe_Timber;
 inline constexpr int sectors = lathe_sectors;
 inline constexpr int ring_width = lathe_ring_width;
 inline constexpr int steps_per_second = lathe_steps_per_second;
+inline constexpr int tool_count = lathe_tool_count;
+inline constexpr std::int64_t blunt = lathe_blunt;
+
+// The wear of tools 1 to 8, in that order. Each is from 0, which is keen, to `blunt`.
+using ToolWear = std::array<std::int64_t, tool_count>;
 
 enum class Activity {
   clear = lathe_Activity_clear,
@@ -58,15 +65,18 @@ struct Report {
 // Each call throws std::invalid_argument for a value that's out of range, and then changes nothing.
 class Lathe {
  public:
-  explicit Lathe(const Blank &blank, const Rig &rig = lathe_Rig_typical()) {
+  explicit Lathe(const Blank &blank, const Rig &rig = lathe_Rig_typical(),
+                 const ToolWear &wear = {}) {
     const lathe_Blank borrowed{
         .rings = {blank.rings.data(), blank.rings.size()},
         .timber = blank.timber,
         .breaking_thickness = blank.breaking_thickness,
         .cord_ring = blank.cord_ring,
     };
+    lathe_IntArray8 points;
+    std::ranges::copy(wear, points.data);
     lathe_LatheOrBadBlank mounted;
-    throw_if_stopped(lathe_try_Lathe_new(nullptr, &borrowed, &rig, &mounted));
+    throw_if_stopped(lathe_try_Lathe_with_wear(nullptr, &borrowed, &rig, &points, &mounted));
     if (mounted.kind != lathe_LatheOrBadBlank_ok) throw std::invalid_argument(why(mounted.failed));
     handle_ = mounted.ok;
   }
@@ -109,6 +119,19 @@ class Lathe {
   std::optional<std::int64_t> snapped_at() const {
     const lathe_IntOrNone ring = lathe_Lathe_snapped_at(&handle_);
     return ring.is_some ? std::optional(ring.value) : std::nullopt;
+  }
+
+  // A tool's wear, in points. Tool 0 always reads 0.
+  std::int64_t wear(std::int64_t tool) const {
+    std::int64_t points;
+    throw_if_stopped(lathe_try_Lathe_wear(nullptr, &handle_, tool, &points));
+    return points;
+  }
+
+  // Takes 50,000,000 points off a tool's wear for each of up to 100 passes, until it's keen.
+  void hone(std::int64_t tool, std::int64_t passes) {
+    throw_if_stopped(lathe_try_check_honing(nullptr, tool, passes));
+    lathe_Lathe_hone(&handle_, tool, passes);
   }
 
  private:

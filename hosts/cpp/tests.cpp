@@ -238,6 +238,72 @@ void a_refused_preview_loses_the_lathe_only_if_they_share_a_heap() {
   CHECK(lathe_try_Lathe_pose(&heap, &mounted.ok, &pose) == lathe_HEAP_LOST);
 }
 
+ToolWear wear_of(const Lathe &lathe) {
+  ToolWear wear;
+  for (int tool = 1; tool <= tool_count; ++tool) wear[tool - 1] = lathe.wear(tool);
+  return wear;
+}
+
+void tools_are_mounted_with_their_wear_and_honed() {
+  const Blank blank = cylinder(5, 20'000);
+  CHECK(wear_of(Lathe(blank)) == ToolWear{});
+
+  Lathe lathe(blank, lathe_Rig_typical(), {blunt, 2, 3, 4, 5, 6, 7, 8});
+  lathe.hone(1, 11);
+  lathe.hone(8, 1);
+  CHECK(wear_of(lathe) == ToolWear{450'000'000, 2, 3, 4, 5, 6, 7, 0} && lathe.wear(0) == 0);
+}
+
+void bad_tools_wear_and_passes_are_refused_and_change_nothing() {
+  const Blank blank = cylinder(40, 25'000);
+  for (int at = 0; at < tool_count; ++at) {
+    for (const std::int64_t bad : {-1, 1'000'000'001}) {
+      ToolWear wear{};
+      wear[at] = bad;
+      CHECK(is_refused([&] { Lathe{blank, lathe_Rig_typical(), wear}; }));
+    }
+  }
+
+  Lathe lathe(blank, lathe_Rig_typical(), {600'000'000, 2, 3, 4, 5, 6, 7, 8});
+  const ToolWear wear = wear_of(lathe);
+  for (const std::int64_t tool : {-1LL, 9LL, (1LL << 32) + 1}) {
+    CHECK(is_refused([&] { lathe.wear(tool); }));
+    CHECK(is_refused([&] { lathe.hone(tool, 1); }));
+  }
+
+  for (const int passes : {-1, 101}) {
+    for (const int tool : {0, 1}) CHECK(is_refused([&] { lathe.hone(tool, passes); }));
+  }
+
+  CHECK(wear_of(lathe) == wear);
+  CHECK(lathe.step(400, light_cut).activity == Activity::cutting);
+}
+
+// Hones through lathe.h alone, and checks that `check_honing` foretold how it would end.
+bool is_honed_without_the_wrapper(int tool, int passes) {
+  lathe_Heap heap{};
+  lathe_LatheOrBadBlank mounted = mount_without_the_wrapper(heap);
+
+  const lathe_TryStatus foretold = lathe_try_check_honing(nullptr, tool, passes);
+  CHECK(lathe_try_Lathe_hone(&heap, &mounted.ok, tool, passes) == foretold);
+  if (foretold != lathe_RETURNED) {
+    Pose pose;
+    CHECK(foretold == lathe_PANICKED);
+    CHECK(lathe_try_Lathe_pose(&heap, &mounted.ok, &pose) == lathe_HEAP_LOST);
+    return false;
+  }
+
+  CHECK(lathe_TRY(&heap, lathe_drop_Lathe(&mounted.ok)) == lathe_RETURNED);
+  return true;
+}
+
+void check_honing_refuses_just_what_would_lose_the_lathe() {
+  for (const int n : {-1, 0, 8, 9, 100, 101}) {
+    CHECK(is_honed_without_the_wrapper(n, 1) == (0 <= n && n <= 8));
+    CHECK(is_honed_without_the_wrapper(1, n) == (0 <= n && n <= 100));
+  }
+}
+
 // Ten meters of wood under the widest blade, driven as hard as the ranges allow.
 void the_extremes_run(std::int64_t radius) {
   Blank blank = cylinder(10'000, radius, 1'000);
@@ -267,6 +333,9 @@ int main() {
   bad_controls_are_refused_and_the_leg_is_kept();
   check_controls_refuses_just_what_would_lose_the_lathe();
   a_refused_preview_loses_the_lathe_only_if_they_share_a_heap();
+  tools_are_mounted_with_their_wear_and_honed();
+  bad_tools_wear_and_passes_are_refused_and_change_nothing();
+  check_honing_refuses_just_what_would_lose_the_lathe();
   the_extremes_run(600);
   the_extremes_run(lathe_max_radius);
   std::puts("The C++ tests passed.");

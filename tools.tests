@@ -1,0 +1,24 @@
+fn honed(wear: Wear, passes: Passes) -> Int {
+  var kit = Toolkit.new([wear; tool_count])
+  kit.hone(1, passes)
+  kit.wear(1)
+}
+
+test honed {
+  1_000_000_000, 0   => 1_000_000_000
+  1_000_000_000, 11  => 450_000_000
+  50_000_001, 1      => 1
+
+  // It stops at keen.
+  49_999_999, 1      => 0
+  1_000_000_000, 100 => 0
+}
+
+test "honing one tool leaves the others, and honing tool 0 does nothing" {
+  tool = each(0..=8)
+  var kit = Toolkit.new([1, 2, 3, 4, 5, 6, 7, 8])
+  kit.hone(tool, 1)
+  for other in 0..=8 {
+    expect kit.wear(other) == (if other == tool { 0 } else { other })
+  }
+}
