@@ -9,6 +9,7 @@ part chisel_terms
 import ./drive { Drag, Newtons }
 import ./leg { Edge, Radius, Ring, Sector, max_radius, ring_width, sectors }
 import ./timber { Timber }
+import ./tools { Tool, Wear, blunt, dullness }
 import ./trig { Share, sine }
 
 // The shape of a cutting edge, in micrometers.
@@ -29,6 +30,8 @@ pub data Chisel {
   angle: F64,
   // How hard the tool is pushed toward the axis.
   pressure: Newtons,
+  // Which tool is in hand. Tool 0 never wears.
+  tool: Tool = 0,
 } where -90.0 <= angle <= 90.0
 
 // What the chisel would do to the sectors that are about to pass it. `arm` is how far from the axis
@@ -67,8 +70,21 @@ fn Chisel.setback(self, ring: Int) -> Radius {
   (@blade.sweep * (twice_offset * twice_offset) + width_squared / 2) / width_squared
 }
 
-// Returns the most that the edge takes in one pass, in micrometers.
-fn Chisel.bite(self, timber: Timber) -> Size {
+// More than the most pressure gives with the narrowest blade in the softest wood.
+const max_bite = 1 << 26
+
+// The most that an edge takes in one pass, in micrometers.
+type Bite = Int where 0 <= it <= max_bite
+
+fn Chisel.bite(self, timber: Timber, wear: Wear) -> Bite { dulled(@keen_bite(timber), wear) }
+
+// Takes three quarters of the dullness off a bite. It's in integers so that halves round up
+// exactly.
+fn dulled(bite: Bite, wear: Wear) -> Bite {
+  (bite * (4 * blunt - 3 * wear) + 2 * blunt) / (4 * blunt)
+}
+
+fn Chisel.keen_bite(self, timber: Timber) -> Bite {
   claim if @angle <= 0.0 or @pressure == 0.0 { result == 0 }
   claim if @angle > 0.0 { is_bite(result, self, sine(2.0 * @angle), timber) }
 
@@ -76,13 +92,13 @@ fn Chisel.bite(self, timber: Timber) -> Size {
 }
 
 // `keenness` is how well the edge bites at its angle, as a share of the best.
-fn Chisel.bite_with(self, keenness: Share, timber: Timber) -> Size {
-  claim result <= 1 << 32 and is_bite(result, self, keenness, timber)
+fn Chisel.bite_with(self, keenness: Share, timber: Timber) -> Bite {
+  claim is_bite(result, self, keenness, timber)
   claim if @pressure == 0.0 { result == 0 }
 
   force = bite_per_newton * @pressure * keenness
   square_micrometers = force / timber.hardness * 1e6
-  (square_micrometers / F64(@blade.width)).round().to_int(0, 1 << 32) else never
+  (square_micrometers / F64(@blade.width)).round().to_int(0, max_bite) else never
 }
 
 // Returns the deepest cut that the bevel supports, in micrometers. It's less at a steep angle.
@@ -176,7 +192,7 @@ fn chip_above(edge: Edge, rings: [Ring], ahead: [Sector]) -> Chip? {
 }
 
 // Plans the cut through the sectors `ahead`. Returns none if the chisel is clear of the wood.
-pub fn Chisel.plan(self, rings: [Ring], timber: Timber, ahead: [Sector]) -> Cut? {
+pub fn Chisel.plan(self, rings: [Ring], timber: Timber, wear: Wear, ahead: [Sector]) -> Cut? {
   require 0 < ahead.size <= sectors
 
   claim if result is some(cut) {
@@ -186,7 +202,7 @@ pub fn Chisel.plan(self, rings: [Ring], timber: Timber, ahead: [Sector]) -> Cut?
       }
   }
 
-  spec aim = intended_tip(self, rings, timber)
+  spec aim = intended_tip(self, rings, timber, wear)
 
   claim (result is none) == (ride_height(self, rings) <= @distance)
   claim if result is some(cut) { lies_at(self, cut.edge, rings.size, aim) }
@@ -220,7 +236,7 @@ pub fn Chisel.plan(self, rings: [Ring], timber: Timber, ahead: [Sector]) -> Cut?
   room = rest - @distance
   if room <= 0 { return none }
 
-  bite = @bite(timber)
+  bite = @bite(timber, wear)
   tip = rest - min(bite, room)
   radii: List<Size> = setbacks.map(setback => tip + setback)
   safe_depth = @safe_depth()
@@ -237,7 +253,7 @@ pub fn Chisel.plan(self, rings: [Ring], timber: Timber, ahead: [Sector]) -> Cut?
   // If the learner stops the edge short of its bite, their hand takes the rest of the pressure.
   pressed = if room < bite { fraction(room, bite) } else { 1.0 }
   arm = F64(chip.radius) / 1e6
-  Cut { edge, drag: @drag(chip, timber, sine(@angle.abs()), pressed, arm), arm }
+  Cut { edge, drag: @drag(chip, timber, wear, sine(@angle.abs()), pressed, arm), arm }
 }
 
 fn fraction(part: Size, whole: Size) -> Share {
@@ -250,6 +266,7 @@ fn Chisel.drag(
   self,
   chip: Chip,
   timber: Timber,
+  wear: Wear,
   steepness: Share,
   pressed: Share,
   arm: F64,
@@ -259,8 +276,10 @@ fn Chisel.drag(
   claim if chip.section >= 1e-5 { result.cutting > 0.0 }
   claim if chip.section == 0.0 { result.cutting == 0.0 }
 
-  // A steep edge scrapes, which takes up to twice the force of slicing.
-  cutting_force = chip.section * timber.hardness * (1.0 + steepness.powi(2))
+  // A steep edge scrapes, which takes up to twice the force of slicing. A dull one takes up to
+  // twice as much again.
+  keen_force = chip.section * timber.hardness * (1.0 + steepness.powi(2))
+  cutting_force = keen_force * (1.0 + dullness(wear))
   rubbing_force = bevel_friction * @pressure * pressed
   Drag { cutting: cutting_force * arm, rubbing: rubbing_force * arm }
 }

@@ -11,12 +11,18 @@ const flat = Chisel {
   pressure: 36.0,
 }
 
-fn cut_by(chisel: Chisel, rings: [Ring], ahead: [Sector], timber: Timber = ash) -> Cut {
-  chisel.plan(rings, timber, ahead) else panic("the chisel should touch the wood")
+fn cut_by(
+  chisel: Chisel,
+  rings: [Ring],
+  ahead: [Sector],
+  timber: Timber = ash,
+  wear: Wear = 0,
+) -> Cut {
+  chisel.plan(rings, timber, wear, ahead) else panic("the chisel should touch the wood")
 }
 
-fn cut_in_cylinder(chisel: Chisel, timber: Timber = ash) -> Cut {
-  cut_by(chisel, cylinder(40, 25_000), [0], timber)
+fn cut_in_cylinder(chisel: Chisel, timber: Timber = ash, wear: Wear = 0) -> Cut {
+  cut_by(chisel, cylinder(40, 25_000), [0], timber, wear)
 }
 
 fn depth_of_cut(angle: F64, pressure: Newtons, distance: Radius) -> (Int, Bool) {
@@ -160,5 +166,48 @@ test "a chisel that's held back, or is off the end, is clear of the wood" {
     Chisel { ..flat, along: i32.min_value() },
     Chisel { ..flat, along: i32.max_value() },
   )
-  expect chisel.plan(cylinder(40, 25_000), ash, [0]) is none
+  expect chisel.plan(cylinder(40, 25_000), ash, 0, [0]) is none
+}
+
+test dulled {
+  333, 0                    => 333
+  333, 499_999_999          => 208
+  333, 1_000_000_000        => 83
+  1, 1_000_000_000          => 0
+  40_000_000, 1_000_000_000 => 10_000_000
+
+  // A half rounds up, and one more point of wear tips it down.
+  2, 1_000_000_000          => 1
+  4, 500_000_000            => 3
+  4, 500_000_001            => 2
+}
+
+test "the deepest bite that the ranges allow is dulled too" {
+  blade = Blade { width: 1000, sweep: 0 }
+  chisel = Chisel { ..flat, blade, angle: 45.0, pressure: 10_000.0 }
+  (wear, bite) = each((0, 40_000_000), (500_000_000, 25_000_000), (blunt, 10_000_000))
+  expect chisel.bite(Timber { density: 850.0, hardness: 1.0 }, wear) == bite
+}
+
+test "a dull edge drags more in the same shaving, and its bevel has no such factor" {
+  // Each pressure gives a bite of 300 µm.
+  (wear, pressure, factor) = each((500_000_000, 57.6, 1.5), (blunt, 144.0, 2.0))
+  keen = cut_in_cylinder(flat)
+  dull = cut_in_cylinder(Chisel { ..flat, pressure }, wear: wear)
+  expect dull.edge == keen.edge
+  expect dull.drag.cutting.is_near(keen.drag.cutting * factor, 1e-9)
+  expect dull.drag.rubbing.is_near(0.3 * pressure * 0.025, 1e-9)
+}
+
+test "a dull edge that's held short of its bite bears that share of the pressure" {
+  // The blunt bite is 75 µm.
+  (distance, share) = each((24_950, 50.0 / 75.0), (24_900, 1.0))
+  cut = cut_in_cylinder(Chisel { ..flat, distance }, wear: blunt)
+  expect cut.drag.rubbing.is_near(0.27 * share, 1e-9)
+}
+
+test "a blunt edge gouges at the same depth as a keen one, and by as much" {
+  (distance, depth) = each((24_250, 750), (24_249, 2751))
+  cut = cut_in_cylinder(Chisel { ..flat, angle: 20.0, pressure: 500.0, distance }, wear: blunt)
+  expect 25_000 - cut.edge.radius(0, 0) == depth
 }

@@ -54,8 +54,8 @@ pub spec fn ride_height(chisel: Chisel, rings: [Ring]) -> Int {
 }
 
 // Where the learner's cut puts the tip: one bite into the wood, but no closer than it's held.
-pub spec fn intended_tip(chisel: Chisel, rings: [Ring], timber: Timber) -> Int {
-  max(ride_height(chisel, rings) - chisel.bite(timber), chisel.distance)
+pub spec fn intended_tip(chisel: Chisel, rings: [Ring], timber: Timber, wear: Wear) -> Int {
+  max(ride_height(chisel, rings) - chisel.bite(timber, wear), chisel.distance)
 }
 
 // Where a tip that's aimed at a distance goes in a sector, which is 2 mm deeper if that's too deep.

@@ -182,7 +182,7 @@ spec fn Lathe.free_turn(self, pedal_force: Newtons) -> Turn {
 
 spec fn Lathe.planned_cut(self, pedal_force: Newtons, chisel: Chisel) -> Cut? {
   ahead = sectors_from(@angle, sectors_passed(@angle, @free_turn(pedal_force)) + 1)
-  chisel.plan(@leg.rings, @timber, ahead)
+  chisel.plan(@leg.rings, @timber, @wear(chisel.tool), ahead)
 }
 
 // Runs the lathe for one millisecond.
@@ -257,7 +257,7 @@ export fn Lathe.step(edit self, pedal_force: Newtons, chisel: Chisel) -> Report 
   // **The chisel cuts** all the wood that passes it down to its edge, which a gouge pulls 2 mm
   // deeper.
   spec wood = old @leg.rings
-  spec aim = intended_tip(chisel, wood, old @timber)
+  spec aim = intended_tip(chisel, wood, old @timber, (old self).wear(chisel.tool))
 
   claim if result.activity is not :snapped {
     every ring in 0..wood.size {
@@ -370,7 +370,8 @@ export fn Lathe.step(edit self, pedal_force: Newtons, chisel: Chisel) -> Report 
   spindle = @spindle()
   free = @rig.motion(@cord, pedal_force, spindle, Drag {})
   ahead = sectors_from(@angle, sectors_passed(@angle, free.turn) + 1)
-  cut = chisel.plan(@leg.rings, @timber, ahead) else {
+  wear = @wear(chisel.tool)
+  cut = chisel.plan(@leg.rings, @timber, wear, ahead) else {
     @follow(free)
     return Report { activity: :clear, turn: free.turn, resistance: 0.0, shavings: [] }
   }

@@ -2,6 +2,7 @@ import math { pi }
 import random
 import ./chisel { Blade }
 import ./shapes { cylinder }
+import ./tools { blunt }
 
 const light_cut = Chisel {
   blade: Blade { width: 10_000, sweep: 0 },
@@ -453,4 +454,35 @@ test "honing while the wood spins changes nothing else" {
   _ = spare.run(100, 400.0, lifted)
   lathe.hone(1, 2)
   expect lathe == spare
+}
+
+const tool_one = Chisel { ..wide_jab, pressure: 40.0, tool: 1 }
+
+// Returns the leg of full size, with its first few sectors cut down under the wide blade.
+fn shaved_leg(sector_count: Size, depth: leg.Radius) -> List<Ring> {
+  var rings = long_leg()
+  for ring in 190..210 {
+    for sector in 0..sector_count { rings[ring].radii[sector] -= depth }
+  }
+
+  rings
+}
+
+test "a blunt edge takes a quarter of the bite, against twice the drag" {
+  var lathe = mount_worn(blunt)
+  reports = lathe.run(100, 400.0, tool_one)
+  expect lathe.shape() == shaved_leg(50, 83)
+  expect reports.all(report => report.resistance.is_near(54.5, 0.01))
+}
+
+test "pressing a blunt edge to a keen one's bite stalls the lathe" {
+  var lathe = mount_worn(blunt)
+  reports = lathe.run(500, 400.0, Chisel { ..tool_one, pressure: 160.0 })
+  expect spells(reports) == [(:stalled, 500)] and cells(reports) == 0
+}
+
+test "one tool's wear doesn't dull another" {
+  var lathe = mount_worn(blunt)
+  _ = lathe.run(100, 400.0, Chisel { ..tool_one, tool: each(0, 2, 8) })
+  expect lathe.shape()[200].radii[0] == 25_000 - 333
 }

@@ -1,5 +1,7 @@
 // The learner's tools, and how worn their edges are. Only this module can change a tool's wear.
 
+import ./trig { Share }
+
 // How many tools there are that wear.
 export const tool_count = 8
 
@@ -16,6 +18,9 @@ pub type Wear = Int where 0 <= it <= blunt
 pub type Passes = Int where 0 <= it <= 100
 
 const points_per_pass = 50_000_000
+
+// Returns a wear as a share of blunt.
+pub fn dullness(wear: Wear) -> Share { F64(wear) / F64(blunt) }
 
 // Tool 1 comes first, since tool 0 has no wear to keep.
 pub type Toolkit { points: [Wear; tool_count] }

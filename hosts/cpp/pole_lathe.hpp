@@ -22,7 +22,6 @@
 namespace pole_lathe {
 
 using Blade = lathe_Blade;
-using Chisel = lathe_Chisel;
 using Drying = lathe_Drying;
 using Pose = lathe_Pose;
 using Rig = lathe_Rig;
@@ -47,6 +46,46 @@ enum class Activity {
   stalled = lathe_Activity_stalled,
   snapped = lathe_Activity_snapped,
 };
+
+// A lathe_Chisel whose tool has a default. Without one, an initializer that names no tool would
+// fail under -Wextra -Werror, and a chisel that's filled in field by field would hold any tool.
+struct Chisel {
+  Blade blade;
+  std::int32_t along;
+  std::int64_t distance;
+  double angle;
+  double pressure;
+  std::int64_t tool = 0;
+
+  operator lathe_Chisel() const {
+    return {.blade = blade, .along = along, .distance = distance, .angle = angle,
+            .pressure = pressure, .tool = tool};
+  }
+};
+
+// These let lathe.h's calls take such a chisel.
+inline void lathe_check_controls(double pedal_force, const Chisel *chisel) {
+  const lathe_Chisel plain = *chisel;
+  ::lathe_check_controls(pedal_force, &plain);
+}
+
+inline lathe_TryStatus lathe_try_check_controls(lathe_Heap *heap, double pedal_force,
+                                                const Chisel *chisel) {
+  const lathe_Chisel plain = *chisel;
+  return ::lathe_try_check_controls(heap, pedal_force, &plain);
+}
+
+inline lathe_Report lathe_Lathe_step(lathe_Lathe *lathe, double pedal_force, const Chisel *chisel) {
+  const lathe_Chisel plain = *chisel;
+  return ::lathe_Lathe_step(lathe, pedal_force, &plain);
+}
+
+inline lathe_TryStatus lathe_try_Lathe_step(lathe_Heap *heap, lathe_Lathe *lathe,
+                                            double pedal_force, const Chisel *chisel,
+                                            lathe_Report *report) {
+  const lathe_Chisel plain = *chisel;
+  return ::lathe_try_Lathe_step(heap, lathe, pedal_force, &plain, report);
+}
 
 struct Blank {
   std::vector<Ring> rings;

@@ -224,6 +224,8 @@ void check_controls_refuses_just_what_would_lose_the_lathe() {
     CHECK(accepts(&Chisel::blade, Blade{n, 0}) == (1000 <= n && n <= 200'000));
     CHECK(accepts(&Chisel::blade, Blade{10'000, n}) == (0 <= n && n <= 200'000));
   }
+
+  for (const int n : {-1, 0, 1, 8, 9}) CHECK(accepts(&Chisel::tool, n) == (0 <= n && n <= 8));
 }
 
 void a_refused_preview_loses_the_lathe_only_if_they_share_a_heap() {
@@ -254,6 +256,20 @@ void tools_are_mounted_with_their_wear_and_honed() {
   CHECK(wear_of(lathe) == ToolWear{450'000'000, 2, 3, 4, 5, 6, 7, 0} && lathe.wear(0) == 0);
 }
 
+void the_chisel_names_its_tool_or_else_is_tool_zero() {
+  const auto bite = [](const Chisel &chisel) {
+    Lathe lathe(cylinder(40, 25'000), lathe_Rig_typical(), {0, 0, blunt, 0, 0, 0, 0, 0});
+    for (int step = 0; step < 50; ++step) lathe.step(400, chisel);
+    return 25'000 - lathe.shape()[20].radii.data[0];
+  };
+
+  Chisel chisel;
+  CHECK(chisel.tool == 0 && bite(light_cut) == 300);
+  chisel = light_cut;
+  chisel.tool = 3;
+  CHECK(bite(chisel) == 75);
+}
+
 void bad_tools_wear_and_passes_are_refused_and_change_nothing() {
   const Blank blank = cylinder(40, 25'000);
   for (int at = 0; at < tool_count; ++at) {
@@ -267,6 +283,9 @@ void bad_tools_wear_and_passes_are_refused_and_change_nothing() {
   Lathe lathe(blank, lathe_Rig_typical(), {600'000'000, 2, 3, 4, 5, 6, 7, 8});
   const ToolWear wear = wear_of(lathe);
   for (const std::int64_t tool : {-1LL, 9LL, (1LL << 32) + 1}) {
+    Chisel chisel = light_cut;
+    chisel.tool = tool;
+    CHECK(is_refused([&] { lathe.step(400, chisel); }));
     CHECK(is_refused([&] { lathe.wear(tool); }));
     CHECK(is_refused([&] { lathe.hone(tool, 1); }));
   }
@@ -334,6 +353,7 @@ int main() {
   check_controls_refuses_just_what_would_lose_the_lathe();
   a_refused_preview_loses_the_lathe_only_if_they_share_a_heap();
   tools_are_mounted_with_their_wear_and_honed();
+  the_chisel_names_its_tool_or_else_is_tool_zero();
   bad_tools_wear_and_passes_are_refused_and_change_nothing();
   check_honing_refuses_just_what_would_lose_the_lathe();
   the_extremes_run(600);
