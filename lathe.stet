@@ -17,7 +17,7 @@ import ./leg {
   times_reported,
 }
 import ./timber { Inertia, Timber }
-import ./tools { Passes, Tool, Toolkit, Wear, tool_count }
+import ./tools { Passes, Tool, Toolkit, Wear, cutting_cost, return_cost, tool_count }
 
 // A whole turn of the wood, in millionths of a degree.
 export const full_turn = 360_000_000
@@ -58,6 +58,8 @@ pub data Report {
   // How hard the wood drags on the tool, in newtons.
   resistance: F64,
   shavings: List<Shaving>,
+  // The points that the step added to the wear of the tool in hand.
+  wear: Wear = 0,
 }
 
 // Where the moving parts are.
@@ -424,7 +426,15 @@ export fn Lathe.step(edit self, pedal_force: Newtons, chisel: Chisel) -> Report 
     activity_of(cut, motion, passed)
   }
 
-  Report { activity, turn: motion.turn, resistance: motion.tool_torque / cut.arm, shavings }
+  resistance = motion.tool_torque / cut.arm
+  cost = if motion.turn < 0 and chisel.angle > 0.0 {
+    return_cost(motion.turn, resistance)
+  } else {
+    cutting_cost(shavings, activity is :gouging)
+  }
+
+  added = @tools.wear_down(chisel.tool, cost)
+  Report { activity, turn: motion.turn, resistance, shavings, wear: added }
 }
 
 fn Lathe.spindle(self) -> Spindle {

@@ -486,3 +486,107 @@ test "one tool's wear doesn't dull another" {
   _ = lathe.run(100, 400.0, Chisel { ..tool_one, tool: each(0, 2, 8) })
   expect lathe.shape()[200].radii[0] == 25_000 - 333
 }
+
+const tool_one_lifted = Chisel { ..tool_one, distance: 100_000 }
+
+fn Lathe.stroke(edit self, down: Chisel, up: Chisel) -> List<Report> {
+  treading = @run(500, 400.0, down)
+  treading + @run(500, 0.0, up)
+}
+
+fn wear_reported(reports: [Report]) -> Int { reports.sum(report => report.wear) }
+
+// The ticket's figures that are "about" may differ by 0.01%.
+fn is_about(actual: Int, expected: Int) -> Bool { (actual - expected).abs() * 10_000 <= expected }
+
+test "each cell costs the tool in hand a point, unless that's tool 0" {
+  tool = each(0..=8)
+  chisel = Chisel { ..tool_one, distance: 24_500, tool }
+  var lathe = mount(long_leg())
+  reports = lathe.stroke(chisel, chisel)
+  expect cells(reports) == 720_000 and lathe.shape() == shaved_leg(72, 500)
+  expect wear_reported(reports) == lathe.wear(tool)
+  for other in 0..=8 {
+    expect lathe.wear(other) == (if other == tool and tool > 0 { 720_000 } else { 0 })
+  }
+}
+
+test "wood that turns back over the edge wears it, and takes nothing off" {
+  var lathe = mount(long_leg())
+  reports = lathe.stroke(tool_one_lifted, tool_one)
+  back = reports.filter(report => report.turn < 0)
+  expect back.sum(report => report.turn) / 100_000 == -10_313
+  expect back.all(report => report.resistance.is_near(12.0, 1e-6))
+  expect cells(reports) == 0 and is_about(lathe.wear(1), 6_187_950)
+  expect wear_reported(reports) == lathe.wear(1)
+}
+
+test "a return is free on the bevel, with the chisel lifted, or with tool 0" {
+  up = each(
+    Chisel { ..tool_one, angle: 0.0 },
+    Chisel { ..tool_one, angle: -10.0 },
+    tool_one_lifted,
+    Chisel { ..tool_one, tool: 0 },
+  )
+  var lathe = mount(long_leg())
+  expect wear_reported(lathe.stroke(tool_one_lifted, up)) == 0 and lathe.wear(1) == 0
+}
+
+test "eight strokes cost far more with the chisel left on, and take less wood" {
+  var careful = mount(long_leg()), careless = mount(long_leg())
+  var careful_cells = 0, careless_cells = 0
+  for _ in 0..8 {
+    careful_cells += cells(careful.stroke(tool_one, tool_one_lifted))
+    careless_cells += cells(careless.stroke(tool_one, tool_one))
+  }
+
+  expect is_about(careful_cells, 8_066_340) and careful.wear(1) == careful_cells
+  expect is_about(careless_cells, 7_942_860) and is_about(careless.wear(1), 54_429_850)
+}
+
+test "a half-blunt edge takes five eighths of the bite" {
+  var lathe = mount_worn(499_999_999)
+  _ = lathe.run(100, 400.0, tool_one)
+  expect lathe.shape() == shaved_leg(30, 208) and lathe.wear(1) == 500_124_799
+}
+
+test "wear stops at blunt, and only what was added is reported" {
+  var lathe = mount_worn(999_999_000)
+  reports = lathe.run(100, 400.0, tool_one)
+  expect lathe.shape() == shaved_leg(50, 83) and lathe.wear(1) == blunt
+  expect reports.all(report => report.resistance.is_near(54.5, 0.01))
+
+  first = reports.find_where(report => not report.shavings.is_empty()) else panic("it should cut")
+  expect reports[first].wear == 1000 and wear_reported(reports) == 1000
+  expect wear_reported(lathe.run(500, 0.0, tool_one)) == 0
+}
+
+test "a stall costs nothing, on the way down or up" {
+  var lathe = mount(long_leg())
+  _ = lathe.run(500, 400.0, tool_one_lifted)
+  _ = lathe.run(100, 0.0, tool_one_lifted)
+  _ = lathe.run(200, 0.0, Chisel { ..tool_one, pressure: 1000.0, tool: 0 })
+  reports = lathe.run(100, each(0.0, 400.0), Chisel { ..tool_one, pressure: 1000.0 })
+  expect spells(reports) == [(:stalled, 100)] and lathe.wear(1) == 0
+}
+
+test "a gouge costs a hundred points a cell, and dulls the edge as it goes" {
+  var lathe = mount(long_leg())
+  _ = lathe.run(100, 400.0, tool_one_lifted)
+  reports = lathe.run(100, 400.0, Chisel { ..tool_one, pressure: 150.0 })
+  gouges = reports.filter(report => report.activity == :gouging)
+  expect gouges.size == 4
+  for at, radius in [21_750, 21_756, 21_762, 21_768] { expect_scar(gouges[at], 6 + at, radius) }
+  expect cells(reports) == 259_280 and lathe.wear(1) == 25_928_000
+}
+
+test "a gouge that snaps the leg costs a point a cell, and the tool can still be honed" {
+  var lathe = mount_worn(0, breaking_thickness: 49_000)
+  _ = lathe.run(100, 400.0, tool_one_lifted)
+  reports = lathe.run(100, 400.0, Chisel { ..tool_one, pressure: 150.0 })
+  expect reports[0].activity == :snapped and reports[0].wear == 3250
+  expect wear_reported(reports[1..]) == 0 and lathe.wear(1) == 3250
+
+  lathe.hone(1, 1)
+  expect lathe.wear(1) == 0 and lathe.snapped_at() == 190
+}

@@ -22,3 +22,16 @@ test "honing one tool leaves the others, and honing tool 0 does nothing" {
     expect kit.wear(other) == (if other == tool { 0 } else { other })
   }
 }
+
+test return_cost {
+  -1_000_000, 12.0     => 6000
+  -1_000_000, 0.0      => 0
+  -999, 1.0            => 0
+  -1000, 1.0           => 1
+  -(1 << 42), 10_000.0 => 1_000_000_000
+}
+
+test "the largest gouge costs a whole edge" {
+  shavings = List.filled(200 * 72, Shaving { ring: 0, sector: 0, inner: 0, outer: 1_000_000 })
+  expect cutting_cost(shavings, true) == blunt
+}

@@ -99,6 +99,7 @@ struct Report {
   std::int64_t turn;  // In millionths of a degree, and positive toward the tool.
   double resistance;  // In newtons.
   std::vector<Shaving> shavings;
+  std::int64_t wear = 0;  // The points that the step added to the tool in hand.
 };
 
 // Each call throws std::invalid_argument for a value that's out of range, and then changes nothing.
@@ -135,6 +136,7 @@ class Lathe {
         .turn = report.turn,
         .resistance = report.resistance,
         .shavings = {first, first + report.shavings.size},
+        .wear = report.wear,
     };
   }
 

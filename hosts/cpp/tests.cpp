@@ -270,6 +270,15 @@ void the_chisel_names_its_tool_or_else_is_tool_zero() {
   CHECK(bite(chisel) == 75);
 }
 
+void the_reports_add_up_to_the_wear() {
+  Lathe lathe(cylinder(40, 25'000));
+  Chisel chisel = light_cut;
+  chisel.tool = 8;
+  std::int64_t reported = 0;
+  for (int step = 0; step < 1000; ++step) reported += lathe.step(step < 500 ? 400 : 0, chisel).wear;
+  CHECK(reported > 0 && wear_of(lathe) == ToolWear{0, 0, 0, 0, 0, 0, 0, reported});
+}
+
 void bad_tools_wear_and_passes_are_refused_and_change_nothing() {
   const Blank blank = cylinder(40, 25'000);
   for (int at = 0; at < tool_count; ++at) {
@@ -354,6 +363,7 @@ int main() {
   a_refused_preview_loses_the_lathe_only_if_they_share_a_heap();
   tools_are_mounted_with_their_wear_and_honed();
   the_chisel_names_its_tool_or_else_is_tool_zero();
+  the_reports_add_up_to_the_wear();
   bad_tools_wear_and_passes_are_refused_and_change_nothing();
   check_honing_refuses_just_what_would_lose_the_lathe();
   the_extremes_run(600);
