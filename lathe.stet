@@ -16,8 +16,9 @@ import ./leg {
   BadBlank, Edge, Leg, Ring, Sector, Shaving, Thickness, has_cell, holds, nothing_grew, sectors,
   times_reported,
 }
+import ./surface { Finish, RingFinish, mark }
 import ./timber { Inertia, Timber }
-import ./tools { Passes, Tool, Toolkit, Wear, cutting_cost, return_cost, tool_count }
+import ./tools { Passes, Tool, Toolkit, Wear, blunt, cutting_cost, return_cost, tool_count }
 
 // A whole turn of the wood, in millionths of a degree.
 export const full_turn = 360_000_000
@@ -74,6 +75,7 @@ pub data Pose {
 // A lathe with a leg on it.
 pub type Lathe {
   leg: Leg,
+  surface: List<RingFinish>,
   timber: Timber,
   // The leg's moment of inertia, which is kept so that a step needn't read the whole grid.
   inertia: Inertia,
@@ -84,6 +86,7 @@ pub type Lathe {
   tools: Toolkit = Toolkit.new([0; tool_count]),
 }
   claim @cord_ring < @leg.rings.size
+  claim @surface.size == @leg.rings.size
   claim @cord.pulled <= @rig.stroke
   // **No radius ever grows.**
   claim every method { nothing_grew(old @leg.rings, @leg.rings) }
@@ -111,7 +114,8 @@ export fn Lathe.new(blank: Blank, rig: Rig) -> Lathe fails BadBlank {
   if blank.cord_ring >= leg.rings.size { fail :cord_off_end }
 
   inertia = blank.timber.inertia(blank.rings)
-  Lathe { leg, timber: blank.timber, inertia, rig, cord_ring: blank.cord_ring }
+  surface = List.filled(leg.rings.size, RingFinish {})
+  Lathe { leg, surface, timber: blank.timber, inertia, rig, cord_ring: blank.cord_ring }
 }
 
 // Mounts a blank as `new` does, with the wear of tools 1 to 8 in that order.
@@ -122,6 +126,9 @@ export fn Lathe.with_wear(blank: Blank, rig: Rig, wear: [Wear; tool_count]) -> L
 
 // Returns the leg as it is now. It's borrowed, and lasts until the next step.
 export fn Lathe.shape(self) -> [Ring] { @leg.rings }
+
+// Returns the finish of each ring of the shape. It's borrowed, and lasts until the next step.
+export fn Lathe.finish(self) -> [RingFinish] { @surface }
 
 // Returns the shape that the leg would have after drying. The leg on the lathe stays green.
 export fn Lathe.dried(self, drying: Drying) -> List<Ring> {
@@ -426,6 +433,8 @@ export fn Lathe.step(edit self, pedal_force: Newtons, chisel: Chisel) -> Report 
     activity_of(cut, motion, passed)
   }
 
+  mark(edit @surface, shavings, finish_of(activity, wear))
+
   resistance = motion.tool_torque / cut.arm
   cost = if motion.turn < 0 and chisel.angle > 0.0 {
     return_cost(motion.turn, resistance)
@@ -480,4 +489,8 @@ fn activity_of(cut: Cut, motion: Motion, passed: [Sector]) -> Activity {
   }
 
   if cut.gouges(passed) { :gouging } else if cut.drag.cutting > 0.0 { :cutting } else { :rubbing }
+}
+
+fn finish_of(activity: Activity, wear: Wear) -> Finish {
+  if 2 * wear >= blunt or activity is :gouging | :snapped { :torn } else { :clean }
 }

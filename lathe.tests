@@ -590,3 +590,69 @@ test "a gouge that snaps the leg costs a point a cell, and the tool can still be
   lathe.hone(1, 1)
   expect lathe.wear(1) == 0 and lathe.snapped_at() == 190
 }
+
+// Returns the finish of the leg of full size, with a range of sectors cut under the wide blade.
+fn band(first: Sector, end: Size, finish: Finish) -> List<RingFinish> {
+  var rings = List.filled(400, RingFinish {})
+  for ring in 190..210 {
+    for sector in first..end { rings[ring].spots[sector] = finish }
+  }
+
+  rings
+}
+
+test "a keen edge leaves what it cuts clean, and the rest uncut" {
+  chisel = Chisel { ..tool_one, distance: each(24_500, 24_999), tool: each(0, 1) }
+  var lathe = mount(long_leg())
+  _ = lathe.stroke(chisel, chisel)
+  expect lathe.finish() == band(0, 72, :clean)
+}
+
+test "wood that only turns back over the edge stays uncut" {
+  var lathe = mount(long_leg())
+  _ = lathe.stroke(tool_one_lifted, tool_one)
+  expect lathe.finish().size == 400
+  expect lathe.finish().all(ring => ring.spots.all(spot => spot == :uncut))
+}
+
+test "an edge tears from the first step that it begins half blunt" {
+  (wear, first) = each((499_999_999, Finish.clean), (500_000_000, Finish.torn))
+  var lathe = mount_worn(wear)
+  _ = lathe.run(100, 400.0, tool_one)
+
+  var expected = band(0, 30, :torn)
+  for ring in 190..210 { expected[ring].spots[0] = first }
+  expect lathe.finish() == expected
+}
+
+test "honing and a finishing cut clean up torn wood" {
+  var lathe = mount_worn(blunt)
+  _ = lathe.stroke(Chisel { ..tool_one, distance: 24_950 }, tool_one_lifted)
+  expect lathe.finish() == band(0, 72, :torn)
+
+  lathe.hone(1, 11)
+  expect lathe.wear(1) == 450_000_000 and lathe.finish() == band(0, 72, :torn)
+
+  _ = lathe.stroke(Chisel { ..tool_one, distance: 24_900 }, tool_one_lifted)
+  expect lathe.wear(1) == 450_072_000 and lathe.finish() == band(0, 72, :clean)
+
+  lathe.hone(1, 10)
+  expect lathe.wear(1) == 0
+}
+
+test "a gouge tears the wood, even with tool 0" {
+  var lathe = mount(long_leg())
+  _ = lathe.run(100, 400.0, tool_one_lifted)
+  _ = lathe.run(100, 400.0, Chisel { ..wide_jab, tool: each(0, 1) })
+  expect lathe.finish() == band(6, 10, :torn)
+}
+
+test "a snap tears only the spots that were shaved" {
+  var lathe = mount_worn(0, breaking_thickness: 49_000)
+  _ = lathe.run(100, 400.0, tool_one_lifted)
+  _ = lathe.run(100, 400.0, Chisel { ..wide_jab, tool: each(0, 1) })
+
+  var expected = List.filled(400, RingFinish {})
+  expected[190].spots[6] = :torn
+  expect lathe.finish() == expected
+}

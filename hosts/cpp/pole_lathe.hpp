@@ -47,6 +47,12 @@ enum class Activity {
   snapped = lathe_Activity_snapped,
 };
 
+enum class Finish {
+  uncut = lathe_Finish_uncut,
+  clean = lathe_Finish_clean,
+  torn = lathe_Finish_torn,
+};
+
 // A lathe_Chisel whose tool has a default. Without one, an initializer that names no tool would
 // fail under -Wextra -Werror, and a chisel that's filled in field by field would hold any tool.
 struct Chisel {
@@ -144,6 +150,13 @@ class Lathe {
   std::span<const Ring> shape() const {
     const lathe_RingSlice rings = lathe_Lathe_shape(&handle_);
     return {rings.data, rings.size};
+  }
+
+  // What the latest shaving left at one sector of one ring.
+  Finish finish(std::size_t ring, std::size_t sector) const {
+    const lathe_RingFinishSlice rings = lathe_Lathe_finish(&handle_);
+    if (ring >= rings.size || sector >= sectors) throw std::invalid_argument("no such spot");
+    return Finish{rings.data[ring].spots.data[sector]};
   }
 
   // The shape that the leg would have after drying.

@@ -279,6 +279,27 @@ void the_reports_add_up_to_the_wear() {
   CHECK(reported > 0 && wear_of(lathe) == ToolWear{0, 0, 0, 0, 0, 0, 0, reported});
 }
 
+std::vector<Finish> finish_of(const Lathe &lathe) {
+  std::vector<Finish> spots;
+  for (std::size_t ring = 0; ring < lathe.shape().size(); ++ring) {
+    for (int sector = 0; sector < sectors; ++sector) spots.push_back(lathe.finish(ring, sector));
+  }
+  return spots;
+}
+
+void each_spot_has_its_own_finish() {
+  // The first shavings take the edge past half blunt.
+  Lathe lathe(cylinder(40, 25'000), lathe_Rig_typical(), {blunt / 2 - 1, 0, 0, 0, 0, 0, 0, 0});
+  Chisel chisel = light_cut;
+  chisel.tool = 1;
+  for (int step = 0; step < 50; ++step) lathe.step(400, chisel);
+  CHECK(lathe.finish(15, 0) == Finish::clean && lathe.finish(24, 1) == Finish::torn);
+  CHECK(lathe.finish(14, 0) == Finish::uncut && lathe.finish(39, 71) == Finish::uncut);
+
+  CHECK(is_refused([&] { lathe.finish(40, 0); }) && is_refused([&] { lathe.finish(-1, 0); }));
+  CHECK(is_refused([&] { lathe.finish(0, 72); }) && is_refused([&] { lathe.finish(0, -1); }));
+}
+
 void bad_tools_wear_and_passes_are_refused_and_change_nothing() {
   const Blank blank = cylinder(40, 25'000);
   for (int at = 0; at < tool_count; ++at) {
@@ -290,9 +311,15 @@ void bad_tools_wear_and_passes_are_refused_and_change_nothing() {
   }
 
   Lathe lathe(blank, lathe_Rig_typical(), {600'000'000, 2, 3, 4, 5, 6, 7, 8});
+  Chisel chisel = light_cut;
+  chisel.tool = 1;
+  for (int step = 0; step < 50; ++step) lathe.step(400, chisel);
   const ToolWear wear = wear_of(lathe);
+  const std::vector<Finish> finish = finish_of(lathe);
+  const std::vector<Ring> shape(lathe.shape().begin(), lathe.shape().end());
+  CHECK(lathe.finish(20, 0) == Finish::torn);
+
   for (const std::int64_t tool : {-1LL, 9LL, (1LL << 32) + 1}) {
-    Chisel chisel = light_cut;
     chisel.tool = tool;
     CHECK(is_refused([&] { lathe.step(400, chisel); }));
     CHECK(is_refused([&] { lathe.wear(tool); }));
@@ -303,7 +330,7 @@ void bad_tools_wear_and_passes_are_refused_and_change_nothing() {
     for (const int tool : {0, 1}) CHECK(is_refused([&] { lathe.hone(tool, passes); }));
   }
 
-  CHECK(wear_of(lathe) == wear);
+  CHECK(wear_of(lathe) == wear && finish_of(lathe) == finish && same_shape(lathe.shape(), shape));
   CHECK(lathe.step(400, light_cut).activity == Activity::cutting);
 }
 
@@ -364,6 +391,7 @@ int main() {
   tools_are_mounted_with_their_wear_and_honed();
   the_chisel_names_its_tool_or_else_is_tool_zero();
   the_reports_add_up_to_the_wear();
+  each_spot_has_its_own_finish();
   bad_tools_wear_and_passes_are_refused_and_change_nothing();
   check_honing_refuses_just_what_would_lose_the_lathe();
   the_extremes_run(600);
