@@ -1,5 +1,5 @@
 // A stand-in for the teaching program. A careful learner turns a chair leg from a hewn blank, and
-// then a careless one spoils it.
+// then a careless one spoils it. Last comes the lesson on lifting the chisel, and on honing.
 #include <algorithm>
 #include <cmath>
 #include <cstdio>
@@ -50,14 +50,16 @@ struct Tally {
   std::map<Activity, int> steps;
 };
 
-// Treads the pedal and lets it up. The chisel goes in after `delay` ms, and lifts for the return.
-void stroke(Lathe &lathe, Tally &tally, const Chisel &chisel, int delay = 0) {
+// Treads the pedal and lets it up. The chisel goes in after `delay` ms, and lifts at `lift_at` ms,
+// which should be as the return begins.
+void stroke(Lathe &lathe, Tally &tally, const Chisel &chisel, int delay = 0,
+            int lift_at = steps_per_second / 2) {
   Chisel lifted = chisel;
   lifted.distance = lathe_max_radius;
   for (int step = 0; step < steps_per_second; ++step) {
     const bool is_treading = step < steps_per_second / 2;
     const Report report =
-        lathe.step(is_treading ? 450 : 0, is_treading && step >= delay ? chisel : lifted);
+        lathe.step(is_treading ? 450 : 0, delay <= step && step < lift_at ? chisel : lifted);
     for (const Shaving &shaving : report.shavings) tally.cells += shaving.outer - shaving.inner;
     tally.peak_resistance = std::max(tally.peak_resistance, report.resistance);
     ++tally.steps[report.activity];
@@ -95,6 +97,47 @@ void stage(const char *title, auto work) {
   std::printf("%s: %d strokes, %lld cells, up to %.0f N, gouging %d ms, stalled %d ms\n", title,
               tally.strokes, static_cast<long long>(tally.cells), tally.peak_resistance,
               tally.steps[Activity::gouging], tally.steps[Activity::stalled]);
+}
+
+void show_edge_and_finish(const Lathe &lathe, int tool) {
+  std::map<Finish, int> spots;
+  for (int ring = 0; ring < length; ++ring) {
+    for (int sector = 0; sector < sectors; ++sector) ++spots[lathe.finish(ring, sector)];
+  }
+  std::printf("  Tool %d has %lld points of wear. %d spots are clean, and %d torn.\n", tool,
+              static_cast<long long>(lathe.wear(tool)), spots[Finish::clean], spots[Finish::torn]);
+}
+
+// Two learners do the same work with good and bad timing, and the second has to put theirs right.
+void teach_timing() {
+  Ring round;
+  std::ranges::fill(round.radii.data, 25 * mm);
+  const Blank blank{.rings = std::vector(length, round), .breaking_thickness = 10 * mm};
+  Chisel chisel{.blade = {.width = 20 * mm, .sweep = 0}, .along = 0, .distance = 20 * mm,
+                .angle = 15, .pressure = 40, .tool = 1};
+
+  const auto along_the_leg = [&](const char *title, Lathe &lathe, auto work) {
+    stage(title, [&](Tally &tally) {
+      for (chisel.along = 10 * mm; chisel.along < length * mm; chisel.along += 20 * mm) work(tally);
+    });
+    show_edge_and_finish(lathe, chisel.tool);
+  };
+
+  Lathe careful(blank), careless(blank);
+  along_the_leg("Lifting for each return", careful, [&](Tally &tally) {
+    for (int count = 0; count < 5; ++count) stroke(careful, tally, chisel);
+  });
+  along_the_leg("Leaving the chisel on", careless, [&](Tally &tally) {
+    for (int count = 0; count < 5; ++count) stroke(careless, tally, chisel, 0, steps_per_second);
+  });
+
+  std::puts("Honing with 20 passes");
+  careless.hone(chisel.tool, 20);
+  show_edge_and_finish(careless, chisel.tool);
+
+  chisel.distance = 21 * mm;
+  along_the_leg("A finishing cut", careless,
+                [&](Tally &tally) { turn_down(careless, tally, chisel); });
 }
 
 }  // namespace
@@ -141,4 +184,7 @@ int main() {
     turn_down(lathe, tally, chisel);
   });
   if (const auto ring = lathe.snapped_at()) std::printf("The leg snapped at %d mm.\n", int(*ring));
+
+  std::puts("");
+  teach_timing();
 }
