@@ -399,16 +399,18 @@ fn expect_sound_steps(edit lathe: Lathe, steps: Size, pedal_force: Newtons, chis
   }
 }
 
-test "any wood, rig and controls give sound steps" (
+test "any wood, rig, wear and controls give sound steps" (
   radius: leg.Radius,
   timber: Timber,
   rig: Rig,
+  wear: [Wear; tool_count],
   moves: List<Move>,
 ) {
   rings = cylinder(6, radius)
-  var lathe = Lathe.new(
+  var lathe = Lathe.with_wear(
     Blank { rings, timber, breaking_thickness: 1000, cord_ring: 0 },
     rig,
+    wear,
   ) catch _ {
     expect radius < 500
     return
@@ -655,4 +657,60 @@ test "a snap tears only the spots that were shaved" {
   var expected = List.filled(400, RingFinish {})
   expected[190].spots[6] = :torn
   expect lathe.finish() == expected
+}
+
+// A plain model of the tools and the finish, which knows only the controls and the reports.
+data Ledger { wear: List<Int>, finish: List<RingFinish> }
+
+// Returns the wear that the step should have reported.
+fn Ledger.record(edit self, chisel: Chisel, report: Report) -> Int {
+  dullness = F64(@wear[chisel.tool]) / 1e9
+  is_torn = dullness >= 0.5 or report.activity is :gouging | :snapped
+  var points = 0
+  for shaving in report.shavings {
+    @finish[shaving.ring].spots[shaving.sector] = if is_torn { :torn } else { :clean }
+    points += (shaving.outer - shaving.inner) * (if report.activity is :gouging { 100 } else { 1 })
+  }
+
+  if report.turn < 0 and chisel.angle > 0.0 {
+    degrees = F64(-report.turn) / 1e6
+    points += (500.0 * degrees * report.resistance).round().to_int() else panic("it's finite")
+  }
+
+  added = if chisel.tool == 0 { 0 } else { min(points, 1_000_000_000 - @wear[chisel.tool]) }
+  @wear[chisel.tool] += added
+  added
+}
+
+test "with any tools, a clumsy learner's wear and finish are as a plain model says" {
+  var rng = random.new(each(0..40))
+  var rings = cylinder(20, 20_000)
+  for edit ring in rings {
+    for sector in 0..sectors { ring.radii[sector] += rng.below(1000) }
+  }
+
+  wear: [Wear; 8] = [0, 1, 250_000_000, 499_900_000, 500_000_000, 750_000_000, 999_900_000, blunt]
+  breaking_thickness = 20_000 + rng.below(20_000)
+  blank = Blank { rings, timber: Timber.green_ash(), breaking_thickness, cord_ring: 0 }
+  var lathe = Lathe.with_wear(blank, Rig.typical(), wear)
+  var ledger = Ledger { wear: [0], finish: List.filled(20, RingFinish {}) }
+  for points in wear { ledger.wear.push(points) }
+
+  for _ in 0..30 {
+    (tool, pedal_force) = (rng.below(9), 1500.0 * rng.float() * F64(rng.below(2)))
+    (angle, pressure) = (70.0 * rng.float() - 10.0, 150.0 * rng.float())
+    chisel = Chisel { ..light_cut, along: i32(rng.below(20_000)), angle, pressure, tool }
+    for report in lathe.run(100, pedal_force, chisel) {
+      expect report.wear == ledger.record(chisel, report)
+    }
+
+    if rng.below(4) == 0 {
+      passes = rng.below(4)
+      lathe.hone(tool, passes)
+      ledger.wear[tool] = max(ledger.wear[tool] - 50_000_000 * passes, 0)
+    }
+
+    expect lathe.finish() == ledger.finish
+    for other in 0..=8 { expect lathe.wear(other) == ledger.wear[other] }
+  }
 }

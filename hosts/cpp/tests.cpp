@@ -360,19 +360,20 @@ void check_honing_refuses_just_what_would_lose_the_lathe() {
 }
 
 // Ten meters of wood under the widest blade, driven as hard as the ranges allow.
-void the_extremes_run(std::int64_t radius) {
+void the_extremes_run(std::int64_t radius, int tool) {
   Blank blank = cylinder(10'000, radius, 1'000);
   blank.timber = {.density = 1, .hardness = 1};
   Lathe lathe(blank, {.stroke = 10, .leverage = 10, .spring_preload = 10'000, .spring_rate = 0,
                       .moving_mass = 0.1, .damping = 0});
   const Chisel chisel{.blade = {.width = 200'000, .sweep = 0}, .along = 5'000'000,
-                      .distance = 500, .angle = 45, .pressure = 0.05};
+                      .distance = 500, .angle = 45, .pressure = 0.05, .tool = tool};
 
   std::size_t shavings = 0;
   for (int step = 0; step < 1000; ++step) {
     shavings += lathe.step(step % 200 < 50 ? 10'000 : 0, chisel).shavings.size();
   }
   CHECK(shavings > 0 && !lathe.snapped_at() && lathe.dried().size() == 10'000);
+  CHECK((lathe.wear(1) > 0) == (tool == 1) && lathe.finish(5'000, 0) != Finish::uncut);
 }
 
 }  // namespace
@@ -394,7 +395,9 @@ int main() {
   each_spot_has_its_own_finish();
   bad_tools_wear_and_passes_are_refused_and_change_nothing();
   check_honing_refuses_just_what_would_lose_the_lathe();
-  the_extremes_run(600);
-  the_extremes_run(lathe_max_radius);
+  for (const int tool : {0, 1}) {
+    the_extremes_run(600, tool);
+    the_extremes_run(lathe_max_radius, tool);
+  }
   std::puts("The C++ tests passed.");
 }
