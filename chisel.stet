@@ -76,7 +76,18 @@ const max_bite = 1 << 26
 // The most that an edge takes in one pass, in micrometers.
 type Bite = Int where 0 <= it <= max_bite
 
-fn Chisel.bite(self, timber: Timber, wear: Wear) -> Bite { dulled(@keen_bite(timber), wear) }
+fn Chisel.bite(self, timber: Timber, wear: Wear) -> Bite {
+  claim is_dulled(result, @keen_bite(timber), wear)
+
+  dulled(@keen_bite(timber), wear)
+}
+
+// **Held the same way, a duller edge never has a deeper bite.**
+pub proof fn duller_bites_no_deeper(chisel: Chisel, timber: Timber, keener: Wear, duller: Wear) {
+  require keener <= duller
+
+  claim chisel.bite(timber, duller) <= chisel.bite(timber, keener)
+}
 
 // Takes three quarters of the dullness off a bite. It's in integers so that halves round up
 // exactly.

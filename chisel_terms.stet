@@ -81,3 +81,10 @@ spec fn is_bite(depth: Size, chisel: Chisel, keenness: Share, timber: Timber) ->
   exact = 4e6 * chisel.pressure * keenness / timber.hardness / F64(chisel.blade.width)
   (F64(depth) - exact).abs() <= 0.501
 }
+
+// Whether a depth is a keen edge's times (1 − ¾ × dullness), to the nearest micrometer with halves
+// up. Both sides are in four-billionths of a micrometer.
+spec fn is_dulled(depth: Int, keen: Int, wear: Int) -> Bool {
+  exact = keen * (4_000_000_000 - 3 * wear)
+  -2_000_000_000 < depth * 4_000_000_000 - exact <= 2_000_000_000
+}

@@ -13,12 +13,14 @@ import ./drive {
 }
 import ./drying { Drying }
 import ./leg {
-  BadBlank, Edge, Leg, Ring, Sector, Shaving, Thickness, has_cell, holds, nothing_grew, sectors,
-  times_reported,
+  BadBlank, Edge, Leg, Ring, Sector, Shaving, Thickness, cells_in, has_cell, holds, nothing_grew,
+  sectors, times_reported,
 }
-import ./surface { Finish, RingFinish, mark }
+import ./surface { Finish, RingFinish, is_marked, mark }
 import ./timber { Inertia, Timber }
-import ./tools { Passes, Tool, Toolkit, Wear, blunt, cutting_cost, return_cost, tool_count }
+import ./tools {
+  Passes, Tool, Toolkit, Wear, blunt, cutting_cost, is_return_cost, return_cost, tool_count,
+}
 
 // A whole turn of the wood, in millionths of a degree.
 export const full_turn = 360_000_000
@@ -94,6 +96,11 @@ pub type Lathe {
   claim every method {
     identical((@rig, @timber, @cord_ring), old (@rig, @timber, @cord_ring))
   }
+  // **A tool's wear falls only when it's honed.**
+  claim every method except [hone] {
+    every tool in 0..=tool_count { @wear(tool) >= (old self).wear(tool) }
+  }
+  claim every method except [step] { @finish() == (old self).finish() }
 
 // Mounts a copy of the blank, at rest and with the pedal up. The tools are keen.
 export fn Lathe.new(blank: Blank, rig: Rig) -> Lathe fails BadBlank {
@@ -110,6 +117,16 @@ export fn Lathe.new(blank: Blank, rig: Rig) -> Lathe fails BadBlank {
       and result.pose().angle == 0
   }
 
+  claim if succeeds {
+    every tool in 0..=tool_count { result.wear(tool) == 0 }
+  }
+
+  claim if succeeds {
+    every ring in result.finish() {
+      every spot in ring.spots { spot is :uncut }
+    }
+  }
+
   leg = Leg.new(blank.rings, blank.breaking_thickness)
   if blank.cord_ring >= leg.rings.size { fail :cord_off_end }
 
@@ -121,6 +138,17 @@ export fn Lathe.new(blank: Blank, rig: Rig) -> Lathe fails BadBlank {
 // Mounts a blank as `new` does, with the wear of tools 1 to 8 in that order.
 export fn Lathe.with_wear(blank: Blank, rig: Rig, wear: [Wear; tool_count]) -> Lathe
     fails BadBlank {
+  claim succeeds
+    == (blank.cord_ring < blank.rings.size
+      and every ring in blank.rings { holds(ring, blank.breaking_thickness) })
+  claim if succeeds {
+    identical(result, Lathe { ..Lathe.new(blank, rig), tools: result.tools })
+  }
+
+  claim if succeeds {
+    every tool in 1..=tool_count { result.wear(tool) == wear[tool - 1] }
+  }
+
   Lathe { ..Lathe.new(blank, rig), tools: Toolkit.new(wear) }
 }
 
@@ -151,10 +179,21 @@ export fn Lathe.pose(self) -> Pose {
   Pose { angle: @angle, pedal: @rig.pedal(@cord), spring_pull: @rig.spring_pull(@cord) }
 }
 
-export fn Lathe.wear(self, tool: Tool) -> Wear { @tools.wear(tool) }
+// Returns a tool's wear, in points from 0 to `blunt`.
+export fn Lathe.wear(self, tool: Tool) -> Wear {
+  claim if tool == 0 { result == 0 }
+
+  @tools.wear(tool)
+}
 
 // Takes 50,000,000 points off a tool's wear for each pass, until it's keen. It takes no time.
-export fn Lathe.hone(edit self, tool: Tool, passes: Passes) { @tools.hone(tool, passes) }
+export fn Lathe.hone(edit self, tool: Tool, passes: Passes) {
+  claim @wear(tool) == max((old self).wear(tool) - 50_000_000 * passes, 0)
+  claim every other in 0..=tool_count { other == tool or @wear(other) == (old self).wear(other) }
+  claim identical(self, Lathe { ..old self, tools: @tools })
+
+  @tools.hone(tool, passes)
+}
 
 // Stops if `hone` would reject these numbers, and otherwise does nothing. A `hone` that stops loses
 // its lathe, so try this first.
@@ -192,6 +231,27 @@ spec fn Lathe.free_turn(self, pedal_force: Newtons) -> Turn {
 spec fn Lathe.planned_cut(self, pedal_force: Newtons, chisel: Chisel) -> Cut? {
   ahead = sectors_from(@angle, sectors_passed(@angle, @free_turn(pedal_force)) + 1)
   chisel.plan(@leg.rings, @timber, @wear(chisel.tool), ahead)
+}
+
+// Whether these points are what a step adds to a tool that began it so worn. Only shavings cost
+// anything, and wood that turns back over the edge.
+spec fn is_wear_for(
+  points: Int,
+  chisel: Chisel,
+  worn: Wear,
+  activity: Activity,
+  turn: Turn,
+  resistance: F64,
+  shavings: [Shaving],
+) -> Bool {
+  opaque
+
+  room = if chisel.tool == 0 { 0 } else { 1_000_000_000 - worn }
+  if turn < 0 and chisel.angle > 0.0 {
+    is_return_cost(points, turn, resistance, room)
+  } else {
+    points == min(cells_in(shavings) * (if activity is :gouging { 100 } else { 1 }), room)
+  }
 }
 
 // Runs the lathe for one millisecond.
@@ -266,7 +326,8 @@ export fn Lathe.step(edit self, pedal_force: Newtons, chisel: Chisel) -> Report 
   // **The chisel cuts** all the wood that passes it down to its edge, which a gouge pulls 2 mm
   // deeper.
   spec wood = old @leg.rings
-  spec aim = intended_tip(chisel, wood, old @timber, (old self).wear(chisel.tool))
+  spec worn = (old self).wear(chisel.tool)
+  spec aim = intended_tip(chisel, wood, old @timber, worn)
 
   claim if result.activity is not :snapped {
     every ring in 0..wood.size {
@@ -371,6 +432,20 @@ export fn Lathe.step(edit self, pedal_force: Newtons, chisel: Chisel) -> Report 
     }
   }
 
+  // **A tool's wear rises by exactly what its steps report,** and only the tool in hand wears.
+  claim @wear(chisel.tool) == worn + result.wear
+  claim every tool in 0..=tool_count { tool == chisel.tool or @wear(tool) == (old self).wear(tool) }
+  claim is_wear_for(
+    result.wear, chisel, worn, result.activity, result.turn, result.resistance, result.shavings,
+  )
+
+  // **The finish changes only where a shaving is reported,** and there it's torn or clean.
+  claim if worn >= 500_000_000 or result.activity is :gouging | :snapped {
+    is_marked((old self).finish(), @finish(), result.shavings, :torn)
+  } else {
+    is_marked((old self).finish(), @finish(), result.shavings, :clean)
+  }
+
   if @leg.snapped_at is not none {
     return Report { activity: :snapped, turn: 0, resistance: 0.0, shavings: [] }
   }
@@ -426,6 +501,12 @@ export fn Lathe.step(edit self, pedal_force: Newtons, chisel: Chisel) -> Report 
   }
 
   @follow(motion)
+  prove identical(@cord, motion.cord)
+  prove @pose().angle == (before.angle + motion.turn).floor_mod(full_turn)
+  prove if motion.turn > 0 { @cord.pulled - old @cord.pulled >= 1e-12 }
+  prove if motion.turn < 0 { old @cord.pulled - @cord.pulled >= 1e-12 }
+  prove unwinds(motion.turn, wood[@cord_ring].mean_radius_meters(), @cord.pulled - old @cord.pulled)
+  prove every shaving in shavings { passes_tool(shaving.sector, before.angle, motion.turn) }
 
   activity = if @leg.snapped_at is not none {
     Activity.snapped
@@ -435,15 +516,15 @@ export fn Lathe.step(edit self, pedal_force: Newtons, chisel: Chisel) -> Report 
 
   mark(edit @surface, shavings, finish_of(activity, wear))
 
-  resistance = motion.tool_torque / cut.arm
-  cost = if motion.turn < 0 and chisel.angle > 0.0 {
-    return_cost(motion.turn, resistance)
-  } else {
-    cutting_cost(shavings, activity is :gouging)
+  report = Report {
+    activity,
+    turn: motion.turn,
+    resistance: motion.tool_torque / cut.arm,
+    shavings,
   }
 
-  added = @tools.wear_down(chisel.tool, cost)
-  Report { activity, turn: motion.turn, resistance, shavings, wear: added }
+  added = wear_tool(edit @tools, chisel, report)
+  Report { ..report, wear: added }
 }
 
 fn Lathe.spindle(self) -> Spindle {
@@ -489,6 +570,30 @@ fn activity_of(cut: Cut, motion: Motion, passed: [Sector]) -> Activity {
   }
 
   if cut.gouges(passed) { :gouging } else if cut.drag.cutting > 0.0 { :cutting } else { :rubbing }
+}
+
+// Wears the tool in hand by what a step did, and returns the points that were added.
+fn wear_tool(edit tools: Toolkit, chisel: Chisel, report: Report) -> Wear {
+  proved require every shaving in report.shavings { shaving.inner < shaving.outer }
+
+  spec worn = (old tools).wear(chisel.tool)
+
+  claim tools.wear(chisel.tool) == worn + result
+  claim every tool in 0..=tool_count {
+    tool == chisel.tool or tools.wear(tool) == (old tools).wear(tool)
+  }
+
+  claim is_wear_for(
+    result, chisel, worn, report.activity, report.turn, report.resistance, report.shavings,
+  )
+
+  cost = if report.turn < 0 and chisel.angle > 0.0 {
+    return_cost(report.turn, report.resistance)
+  } else {
+    cutting_cost(report.shavings, report.activity is :gouging)
+  }
+
+  tools.wear_down(chisel.tool, cost)
 }
 
 fn finish_of(activity: Activity, wear: Wear) -> Finish {

@@ -81,6 +81,10 @@ pub spec fn times_reported(shavings: [Shaving], ring: Int, sector: Int, height: 
   })
 }
 
+pub spec fn cells_in(shavings: [Shaving]) -> Int {
+  shavings.sum(shaving => shaving.outer - shaving.inner)
+}
+
 pub fn Ring.mean_radius_meters(self) -> F64 {
   claim result <= 1.001
   claim if holds(self, 1000) { result >= 0.000_499 }

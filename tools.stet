@@ -1,8 +1,7 @@
 // The learner's tools, and how worn their edges are. Only this module can change a tool's wear.
 
 import ./drive { Turn }
-import ./leg { Shaving }
-import ./trig { Share }
+import ./leg { Shaving, cells_in }
 
 // How many tools there are that wear.
 export const tool_count = 8
@@ -26,24 +25,43 @@ const points_per_gouged_cell = 100
 const points_per_return = 500.0
 
 // Returns a wear as a share of blunt.
-pub fn dullness(wear: Wear) -> Share { F64(wear) / F64(blunt) }
+pub fn dullness(wear: Wear) -> F64 { F64(wear) / F64(blunt) }
 
 // Returns what it costs an edge to cut these shavings. Nothing costs more than a whole edge.
 pub fn cutting_cost(shavings: [Shaving], is_gouging: Bool) -> Wear {
   proved require every shaving in shavings { shaving.inner < shaving.outer }
 
+  claim result == min(cells_in(shavings) * (if is_gouging { 100 } else { 1 }), blunt)
+
   points_per_cell = if is_gouging { points_per_gouged_cell } else { 1 }
   var cost: Wear = 0
-  for shaving in shavings {
+  for done, shaving in shavings {
+    invariant cost == min(cells_in(shavings[..done]) * points_per_cell, blunt)
+
     cost = min(cost + points_per_cell * (shaving.outer - shaving.inner), blunt)
   }
 
   cost
 }
 
+// Whether these points are 500 for each degree turned back and each newton, to the nearest point,
+// or else all the room that was left.
+pub spec fn is_return_cost(points: Int, turn: Turn, resistance: F64, room: Int) -> Bool {
+  opaque
+
+  exact = 500.0 * F64(-turn) * resistance / 1e6
+  if exact >= F64(room) {
+    points == room
+  } else {
+    if exact >= 0.0 { (F64(points) - exact).abs() <= 0.501 }
+  }
+}
+
 // Returns what it costs an edge to have the wood turn back over it, against this many newtons.
 pub fn return_cost(turn: Turn, resistance: F64) -> Wear {
   proved require turn < 0
+
+  claim every room in 0..=blunt { is_return_cost(min(result, room), turn, resistance, room) }
 
   (points_per_return * F64(-turn) * resistance / 1e6).round().to_int_clamped(0, blunt)
 }
@@ -59,6 +77,8 @@ pub fn Toolkit.wear(self, tool: Tool) -> Wear {
 
 // Adds to a tool's wear until it's blunt, and returns how much was added.
 pub fn Toolkit.wear_down(edit self, tool: Tool, cost: Wear) -> Wear {
+  claim result == (if tool == 0 { 0 } else { min(cost, blunt - (old self).wear(tool)) })
+
   if tool == 0 { return 0 }
   added = min(cost, blunt - @points[tool - 1])
   @points[tool - 1] += added
