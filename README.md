@@ -1,6 +1,6 @@
 # Turning on a pole lathe
 
-A library for C++ that simulates turning a chair leg on a foot-powered lathe. Your program supplies the rough blank, the pedal force and the chisel, and keeps the controls and graphics. The library couples the pedal, cord and springy pole, shaves the wood, and stalls or gouges when a cut is too deep. It gives back the shape, the shavings, the tool's resistance and a preview of the leg once it has dried oval.
+A library for C++ that simulates turning a chair leg on a foot-powered lathe. Your program supplies the rough blank, the pedal force and the chisel, and keeps the controls and graphics. The library couples the pedal, cord and springy pole, shaves the wood, and stalls or gouges when a cut is too deep. Edges go dull, and tear the grain until they're honed. It gives back the shape and its finish, the shavings, the tool's resistance and a preview of the leg once it has dried oval.
 
 ## Build it and run the demo
 
@@ -11,7 +11,7 @@ c++ -std=c++20 -O2 -Iout -Ihosts/cpp hosts/cpp/demo.cpp out/*.o out/liblathe.a -
 out/demo
 ```
 
-The demo turns a Windsor leg and then spoils it. [This is what it prints](hosts/cpp/demo.txt). Build your own program the same way.
+The demo turns a Windsor leg and then spoils it. Then it does one job with good and bad timing, and hones the tool for a finishing cut. [This is what it prints](hosts/cpp/demo.txt). Build your own program the same way.
 
 ## Call it
 
@@ -50,25 +50,42 @@ int main() {
 
 - **The grid** has a ring for each millimeter of the leg, with a radius every 5°. A *cell* is one micrometer of one radius.
 - **Call `step` once for each millisecond** that has passed. The demo's half hour at the lathe takes about half a second.
-- **A report** has the shavings, the resistance in newtons, how far the wood turned, and one of `clear`, `rubbing`, `cutting`, `gouging`, `stalled` and `snapped`.
+- **A report** has the shavings, the resistance in newtons, how far the wood turned, the points of wear that the step added, and one of `clear`, `rubbing`, `cutting`, `gouging`, `stalled` and `snapped`.
 - **`gouging` means that the step scarred the leg,** and its shavings show where. A cut that's too deep reports `cutting` until its sector has passed the tool, so it may stall the lathe and leave no mark.
 - **A pressed chisel can take nothing.** Its bevel rides on the highest wood under the blade, all the way round. So strokes that never bring that wood to the tool cut no more than one bite below it, or 2 mm more if they gouge. If the rest of the wood is lower than that bite, they only report `rubbing`. A longer stroke takes the high spot off.
-- **To draw,** use `shape()`, `dried()`, `snapped_at()`, and `pose()` for the pedal and the wood's angle.
+- **To draw,** use `shape()`, `finish(ring, sector)`, `dried()`, `snapped_at()`, and `pose()` for the pedal and the wood's angle.
 - **For another lathe or wood,** pass your own `Rig`, `Timber` or `Drying`. out/lathe.h gives each field's unit and range.
 - Nothing else may use a `Lathe` while a thread steps it.
+
+### Tools that go dull
+
+```cpp
+// The wear of tools 1 to 8, from 0 (keen) to 1,000,000,000 (blunt). Leave it out for keen tools.
+pole_lathe::Lathe lathe(blank, lathe_Rig_typical(), {600'000'000, 0, 0, 0, 0, 0, 0, 0});
+
+chisel.tool = 1;
+lathe.step(400, chisel);
+if (lathe.wear(1) >= pole_lathe::blunt / 2) lathe.hone(1, 20);  // Passes of the stone.
+```
+
+- **A chisel that names no tool is tool 0,** which never wears.
+- **Lift the chisel for the return.** Cutting wears the edge a little, and gouging or wood that turns back over it wears it far more. NOTES.md has the figures.
+- **A blunt edge takes a quarter of the bite,** and twice the force for the same shaving. So pressing harder may stall the lathe.
+- **A spot's finish** is `uncut`, `clean` or `torn`. An edge that's at least half blunt tears the wood, as does a step that gouges or snaps it. A later shaving can leave it clean again.
+- **Through lathe.h,** mount worn tools with `lathe_Lathe_with_wear`, and read every ring's finish with `lathe_Lathe_finish`. An initializer that leaves out a `lathe_Chisel`'s `tool` makes it 0, though `-Wextra` may warn. If you fill one in field by field, set its `tool` too.
 
 ### Bad numbers
 
 Each number that C++ passes in is checked against its range at run time. What a bad one does, such as a NaN from an input device, depends on how you call:
 
 - **Through pole_lathe.hpp,** it throws `std::invalid_argument` and changes nothing.
-- **Through lathe.h,** it aborts the process. A `lathe_try_` call returns a status instead, but **a step that's refused loses the lathe,** and the leg with it. So call `lathe_try_check_controls` before each step, with a null heap, and skip the step unless it gives `lathe_RETURNED`. Any other refused call loses every lathe on the heap that it was given, so give each lathe its own heap, and give `lathe_try_Lathe_dried` a null one.
+- **Through lathe.h,** it aborts the process. A `lathe_try_` call returns a status instead, but **a step that's refused loses the lathe,** and the leg with it. So call `lathe_try_check_controls` before each step, with a null heap, and skip the step unless it gives `lathe_RETURNED`. The same goes for honing, whose check is `lathe_try_check_honing`. Any other refused call loses every lathe on the heap that it was given, so give each lathe its own heap, and give `lathe_try_Lathe_dried` and `lathe_try_Lathe_wear` a null one.
 
 Either way, running out of memory in a plain `lathe_Lathe_step`, which the wrapper uses, aborts the process.
 
 ## What's proved
 
-These hold for every blank, rig and sequence of controls whose numbers are in range.
+These hold for every blank, rig, wear and sequence of controls whose numbers are in range.
 
 **The wood**
 - Wood is cut only in a step that turns it toward the tool, and only in the sectors that pass the tool.
@@ -91,17 +108,25 @@ These hold for every blank, rig and sequence of controls whose numbers are in ra
 - A step that reports `stalled` leaves the wood still, and the cord's pull is at most 0.1% more than the chisel's drag. Treading from rest against a drag that's as great as the pull always stalls.
 - If the foot or the pole would have turned the wood by a thousandth of a degree, and the chisel keeps it still, the step reports `stalled`. That leaves out a step that begins with the wood moving against the pull. Here and above, a pull has to be over a millionth of a newton to force a stall.
 
+**Wear and the finish**
+- Tools start keen, or with the wear that you give, and tool 0 always reads 0. Every spot starts `uncut`.
+- A step adds exactly the wear that it reports to the tool in hand, and none to any other. Only honing lowers a tool's wear.
+- That wear is a point for each cell shaved, or 100 if the step reports `gouging`. If the wood turns back over a lifted bevel, it's 500 for each degree and each newton of reported resistance, to within 0.501 of a point. Either way it stops at blunt.
+- A step's bite is the keen one times (1 − ¾ × dullness), with halves rounded up, at the wear that the step began with. Held the same way, a duller edge never has a deeper bite.
+- The finish changes only at the spots of a step's shavings. Each of those is left `torn` if the step began at least half blunt or reports `gouging` or `snapped`, and otherwise `clean`.
+- Honing takes 50,000,000 points a pass off one tool, down to 0, and changes nothing else.
+
 **No call panics.** That covers every index, all integer arithmetic and every conversion from a float. It doesn't cover running out of memory.
 
 ### Where the proofs stop
 
 These are only tested:
 
-- **The sizes of the forces:** the chisel's drag and resistance, the pull of the foot and the pole, the leg's inertia, the radius that the cord winds at, and so how fast the wood turns. The proofs about the pedal and stalls take these as the code works them out. How slow the wood has to be before it stalls is only tested too. The drive is compared with a plain model on generated rigs.
+- **The sizes of the forces:** the chisel's drag and resistance, what a dull edge adds to them, the pull of the foot and the pole, the leg's inertia, the radius that the cord winds at, and so how fast the wood turns. The proofs about the pedal and stalls take these as the code works them out. The proof about the cost of a return takes the resistance to be a number that isn't negative. How slow the wood has to be before it stalls is only tested too. The drive is compared with a plain model on generated rigs.
 - **How the tool's angle scales the bite.** The bite is proved to follow from the pressure, the hardness, the blade's width and a sine. That the sine is right, and so that a lifted bevel bites at all, is tested.
 - **The order of a step's shavings,** and so where a cut snaps the leg if it could in several places.
 - **The shape of the dried oval,** and which way it lies.
-- **The C++ wrapper,** and that `check_controls` refuses just what a step would.
+- **The C++ wrapper,** and that `check_controls` and `check_honing` refuse just what a step or honing would.
 
 Nothing checks the figures against a real lathe. They're plausible, but weren't measured.
 
@@ -114,6 +139,8 @@ Nothing checks the figures against a real lathe. They're plausible, but weren't 
 | drive.stet | The pedal, cord and pole |
 | chisel.stet | The depth of a cut, gouging and drag |
 | chisel_terms.stet | The terms in which claims say where the chisel cuts |
+| tools.stet | Each tool's wear, what wears it, and honing |
+| surface.stet | The finish of each spot |
 | timber.stet, drying.stet | The wood's weight and hardness, and how it shrinks |
 | trig.stet | Sines and cosines whose ranges the prover can see |
 | proofs/ | Lemmas, and saved searches |
