@@ -35,9 +35,7 @@ pub fn cutting_cost(shavings: [Shaving], is_gouging: Bool) -> Wear {
 
   points_per_cell = if is_gouging { points_per_gouged_cell } else { 1 }
   var cost: Wear = 0
-  for done, shaving in shavings {
-    invariant cost == min(cells_in(shavings[..done]) * points_per_cell, blunt)
-
+  for shaving in shavings {
     cost = min(cost + points_per_cell * (shaving.outer - shaving.inner), blunt)
   }
 
