@@ -1,7 +1,7 @@
 # Notes
 
 ## Open questions
-None.
+- **Should a preview show wood swelling?** If *turned* is under 30 and *later* is higher, as with 10 and then 18, (turned − later) ÷ 20 is negative, and the leg would come out thicker than it is on the lathe. Rule 2 forbids that. So those readings are accepted, and show the leg as it is on the lathe. Showing the swelling would need an exception to rule 2. Or they could be refused, which would catch two readings that were swapped.
 
 ## Rules that must always hold
 These hold at any wear.
@@ -21,6 +21,9 @@ These hold at any wear.
 13. A tool's wear rises by exactly what its steps report, and falls only when I hone it.
 14. Held the same way, a duller edge never has a deeper bite.
 15. The finish changes only where a shaving is reported.
+16. With readings of 30 and 10, the preview is exactly the one with no readings, which uses the shrinkages as given.
+17. With all else the same, a lower *later* reading never shows the leg thicker anywhere.
+18. Two equal readings show the leg exactly as it is on the lathe.
 
 ## Other rules
 - A cell is the smallest piece of the grid: 1 mm along the leg, 5° around it and 1 µm deep. So a radius is a count of cells.
@@ -46,6 +49,9 @@ These hold at any wear.
 - A ring's thickness is the least sum of two opposite radii. At exactly the breaking thickness it holds.
 - A cut ends with the shaving that snaps the leg, and that shaving is reported. The pedal stays where it was.
 - Drying keeps the leg's length, leaves each mark in its sector, and works on a snapped leg too.
+- A preview may be given two moisture readings: *turned*, on the lathe, and *later*, at the time to be shown. With none, they're 30 and 10. They belong to that one preview, and don't affect how the wood cuts or weighs.
+- A reading is a percentage from 0 to 200, and may have a fraction. Any other is refused as a preview's other bad numbers are. One above 30 counts as 30.
+- The shrinkages, from 0 to 0.5, are those from 30% to 10%. The oval is made from each of them times (turned − later) ÷ 20, which may come to 0.75. If *later* is the higher reading, the leg is shown as it is on the lathe.
 - Tools 1 to 8 each have a wear, from 0 (keen) to 1,000,000,000 (blunt). They start keen unless their wear is given with the blank. Tool 0 never wears, and is the tool of a chisel that names none.
 - Only the tool in hand wears. It gains a point for each cell in a step's shavings, or 100 if the step reports `gouging`. So a gouge that snaps the leg costs one point a cell.
 - Wood that turns back costs 500 points for each degree and each newton of reported resistance, to the nearest point in each step. That's free at an angle of 0° or less, and nothing else costs anything.
