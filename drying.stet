@@ -5,7 +5,25 @@
 import ./leg { Radius, Ring, Sector, nothing_grew, sectors }
 import ./trig { Share, cosine_squared }
 
-// The share of its green width that wood loses.
+// The moisture above which wood keeps its size, in percent.
+export const green_moisture = 30.0
+
+// The moisture of wood that has dried indoors, in percent.
+export const indoor_moisture = 10.0
+
+// A reading of the moisture meter, in percent.
+pub type Moisture = F64 where 0.0 <= it <= 200.0
+
+pub data Readings {
+  // The wood's moisture on the lathe.
+  turned: Moisture,
+  // Its moisture at the time that the preview shows.
+  later: Moisture,
+}
+
+pub const green_to_indoors = Readings { turned: green_moisture, later: indoor_moisture }
+
+// The share of its green width that wood loses as it dries from 30% to 10%.
 pub type Shrinkage = F64 where 0.0 <= it <= 0.5
 
 pub data Drying {
@@ -20,28 +38,49 @@ pub data Drying {
 // Returns how ash shrinks as it dries indoors, with the bark at sector 0.
 export fn Drying.ash() -> Drying { Drying { radial: 0.035, tangential: 0.065, bark_sector: 0 } }
 
+// Returns how far the wood shrinks between the readings, as a multiple of its `Shrinkage`.
+fn Readings.scale(self) -> F64 {
+  claim 0.0 <= result <= 1.5
+
+  drop = min(@turned, green_moisture) - min(@later, green_moisture)
+
+  // Wood that gets wetter would swell, but no radius may grow in a preview. See NOTES.md.
+  max(drop, 0.0) / (green_moisture - indoor_moisture)
+}
+
+// The share of its width on the lathe that wood loses between two readings.
+type Loss = F64 where 0.0 <= it <= 0.75
+
+// What a round section dries to.
+data Oval { radial: Loss, tangential: Loss, bark_sector: Sector }
+
+fn Drying.oval(self, readings: Readings) -> Oval {
+  scale = readings.scale()
+  Oval { radial: @radial * scale, tangential: @tangential * scale, bark_sector: @bark_sector }
+}
+
 const million = 1_000_000
 
 type Millionths = Int where 0 <= it <= million
 
 // Returns the radius of the ellipse that a unit circle dries to.
-fn Drying.share_left(self, sector: Sector) -> Millionths {
+fn Oval.share_left(self, sector: Sector) -> Millionths {
   @ellipse_radius(cosine_squared((sector - @bark_sector) * 360 / sectors))
 }
 
 // `across` is the squared cosine of the angle from the bark.
-fn Drying.ellipse_radius(self, across: Share) -> Millionths {
+fn Oval.ellipse_radius(self, across: Share) -> Millionths {
   inverse_square = axis_term(across, @radial) + axis_term(1.0 - across, @tangential)
 
   // The ellipse lies inside the circle, apart from rounding.
-  prove 0.999_999_9 <= inverse_square <= 11.0
+  prove 0.999_999_9 <= inverse_square <= 35.0
   (F64(million) / inverse_square.sqrt()).round().to_int(0, million) else never
 }
 
-fn axis_term(weight: Share, shrinkage: Shrinkage) -> F64 {
-  claim weight <= result <= 5.0
+fn axis_term(weight: Share, loss: Loss) -> F64 {
+  claim weight <= result <= 17.0
 
-  weight / (1.0 - shrinkage).powi(2)
+  weight / (1.0 - loss).powi(2)
 }
 
 fn shrink(radius: Radius, share: Millionths) -> Radius {
@@ -50,10 +89,11 @@ fn shrink(radius: Radius, share: Millionths) -> Radius {
   (radius * share + million / 2) / million
 }
 
-pub fn Drying.apply(self, green: [Ring]) -> List<Ring> {
+pub fn Drying.apply(self, green: [Ring], readings: Readings = green_to_indoors) -> List<Ring> {
   claim nothing_grew(green, result)
 
-  shares = List.filled_by(sectors, sector => @share_left(sector))
+  oval = @oval(readings)
+  shares = List.filled_by(sectors, sector => oval.share_left(sector))
   green.map(ring => {
     var dry = ring
     for sector in 0..sectors {

@@ -32,3 +32,66 @@ test "a scar is still there after drying" {
   rings[1].radii[0] = 20_000
   expect Drying.ash().apply(rings).map(ring => ring.radii[0]) == [24_125, 19_300]
 }
+
+// Dries a leg 50 mm thick, and checks each ring's radii at 0°, 45° and 90° from the bark.
+fn expect_oval(drying: Drying, readings: Readings, radii: [Int]) {
+  dry = drying.apply(cylinder(400, 25_000), readings)
+  expect dry.size == 400
+  for ring in dry {
+    expect [0, 9, 18].map(offset => Int(ring.radii[drying.bark_sector + offset])) == radii
+  }
+}
+
+test "no readings are the same as 30 and 10, and a reading above 30 counts as 30" {
+  readings = Readings { turned: each(30.0, 60.0), later: 10.0 }
+  green = cylinder(400, 25_000)
+  expect Drying.ash().apply(green, readings) == Drying.ash().apply(green)
+  expect_oval(Drying.ash(), readings, [24_125, 23_741, 23_375])
+}
+
+test "the same fall in moisture shrinks a leg alike, wherever it starts" {
+  (turned, later) = each((60.0, 18.0), (22.0, 10.0), (18.0, 6.0), (24.5, 12.5))
+  drying = Drying { ..Drying.ash(), bark_sector: each(0, 9) }
+  expect_oval(drying, Readings { turned, later }, [24_475, 24_247, 24_025])
+}
+
+test "a kiln shrinks a leg further than drying indoors does" {
+  expect_oval(Drying.ash(), Readings { turned: 60.0, later: 6.0 }, [23_950, 23_487, 23_050])
+}
+
+test "wood may lose more than half its width" {
+  drying = Drying { radial: 0.5, tangential: 0.4, bark_sector: 0 }
+  expect_oval(drying, Readings { turned: 30.0, later: 0.0 }, [6250, 7495, 10_000])
+}
+
+test "wood keeps its size down to 30%, and between equal readings" {
+  (turned, later) = each((200.0, 30.0), (80.0, 45.0), (16.0, 16.0), (0.0, 0.0))
+  green = cylinder(400, 25_000)
+  expect Drying.ash().apply(green, Readings { turned, later }) == green
+}
+
+test "wood that gets wetter isn't shown any thicker" {
+  (turned, later) = each((10.0, 18.0), (0.0, 200.0), (29.9, 30.0), (45.0, 80.0))
+  green = cylinder(3, each(25_000, 1_000_000))
+  expect Drying.ash().apply(green, Readings { turned, later }) == green
+}
+
+// Most of the meter's range is too wet to shrink, so this draws from the dry end.
+type Damp = F64 where 0.0 <= it <= 35.0
+
+test "swelling the oval from the later reading to the turned one gives back the circle" (
+  drying: Drying,
+  one: Damp,
+  other: Damp,
+) {
+  readings = Readings { turned: max(one, other), later: min(one, other) }
+  fall = min(readings.turned, 30.0) - min(readings.later, 30.0)
+  for sector, radius in drying.apply(cylinder(1, 1_000_000), readings)[0].radii {
+    from_bark = F64(5 * (sector - drying.bark_sector)).to_radians()
+    across = F64(radius) * from_bark.cos() / (1.0 - drying.radial * fall / 20.0)
+    along = F64(radius) * from_bark.sin() / (1.0 - drying.tangential * fall / 20.0)
+
+    // A radius is rounded by up to half a micrometer, and may swell to four times its size.
+    expect across.hypot(along).is_near(1e6, 2.001)
+  }
+}

@@ -11,7 +11,7 @@ import ./drive {
   Cord, Drag, Motion, Newtons, Rig, Spindle, Turn, drag_only_slows, is_match_for, is_returning,
   is_treading, pedal_follows_cord, turns_or_stalls, unwinds,
 }
-import ./drying { Drying }
+import ./drying { Drying, Readings, green_to_indoors }
 import ./leg {
   BadBlank, Edge, Leg, Ring, Sector, Shaving, Thickness, cells_in, has_cell, holds, nothing_grew,
   sectors, times_reported,
@@ -158,11 +158,20 @@ export fn Lathe.shape(self) -> [Ring] { @leg.rings }
 // Returns the finish of each ring of the shape. It's borrowed, and lasts until the next step.
 export fn Lathe.finish(self) -> [RingFinish] { @surface }
 
-// Returns the shape that the leg would have after drying. The leg on the lathe stays green.
+// Returns the shape that the leg would have after drying from 30% moisture to 10%. The leg on the
+// lathe stays green.
 export fn Lathe.dried(self, drying: Drying) -> List<Ring> {
   claim nothing_grew(@shape(), result)
 
-  drying.apply(@leg.rings)
+  @dried_between(drying, green_to_indoors)
+}
+
+// Returns the shape that the leg would have at the later of two moisture readings. Wood that's no
+// drier by then is shown as it is on the lathe.
+export fn Lathe.dried_between(self, drying: Drying, readings: Readings) -> List<Ring> {
+  claim nothing_grew(@shape(), result)
+
+  drying.apply(@leg.rings, readings)
 }
 
 // Returns the ring where the leg snapped, if it has.

@@ -593,6 +593,18 @@ test "a gouge that snaps the leg costs a point a cell, and the tool can still be
   expect lathe.wear(1) == 0 and lathe.snapped_at() == 190
 }
 
+test "readings preview a snapped leg, and leave the lathe as it was" {
+  var lathe = mount(long_leg(), breaking_thickness: 49_000)
+  _ = lathe.run(100, 400.0, lifted)
+  report = lathe.step(400.0, wide_jab)
+  expect report.activity == :snapped and lathe.shape()[190].radii[6] == 21_750
+
+  before = copy lathe
+  dry = lathe.dried_between(Drying.ash(), Readings { turned: 60.0, later: 18.0 })
+  expect dry[190].radii[6] == 21_193 and dry[189].radii[6] == 24_360
+  expect lathe == before
+}
+
 // Returns the finish of the leg of full size, with a range of sectors cut under the wide blade.
 fn band(first: Sector, end: Size, finish: Finish) -> List<RingFinish> {
   var rings = List.filled(400, RingFinish {})
