@@ -100,6 +100,12 @@ struct Blank {
   Timber timber = lathe_Timber_green_ash();
 };
 
+// Two readings of the moisture meter, each a percentage from 0 to 200.
+struct Readings {
+  double turned = lathe_green_moisture;  // On the lathe.
+  double later = lathe_indoor_moisture;  // At the time that the preview shows.
+};
+
 struct Report {
   Activity activity;
   std::int64_t turn;  // In millionths of a degree, and positive toward the tool.
@@ -159,10 +165,12 @@ class Lathe {
     return Finish{rings.data[ring].spots.data[sector]};
   }
 
-  // The shape that the leg would have after drying.
-  std::vector<Ring> dried(const Drying &drying = lathe_Drying_ash()) const {
+  // The shape that the leg would have at the later reading. It's nowhere thicker than on the lathe.
+  std::vector<Ring> dried(const Drying &drying = lathe_Drying_ash(),
+                          const Readings &readings = {}) const {
+    const lathe_Readings plain{.turned = readings.turned, .later = readings.later};
     lathe_RingList rings;
-    throw_if_stopped(lathe_try_Lathe_dried(nullptr, &handle_, &drying, &rings));
+    throw_if_stopped(lathe_try_Lathe_dried_between(nullptr, &handle_, &drying, &plain, &rings));
     const Owner<lathe_RingList> owner(&rings, lathe_drop_RingList);
     return {rings.data, rings.data + rings.size};
   }

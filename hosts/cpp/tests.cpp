@@ -145,6 +145,45 @@ void the_preview_is_oval_and_leaves_the_leg_green() {
   CHECK(same_shape(lathe.shape(), blank.rings));
 }
 
+// Whether every ring has these radii at sectors 0, 9 and 18.
+bool is_oval(std::span<const Ring> rings, std::array<std::int64_t, 3> radii) {
+  return !rings.empty() && std::ranges::all_of(rings, [&](const Ring &ring) {
+    return radii == std::array{ring.radii.data[0], ring.radii.data[9], ring.radii.data[18]};
+  });
+}
+
+void readings_belong_to_one_preview_and_default_to_30_and_10() {
+  const Blank blank = cylinder(400, 25'000);
+  const Lathe lathe(blank);
+  const Drying ash = lathe_Drying_ash();
+  CHECK(is_oval(lathe.dried(ash, {.turned = 24.5, .later = 12.5}), {24'475, 24'247, 24'025}));
+  CHECK(is_oval(lathe.dried(), {24'125, 23'741, 23'375}));
+  CHECK(same_shape(lathe.dried(ash, {.turned = 30, .later = 10}), lathe.dried()));
+  CHECK(is_oval(lathe.dried(ash, {.later = 6}), {23'950, 23'487, 23'050}));
+  CHECK(same_shape(lathe.dried(ash, {.turned = 0, .later = 200}), blank.rings));
+
+  const Drying most{.radial = 0.5, .tangential = 0.4, .bark_sector = 0};
+  CHECK(is_oval(lathe.dried(most, {.turned = 200, .later = 0}), {6'250, 7'495, 10'000}));
+}
+
+void bad_readings_are_refused_and_the_leg_is_kept() {
+  const Blank blank = cylinder(400, 25'000);
+  Lathe lathe(blank);
+  const Drying ash = lathe_Drying_ash();
+  for (const double bad : {-0.1, 200.1, HUGE_VAL, -HUGE_VAL, std::nan("")}) {
+    CHECK(is_refused([&] { lathe.dried(ash, {.turned = bad, .later = 18}); }));
+    CHECK(is_refused([&] { lathe.dried(ash, {.turned = 60, .later = bad}); }));
+    CHECK(is_oval(lathe.dried(ash, {.turned = 60, .later = 18}), {24'475, 24'247, 24'025}));
+  }
+
+  // A shrinkage over 0.5 is refused, even if the readings would scale it down.
+  const Drying too_much{.radial = 0.51, .tangential = 0, .bark_sector = 0};
+  CHECK(is_refused([&] { lathe.dried(too_much, {.turned = 20, .later = 10}); }));
+
+  CHECK(same_shape(lathe.shape(), blank.rings));
+  CHECK(lathe.step(400, light_cut).activity == Activity::cutting);
+}
+
 void bad_blanks_and_rigs_are_refused() {
   CHECK(is_refused([] { Lathe{cylinder(0, 20'000)}; }, "no rings"));
   CHECK(is_refused([] { Lathe{cylinder(5, 4'999)}; }, "ring 0 is below"));
@@ -238,6 +277,19 @@ void a_refused_preview_loses_the_lathe_only_if_they_share_a_heap() {
   CHECK(lathe_try_Lathe_pose(&heap, &mounted.ok, &pose) == lathe_RETURNED);
   CHECK(lathe_try_Lathe_dried(&heap, &mounted.ok, &bad, &dry) == lathe_PANICKED);
   CHECK(lathe_try_Lathe_pose(&heap, &mounted.ok, &pose) == lathe_HEAP_LOST);
+}
+
+void refused_readings_lose_the_lathe_only_if_they_share_a_heap() {
+  lathe_Heap heap{};
+  const lathe_LatheOrBadBlank mounted = mount_without_the_wrapper(heap);
+  const Drying ash = lathe_Drying_ash();
+  const lathe_Readings bad{.turned = 60, .later = std::nan("")};
+  lathe_RingList dry;
+  CHECK(lathe_try_Lathe_dried_between(nullptr, &mounted.ok, &ash, &bad, &dry) == lathe_PANICKED);
+  CHECK(lathe_try_Lathe_dried(&heap, &mounted.ok, &ash, &dry) == lathe_RETURNED);
+  CHECK(is_oval({dry.data, dry.size}, {24'125, 23'741, 23'375}));
+  CHECK(lathe_try_Lathe_dried_between(&heap, &mounted.ok, &ash, &bad, &dry) == lathe_PANICKED);
+  CHECK(lathe_try_Lathe_dried(&heap, &mounted.ok, &ash, &dry) == lathe_HEAP_LOST);
 }
 
 ToolWear wear_of(const Lathe &lathe) {
@@ -385,10 +437,13 @@ int main() {
   the_callers_timber_is_used();
   a_jab_gouges_and_then_stalls();
   the_preview_is_oval_and_leaves_the_leg_green();
+  readings_belong_to_one_preview_and_default_to_30_and_10();
+  bad_readings_are_refused_and_the_leg_is_kept();
   bad_blanks_and_rigs_are_refused();
   bad_controls_are_refused_and_the_leg_is_kept();
   check_controls_refuses_just_what_would_lose_the_lathe();
   a_refused_preview_loses_the_lathe_only_if_they_share_a_heap();
+  refused_readings_lose_the_lathe_only_if_they_share_a_heap();
   tools_are_mounted_with_their_wear_and_honed();
   the_chisel_names_its_tool_or_else_is_tool_zero();
   the_reports_add_up_to_the_wear();
