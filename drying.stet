@@ -2,6 +2,8 @@
 // turned round dries oval. A leg is cleft from the side of a log, so its growth rings are taken to
 // be straight.
 
+part proofs/drying
+
 import ./leg { Radius, Ring, Sector, nothing_grew, sectors }
 import ./trig { Share, cosine_squared }
 
@@ -55,6 +57,11 @@ type Loss = F64 where 0.0 <= it <= 0.75
 data Oval { radial: Loss, tangential: Loss, bark_sector: Sector }
 
 fn Drying.oval(self, readings: Readings) -> Oval {
+  // **Readings of 30 and 10 use the shrinkages as given.**
+  claim if readings.turned >= 30.0 and readings.later == 10.0 {
+    result == Oval { radial: @radial, tangential: @tangential, bark_sector: @bark_sector }
+  }
+
   scale = readings.scale()
   Oval { radial: @radial * scale, tangential: @tangential * scale, bark_sector: @bark_sector }
 }
@@ -85,12 +92,19 @@ fn axis_term(weight: Share, loss: Loss) -> F64 {
 
 fn shrink(radius: Radius, share: Millionths) -> Radius {
   claim result <= radius
+  claim if share == million { result == radius }
 
   (radius * share + million / 2) / million
 }
 
 pub fn Drying.apply(self, green: [Ring], readings: Readings = green_to_indoors) -> List<Ring> {
   claim nothing_grew(green, result)
+  claim every ring in 0..green.size {
+    every sector in 0..sectors {
+      result[ring].radii[sector]
+        == shrink(green[ring].radii[sector], @oval(readings).share_left(sector))
+    }
+  }
 
   oval = @oval(readings)
   shares = List.filled_by(sectors, sector => oval.share_left(sector))

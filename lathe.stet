@@ -11,7 +11,7 @@ import ./drive {
   Cord, Drag, Motion, Newtons, Rig, Spindle, Turn, drag_only_slows, is_match_for, is_returning,
   is_treading, pedal_follows_cord, turns_or_stalls, unwinds,
 }
-import ./drying { Drying, Readings, green_to_indoors }
+import ./drying { Drying, Readings, drier_shrinks_more, green_to_indoors, no_drier_is_unchanged }
 import ./leg {
   BadBlank, Edge, Leg, Ring, Sector, Shaving, Thickness, cells_in, has_cell, holds, nothing_grew,
   sectors, times_reported,
@@ -162,6 +162,7 @@ export fn Lathe.finish(self) -> [RingFinish] { @surface }
 // lathe stays green.
 export fn Lathe.dried(self, drying: Drying) -> List<Ring> {
   claim nothing_grew(@shape(), result)
+  claim result == @dried_between(drying, Readings { turned: 30.0, later: 10.0 })
 
   @dried_between(drying, green_to_indoors)
 }
@@ -171,7 +172,26 @@ export fn Lathe.dried(self, drying: Drying) -> List<Ring> {
 export fn Lathe.dried_between(self, drying: Drying, readings: Readings) -> List<Ring> {
   claim nothing_grew(@shape(), result)
 
+  // **Two equal readings show the leg as it is,** and so does wood that's wetter or still green.
+  claim if readings.later >= readings.turned or readings.later >= 30.0 { result == @shape() } by {
+    no_drier_is_unchanged(drying, @shape(), readings)
+  }
+
   drying.apply(@leg.rings, readings)
+}
+
+// **A lower later reading never shows the leg thicker anywhere.**
+pub proof fn drier_is_never_thicker(
+  lathe: Lathe,
+  drying: Drying,
+  wetter: Readings,
+  drier: Readings,
+) {
+  require drier.turned == wetter.turned, drier.later <= wetter.later
+
+  claim nothing_grew(lathe.dried_between(drying, wetter), lathe.dried_between(drying, drier))
+
+  drier_shrinks_more(drying, lathe.shape(), wetter, drier)
 }
 
 // Returns the ring where the leg snapped, if it has.
