@@ -58,7 +58,6 @@ proof fn term_grows_with_loss(weight: Share, less: Loss, more: Loss) {
   claim axis_term(weight, less) <= axis_term(weight, more)
 
   prove 0.25 <= 1.0 - more <= 1.0 - less <= 1.0
-  prove (1.0 - more) * (1.0 - more) <= (1.0 - more) * (1.0 - less) <= (1.0 - less) * (1.0 - less)
   prove 0.06 <= (1.0 - more).powi(2) <= (1.0 - less).powi(2)
 }
 
