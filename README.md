@@ -74,12 +74,24 @@ if (lathe.wear(1) >= pole_lathe::blunt / 2) lathe.hone(1, 20);  // Passes of the
 - **A spot's finish** is `uncut`, `clean` or `torn`. An edge that's at least half blunt tears the wood, as does a step that gouges or snaps it. A later shaving can leave it clean again.
 - **Through lathe.h,** mount worn tools with `lathe_Lathe_with_wear`, and read every ring's finish with `lathe_Lathe_finish`. An initializer that leaves out a `lathe_Chisel`'s `tool` makes it 0, though `-Wextra` may warn. If you fill one in field by field, set its `tool` too.
 
+### Previews by the moisture meter
+
+```cpp
+// A blank that was turned at 22% moisture, as it will be after a kiln takes it to 6%.
+const auto dry = lathe.dried(lathe_Drying_ash(), {.turned = 22, .later = 6});
+```
+
+- **Each reading is a percentage from 0 to 200.** Wood keeps its size until it's down to 30%, so a reading above 30 counts as 30. If you leave them out, `turned` is 30 and `later` is 10.
+- **A `Drying`'s shrinkages are those from 30% to 10%.** The preview multiplies each by (turned − later) ÷ 20.
+- **A preview never shows swelling.** If `later` is the higher reading, you get the leg as it is on the lathe.
+- **Through lathe.h,** call `lathe_Lathe_dried_between`, and set both fields of its `lathe_Readings`.
+
 ### Bad numbers
 
 Each number that C++ passes in is checked against its range at run time. What a bad one does, such as a NaN from an input device, depends on how you call:
 
 - **Through pole_lathe.hpp,** it throws `std::invalid_argument` and changes nothing.
-- **Through lathe.h,** it aborts the process. A `lathe_try_` call returns a status instead, but **a step that's refused loses the lathe,** and the leg with it. So call `lathe_try_check_controls` before each step, with a null heap, and skip the step unless it gives `lathe_RETURNED`. The same goes for honing, whose check is `lathe_try_check_honing`. Any other refused call loses every lathe on the heap that it was given, so give each lathe its own heap, and give `lathe_try_Lathe_dried` and `lathe_try_Lathe_wear` a null one.
+- **Through lathe.h,** it aborts the process. A `lathe_try_` call returns a status instead, but **a step that's refused loses the lathe,** and the leg with it. So call `lathe_try_check_controls` before each step, with a null heap, and skip the step unless it gives `lathe_RETURNED`. The same goes for honing, whose check is `lathe_try_check_honing`. Any other refused call loses every lathe on the heap that it was given, so give each lathe its own heap, and give `lathe_try_Lathe_dried`, `lathe_try_Lathe_dried_between` and `lathe_try_Lathe_wear` a null one.
 
 Either way, running out of memory in a plain `lathe_Lathe_step`, which the wrapper uses, aborts the process.
 
@@ -116,6 +128,11 @@ These hold for every blank, rig, wear and sequence of controls whose numbers are
 - The finish changes only at the spots of a step's shavings. Each of those is left `torn` if the step began at least half blunt or reports `gouging` or `snapped`, and otherwise `clean`.
 - Honing takes 50,000,000 points a pass off one tool, down to 0, and changes nothing else.
 
+**The preview,** with any shrinkages and bark sector
+- Readings of 30 and 10 give exactly the preview with no readings, and leave the shrinkages as given.
+- With all else the same, a lower `later` reading never shows the leg thicker anywhere.
+- Two equal readings show the leg exactly as it is on the lathe. So does a `later` reading that's above `turned`, or is 30 or more.
+
 **No call panics.** That covers every index, all integer arithmetic and every conversion from a float. It doesn't cover running out of memory.
 
 ### Where the proofs stop
@@ -125,7 +142,7 @@ These are only tested:
 - **The sizes of the forces:** the chisel's drag and resistance, what a dull edge adds to them, the pull of the foot and the pole, the leg's inertia, the radius that the cord winds at, and so how fast the wood turns. The proofs about the pedal and stalls take these as the code works them out. The proof about the cost of a return takes the resistance to be a number that isn't negative. How slow the wood has to be before it stalls is only tested too. The drive is compared with a plain model on generated rigs.
 - **How the tool's angle scales the bite.** The bite is proved to follow from the pressure, the hardness, the blade's width and a sine. That the sine is right, and so that a lifted bevel bites at all, is tested.
 - **The order of a step's shavings,** and so where a cut snaps the leg if it could in several places.
-- **The shape of the dried oval,** and which way it lies.
+- **The shape of the dried oval,** which way it lies, and how far it shrinks for a given fall in moisture.
 - **The C++ wrapper,** and that `check_controls` and `check_honing` refuse just what a step or honing would.
 
 Nothing checks the figures against a real lathe. They're plausible, but weren't measured.
