@@ -103,28 +103,33 @@ These hold for every blank, rig, wear and sequence of controls whose numbers are
 - Wood is cut only in a step that turns it toward the tool, and only in the sectors that pass the tool.
 - No radius ever grows, on the lathe or in the drying preview.
 - Each cell that's removed is in exactly one reported shaving, and no other cell is in any.
-- A step reports `snapped` exactly when the leg is somewhere below its breaking thickness. After that, no step changes anything.
+- A step reports `snapped` exactly when the leg is somewhere below its breaking thickness, measured through the axis. After that, no step changes anything.
 - A blank is mounted as given, at rest, unless it's empty, is already too thin, or has the cord off its end.
 
 **The pedal**
-- In a step that turns the wood toward the tool, `pose()` shows the pedal go down, and in one that turns it back, go up. The pose's angle moves by exactly the reported turn.
+- When the wood turns toward the tool, `pose()` shows the pedal going down. When it turns back, the pedal goes up. The pose's angle moves by exactly the reported turn.
 - That turn matches the cord that moved, to 10 nanometers.
 - Unless it's already moving that way, a step turns the wood toward the tool only if the foot pulls harder than the pole.
 
 **The chisel**
-- It takes only wood that's under its blade. Unless the leg snaps, all such wood that passes is cut down to the edge, and no further. The edge lies one bite below the highest wood under the blade, but no closer to the axis than it's held.
-- Unless the leg snaps, a step reports `gouging` exactly when it takes a shaving from a sector whose cut is deeper than the bevel supports. One of its shavings is then thicker than the bevel supports, which no shaving in a `cutting` step is.
-- If such a sector passes the tool, the step reports `gouging` or `snapped`. If the wood only turns forward into it, the step may report `cutting` instead.
+- It takes only wood that's under its blade. Unless the leg snaps, all such wood that passes is cut down to the edge, and only a gouge goes further.
+- The edge sinks one *bite*, the depth of one pass, below where it would first touch the spinning wood. It goes no closer to the axis than it's held. A flat blade first touches the highest wood under it. A curved one may clear a high spot near its corner, and so cut more than a bite below that spot.
+- A cut is *too deep* if it's deeper than the bevel supports, which is 1.5 mm near 0° and 0.46 mm at 45°. When a sector with such a cut passes the tool, the step reports `gouging`, or `snapped` if the leg snaps. No other step reports `gouging`.
+- A `gouging` step has a shaving that's thicker than the bevel supports. A `cutting` step has none.
 - A gouge goes exactly 2 mm deeper, or to the axis, in just those sectors where the cut was too deep. No cut goes deeper than that, even one that snaps the leg.
 - A step that reports `clear`, `rubbing` or `stalled` has no shavings. On a whole leg, it reports `clear` exactly when the edge is held clear of all the wood.
-- A step that reports `stalled` leaves the wood still, and the cord's pull is at most 0.1% more than the chisel's drag. Treading from rest against a drag that's as great as the pull always stalls.
-- If the foot or the pole would have turned the wood by a thousandth of a degree, and the chisel keeps it still, the step reports `stalled`. That leaves out a step that begins with the wood moving against the pull. Here and above, a pull has to be over a millionth of a newton to force a stall.
+
+**Stalls**
+- A step that reports `stalled` leaves the wood still, and the cord's pull is at most 0.1% more than the chisel's drag.
+- Treading from rest always stalls if the drag is as great as the pull, and the pedal has room to go down.
+- If the chisel holds wood still that the foot or the pole would have turned by a thousandth of a degree or more, the step reports `stalled`. That isn't proved for a step that begins with the wood moving against the pull.
+- Those last two are proved for pulls of over a millionth of a newton.
 
 **Wear and the finish**
 - Tools start keen, or with the wear that you give, and tool 0 always reads 0. Every spot starts `uncut`.
 - A step adds exactly the wear that it reports to the tool in hand, and none to any other. Only honing lowers a tool's wear.
-- That wear is a point for each cell shaved, or 100 if the step reports `gouging`. If the wood turns back over a lifted bevel, it's 500 for each degree and each newton of reported resistance, to within 0.501 of a point. Either way it stops at blunt.
-- A step's bite is the keen one times (1 − ¾ × dullness), with halves rounded up, at the wear that the step began with. Held the same way, a duller edge never has a deeper bite.
+- That wear is a point for each cell shaved, or 100 if the step reports `gouging`. If the wood turns back and the tool's angle is above 0°, it's 500 for each degree turned and each newton of reported resistance, to within 0.501 of a point. Either way it stops at blunt.
+- A step's bite is a keen edge's times (1 − ¾ × dullness), to the nearest micrometer with halves up. Dullness is the wear that the step began with, as a share of blunt. Held the same way, a duller edge never has a deeper bite.
 - The finish changes only at the spots of a step's shavings. Each of those is left `torn` if the step began at least half blunt or reports `gouging` or `snapped`, and otherwise `clean`.
 - Honing takes 50,000,000 points a pass off one tool, down to 0, and changes nothing else.
 
@@ -139,10 +144,12 @@ These hold for every blank, rig, wear and sequence of controls whose numbers are
 
 These are only tested:
 
-- **The sizes of the forces:** the chisel's drag and resistance, what a dull edge adds to them, the pull of the foot and the pole, the leg's inertia, the radius that the cord winds at, and so how fast the wood turns. The proofs about the pedal and stalls take these as the code works them out. The proof about the cost of a return takes the resistance to be a number that isn't negative. How slow the wood has to be before it stalls is only tested too. The drive is compared with a plain model on generated rigs.
-- **How the tool's angle scales the bite.** The bite is proved to follow from the pressure, the hardness, the blade's width and a sine. That the sine is right, and so that a lifted bevel bites at all, is tested.
+- **The sizes of the forces, and so how fast the wood turns.** That's the chisel's drag and the radius that it acts at, what a dull edge adds, the pull of the foot and the pole, the leg's inertia, and the radius that the cord winds at. The proofs about the pedal and stalls take these as the code works them out, so a wrong force could cause a stall or miss one. The drive is compared with a plain model on generated rigs. REVIEWS.md has two bugs that were found in the forces.
+- **The reported resistance.** The proof about the wear of a return takes it as reported, and assumes that it's a number that isn't negative.
+- **How slow the wood has to be before it stalls.**
+- **How the tool's angle scales the bite.** The bite is proved to follow from the pressure, the hardness, the blade's width and a sine. That the sine is right, and so that the chisel cuts at all, is only tested.
 - **The order of a step's shavings,** and so where a cut snaps the leg if it could in several places.
-- **The shape of the dried oval,** which way it lies, and how far it shrinks for a given fall in moisture.
+- **The shape of the dried oval,** which way it lies, and how far it shrinks for a given fall in moisture, or that it shrinks at all.
 - **The C++ wrapper,** and that `check_controls` and `check_honing` refuse just what a step or honing would.
 
 Nothing checks the figures against a real lathe. They're plausible, but weren't measured.
@@ -163,3 +170,4 @@ Nothing checks the figures against a real lathe. They're plausible, but weren't 
 | proofs/ | Lemmas, and saved searches |
 | hosts/cpp/ | The C++ wrapper, the demo and their tests, which test/hosts.sh runs |
 | NOTES.md | The rules that must always hold, and the model's other rules |
+| REVIEWS.md | What reviews tried, and the bugs that they found |
