@@ -50,3 +50,49 @@ All of it was from C++, against a release build.
 - **Eight threads,** each stepping a lathe made on another thread and making bad calls, while all previewed a shared one. Their answers were the same. The address and undefined-behavior sanitizers found nothing here, or in the bad calls above.
 - **Size.** A step takes about a microsecond, with 400 rings or a million, and 12 with the widest blade on very fast wood.
 - **README.md's example and the demo** print what they say.
+
+## 2027-01-08, at d5f82dd
+
+A second review of the same code, which looked where the first didn't. It found two more bugs, and the two above still stand. The inputs use the same rig, wood, breaking thickness and cord, with tool 0 and a flat blade at 15°.
+
+### 3. A leg that's too thin where two rings meet doesn't snap, even when it's cut in two
+
+**Input.** Every radius is 11 mm. Tread with 500 N throughout. Hold a blade 1 mm wide at distance 0 and 60 N, for 78 steps at 200.5 mm along, and then for 50 at 201.5 mm.
+
+**Right answer.** The leg snaps. Sectors 0 to 35 of ring 200 are cut to the axis, and so are sectors 36 to 71 of ring 201, so no wood joins the two rings. SPEC.md says that a leg cut below its breaking thickness snaps, and can't be turned further. NOTES.md gives only a single ring's thickness, and by that measure each of these is still 11 mm.
+
+**What it did.** No step reports `snapped`, and `snapped_at()` is empty. The cord goes on driving the loose half. In 300 more steps, a 20 mm blade held 350 mm along, at distance 10.5 mm and 40 N, takes 720,000 cells off it.
+
+Parting it completely takes exact timing, but two ordinary gouges side by side are enough to miss a snap. Make every radius 7.5 mm, tread with 400 N throughout, and use a 20 mm blade at distance 0 and 150 N. Take 100 steps with it clear, 100 at 200 mm along, 80 clear, and 100 at 220 mm. Sector 0 of ring 209 and sector 36 of ring 210 are then both 4.25 mm, so the wood that joins those rings is 8.5 mm through the axis. The leg holds. With the second jab at 219 mm, the same 8.5 mm snaps it. Of the 300 waits from 1 to 300 steps between the jabs, 30 left a whole leg that was too thin.
+
+### 4. A program that passes the wrapper a `lathe_Chisel` no longer builds
+
+**Input.** A program that mounts a `pole_lathe::Lathe`, and then has:
+
+```cpp
+const lathe_Chisel chisel{.blade = {20000, 0}, .along = 200000, .distance = 24500,
+                          .angle = 15, .pressure = 40};
+lathe.step(400, chisel);
+```
+
+**Right answer.** It builds, and reports 97.3 N of resistance, as it does at 50c02ee, before tools could wear. That ticket (d94f312) says that a chisel that names no tool is tool 0, "so today's teaching program still builds".
+
+**What it did.** gcc 12 stops with `cannot convert ‘const lathe_Chisel’ to ‘const pole_lathe::Chisel&’`. Two other things that built then are errors now: passing a `pole_lathe::Chisel` to the program's own `void read(lathe_Chisel &)`, and clearing one with `memset` under `-Wall -Wextra -Werror`. This is minor, since the compiler reports it, and the old demo and C++ tests still build and pass.
+
+### For the owner to decide
+
+- **Following README.md's advice on heaps can abort the process.** It says to give each lathe its own heap, but not that its reports then have to be freed on that heap. After `lathe_try_Lathe_step(&heap, …)`, a plain `lathe_drop_Report(&report)` aborted with `free(): invalid size`. `lathe_TRY(&heap, lathe_drop_Report(&report))` works. Stet's C-API.md gives that rule, but lathe.h's comment on the drops doesn't. The wrapper isn't affected.
+- **A chisel that's held in the air can stall the lathe, and be worn.** Put a 27 mm knot at sector 40 of rings 195 to 204 of a 25 mm leg, and hold a 20 mm blade 200 mm along, at distance 26 mm. At 0° and 200 N, a tread of 200 N from rest reports `stalled` for all of 500 steps, with the knot on the far side. At 15° and 40 N, a return of 114° that never brings the knot to the tool costs 686,600 points. Both follow from the accepted rule that the bevel rides on the highest wood all the way round, but README.md warns only that such a chisel takes nothing.
+- **A jab just before a sector's far side takes the whole sector for almost no work.** On a 25 mm leg, tread with 400 N, and after 8 steps jab a 20 mm blade in 200 mm along, at distance 0 and 150 N. It gouges out 65,000 cells for 7% of the work that its cutting force implies. NOTES.md says that a sector is cut all at once, but also that a deep cut into slow wood may only stall. Which of those a learner gets is partly luck.
+- **A narrow, pointed blade can be in the wood and report `clear`,** since it's measured only at the middle of each ring. Hold one that's 2 mm wide, with 3 mm of sweep, at distance 24.5 mm and 4 N on a 25 mm leg, and tread with 400 N for 500 steps. At 200.5 mm along it takes 36,000 cells. At 200 mm, every step reports `clear`.
+
+### What was tried
+
+All of it was from C++, against a release build.
+
+- **The leg as one solid,** with gouges side by side and 950 runs of a sliding blade. That found bug 3.
+- **Old callers,** built against 50c02ee and against today's code. That found bug 4. With no tool named, 2.2 million random steps and 300 previews were the same in both, bit for bit.
+- **Changing one thing,** on 3,000 random setups. A leg turned end for end behaved the same, and one that was mounted again from `shape()` spun the same. A harder tread never got the pedal less far, and a harder press never got it further.
+- **Sweeps** of the tool's angle, distance and width, the pedal's force, the cord's radius, the moment of a jab, and a blade hanging off each end. After 20,000 strokes, the wood's angle with the pedal up had drifted by only 0.1°.
+- **Other hosts.** The answers were the same with `-O0`, `-Ofast`, link-time optimization, static linking, C++23, a plug-in that was loaded twice, other rounding modes, flush-to-zero and floating-point traps. Each still refused a NaN.
+- **Memory.** Valgrind found no error or leak with a global lathe, short-lived threads, snapped legs and refused blanks. An hour of turning through lathe.h fitted in a heap of 1 MB, and matched the wrapper.
