@@ -278,6 +278,59 @@ test "a leg that's cut too thin snaps, and then nothing moves" {
   expect lathe == before
 }
 
+test "a leg snaps as the other half of the next ring starts to come off" {
+  narrow = Chisel { ..wide_jab, blade: Blade { width: 1000, sweep: 0 }, pressure: 60.0 }
+  var lathe = mount(cylinder(400, 11_000))
+  _ = lathe.run(78, 500.0, Chisel { ..narrow, along: 200_500 })
+  expect lathe.shape()[200].radii[..36].all(radius => radius == 0) and lathe.snapped_at() is none
+
+  reports = lathe.run(50, 500.0, Chisel { ..narrow, along: 201_500 })
+  expect reports[0].activity != :snapped and lathe.snapped_at() == 201
+  expect spells(reports[1..]) == [(:snapped, 49)]
+  expect reports[1].shavings == [Shaving { ring: 201, sector: 36, inner: 0, outer: 11_000 }]
+  expect reports[2..].all(report => report.turn == 0 and report.shavings.is_empty())
+}
+
+// Gouges the leg 200 mm along and then at another place, and returns the second jab's reports.
+fn Lathe.jab_twice(edit self, along: i32) -> List<Report> {
+  _ = @run(100, 400.0, lifted)
+  _ = @run(100, 400.0, wide_jab)
+  _ = @run(80, 400.0, lifted)
+  @run(100, 400.0, Chisel { ..wide_jab, along })
+}
+
+test "two gouges side by side snap the leg at the shaving that leaves too little between them" {
+  var lathe = mount(cylinder(400, 7500))
+  reports = lathe.jab_twice(220_000)
+  expect reports[0].activity == :snapped
+  expect reports[0].shavings.last() == Shaving { ring: 210, sector: 34, inner: 4250, outer: 7500 }
+}
+
+fn snap_from_two_jabs(along: i32, breaking_thickness: Thickness) -> Size? {
+  var lathe = mount(cylinder(400, 7500), breaking_thickness)
+  _ = lathe.jab_twice(along)
+  lathe.snapped_at()
+}
+
+test snap_from_two_jabs {
+  220_000, 10_000 => 210
+  180_000, 10_000 => 189
+  219_000, 10_000 => 209
+  221_000, 10_000 => none
+  220_000, 8501   => 210
+  220_000, 8500   => none
+}
+
+test "a blank is refused for a joint that's too thin, and mounted at exactly the thickness" {
+  var rings = long_leg()
+  rings[100].radii[0] = 5000
+  rings[101].radii[36] = 4999
+  expect mount(rings) fails :too_thin(101)
+
+  rings[101].radii[36] = 5000
+  expect mount(rings).shape() == rings
+}
+
 test "a cord on thinner wood gives more turns" {
   var lathe = mount(cylinder(10, 25_000) + cylinder(10, 12_500), cord_ring: 15)
   expect lathe.run(500, 400.0, lifted).sum(report => report.turn) / 1_000_000 == 2062
