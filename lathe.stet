@@ -13,7 +13,7 @@ import ./drive {
 }
 import ./drying { Drying, Readings, drier_shrinks_more, green_to_indoors, no_drier_is_unchanged }
 import ./leg {
-  BadBlank, Edge, Leg, Ring, Sector, Shaving, Thickness, cells_in, has_cell, holds, nothing_grew,
+  BadBlank, Edge, Leg, Ring, Sector, Shaving, Thickness, cells_in, has_cell, holds_around, holds_throughout, nothing_grew,
   sectors, times_reported,
 }
 import ./surface { Finish, RingFinish, is_marked, mark }
@@ -106,7 +106,7 @@ pub type Lathe {
 export fn Lathe.new(blank: Blank, rig: Rig) -> Lathe fails BadBlank {
   claim succeeds
     == (blank.cord_ring < blank.rings.size
-      and every ring in blank.rings { holds(ring, blank.breaking_thickness) })
+      and holds_throughout(blank.rings, blank.breaking_thickness))
   claim if succeeds {
     result.shape() == blank.rings and result.leg.breaking_thickness == blank.breaking_thickness
   }
@@ -140,7 +140,7 @@ export fn Lathe.with_wear(blank: Blank, rig: Rig, wear: [Wear; tool_count]) -> L
     fails BadBlank {
   claim succeeds
     == (blank.cord_ring < blank.rings.size
-      and every ring in blank.rings { holds(ring, blank.breaking_thickness) })
+      and holds_throughout(blank.rings, blank.breaking_thickness))
   claim if succeeds {
     identical(result, Lathe { ..Lathe.new(blank, rig), tools: result.tools })
   }
@@ -196,8 +196,8 @@ pub proof fn drier_is_never_thicker(
 
 // Returns the ring where the leg snapped, if it has.
 export fn Lathe.snapped_at(self) -> Size? {
-  claim (result is none) == every ring in @shape() { holds(ring, @leg.breaking_thickness) }
-  claim if result is some(at) { not holds(@shape()[at], @leg.breaking_thickness) }
+  claim (result is none) == holds_throughout(@shape(), @leg.breaking_thickness)
+  claim if result is some(at) { not holds_around(@shape(), at, @leg.breaking_thickness) }
 
   @leg.snapped_at
 }
@@ -323,9 +323,12 @@ export fn Lathe.step(edit self, pedal_force: Newtons, chisel: Chisel) -> Report 
 
   claim every shaving in result.shavings { shaving.inner < shaving.outer }
 
-  // **A leg that's too thin snaps,** and can't be turned further.
-  claim (result.activity is not :snapped)
-    == every ring in @leg.rings { holds(ring, @leg.breaking_thickness) }
+  // **A leg snaps exactly when a ring or a joint is too thin,** and can't be turned further.
+  claim (result.activity is not :snapped) == holds_throughout(@leg.rings, @leg.breaking_thickness)
+  claim if old @leg.snapped_at is none and @snapped_at() is some(at) {
+    result.shavings.last() is some(last) and last.ring == at
+  }
+
   claim if old @leg.snapped_at is not none { identical(self, old self) and result.turn == 0 }
 
   // **The activity is true.**

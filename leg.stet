@@ -52,16 +52,38 @@ pub type Leg {
   pub readonly snapped_at: Size? = none,
 }
   // **Snapping.** A leg that's whole is nowhere too thin, and one that snapped is too thin there.
-  claim if @snapped_at is none {
-    every ring in @rings { holds(ring, @breaking_thickness) }
-  }
+  claim if @snapped_at is none { holds_throughout(@rings, @breaking_thickness) }
   claim if @snapped_at is some(at) {
-    at < @rings.size and not holds(@rings[at], @breaking_thickness)
+    at < @rings.size and not holds_around(@rings, at, @breaking_thickness)
   }
 
 // Whether a ring is at least this thick, whichever way it's measured through the axis.
 pub spec fn holds(ring: Ring, thickness: Int) -> Bool {
   every sector in 0..36 { ring.radii[sector] + ring.radii[sector + 36] >= thickness }
+}
+
+// Whether the wood that two neighboring rings share is at least this thick, measured as a ring is.
+spec fn joint_holds(left: Ring, right: Ring, thickness: Int) -> Bool {
+  every sector in 0..36 {
+    near = min(left.radii[sector], right.radii[sector])
+    far = min(left.radii[sector + 36], right.radii[sector + 36])
+    near + far >= thickness
+  }
+}
+
+// Whether every ring and every joint is at least this thick.
+pub spec fn holds_throughout(rings: [Ring], thickness: Int) -> Bool {
+  (every ring in rings { holds(ring, thickness) })
+    and every at in 1..rings.size { joint_holds(rings[at - 1], rings[at], thickness) }
+}
+
+// Whether one ring, and its joint with each neighbor, is at least this thick.
+pub spec fn holds_around(rings: [Ring], at: Int, thickness: Int) -> Bool {
+  require 0 <= at < rings.size
+
+  holds(rings[at], thickness)
+    and (at == 0 or joint_holds(rings[at - 1], rings[at], thickness))
+    and (at == rings.size - 1 or joint_holds(rings[at], rings[at + 1], thickness))
 }
 
 pub spec fn nothing_grew(before: [Ring], after: [Ring]) -> Bool {
@@ -104,7 +126,7 @@ fn Ring.is_thinner_than(self, thickness: Thickness) -> Bool {
 }
 
 pub fn Leg.new(rings: [Ring], breaking_thickness: Thickness) -> Leg fails BadBlank {
-  claim succeeds == (rings.size > 0 and every ring in rings { holds(ring, breaking_thickness) })
+  claim succeeds == (rings.size > 0 and holds_throughout(rings, breaking_thickness))
   claim if succeeds {
     result.rings == rings
       and result.breaking_thickness == breaking_thickness
@@ -150,6 +172,9 @@ pub fn Leg.shave(edit self, edge: Edge, passed: [Sector]) -> List<Shaving> {
   }
 
   claim if passed.is_empty() { @rings == old @rings }
+  claim if old @snapped_at is none and @snapped_at is some(at) {
+    result.last() is some(last) and last.ring == at
+  }
 
   var shavings = List<Shaving>()
   for sector in passed {

@@ -1,3 +1,4 @@
+import random
 import ./shapes { cylinder }
 
 test "only wood that stands above the edge comes off" {
@@ -30,4 +31,40 @@ test "nothing is cut after the snap" {
 test "a blank that's empty or already too thin is refused" {
   expect Leg.new([], 8000) fails :empty
   expect Leg.new(cylinder(2, 4000) + cylinder(2, 3999), 8000) fails :too_thin(2)
+}
+
+// A plain model of thickness: the least sum of two opposite radii, in one ring or in two that are
+// neighbors. Returns the first ring by which that's too little.
+fn first_too_thin(rings: [Ring], thickness: Thickness) -> Int? {
+  for at, ring in rings {
+    for other in rings[max(at - 1, 0)..=at] {
+      for sector in 0..72 {
+        if ring.radii[sector] + other.radii[(sector + 36) % 72] < thickness { return at }
+      }
+    }
+  }
+
+  none
+}
+
+// The nicks are in few sectors and near half the breaking thickness, so they often face each other.
+test "a nicked leg snaps, and is refused as a blank, just where a plain model says" (seed: u32) {
+  var rng = random.new(seed)
+  var rings = cylinder(1 + rng.below(5), 5000)
+  var leg = Leg.new(rings, 8000)
+  start = rng.below(sectors)
+  while leg.snapped_at is none {
+    ring = rng.below(rings.size)
+    sector = (start + rng.below(2) + 36 * rng.below(2)) % sectors
+    inner = 3998 + rng.below(5)
+    rings[ring].radii[sector] = min(rings[ring].radii[sector], inner)
+    _ = leg.shave(Edge { first_ring: ring, radii: [inner] }, [sector])
+
+    if first_too_thin(rings, 8000) is some(first) {
+      expect leg.snapped_at == ring
+      expect (Leg.new(rings, 8000).snapped_at catch :too_thin(at) { at }) == first
+    } else {
+      expect leg == Leg.new(rings, 8000)
+    }
+  }
 }
