@@ -9,7 +9,7 @@ These hold at any wear.
 1. Wood is cut only while it turns toward the tool, which it does only as the pedal goes down.
 2. No radius ever grows, on the lathe or in the drying preview.
 3. The cells removed match the reported shavings exactly.
-4. A leg snaps when it's cut below its breaking thickness, and at no other time.
+4. A leg snaps exactly when a ring, or the joint between two, is cut below its breaking thickness.
 5. A snapped leg can't be turned further.
 6. The chisel takes only wood that's under it, and never goes deeper than I hold it unless I'm told that it gouged or the leg snapped.
 7. A cut that's too deep stalls the lathe, or gouges the leg as its sector passes the tool. It never comes off as an ordinary shaving. No lighter cut gouges, and a gouge goes at most 2 mm deeper.
@@ -46,8 +46,9 @@ These hold at any wear.
 - The lathe stalls when the cord is slower than 1 mm a second, and its pull doesn't beat the chisel's drag by over 0.1%. So a deep cut from rest or into slow wood may stall without a mark, where the same cut into fast wood leaves a scar. The pull fades as the pole bends, so a cut can stall partway down.
 - The drag acts at the mean radius of the wood that's being cut, or with no cut, at the highest wood that the blade touches.
 - A chisel that's left on the wood slows the return, and can stall it.
-- A ring's thickness is the least sum of two opposite radii. At exactly the breaking thickness it holds.
-- A cut ends with the shaving that snaps the leg, and that shaving is reported. The pedal stays where it was.
+- The joint between two neighboring rings has the lesser of their radii in each sector. The thickness of a ring or a joint is the least sum of two opposite radii. At exactly the breaking thickness it holds.
+- A cut ends with the shaving that snaps the leg, and that shaving is reported. The leg snaps at that shaving's ring, and the pedal stays where it was.
+- A blank that's too thin is refused, naming the first ring that's too thin, or whose joint with the ring before it is.
 - Drying keeps the leg's length, leaves each mark in its sector, and works on a snapped leg too.
 - A preview may be given two moisture readings: *turned*, on the lathe, and *later*, at the time to be shown. With none, they're 30 and 10. They belong to that one preview, and don't affect how the wood cuts or weighs.
 - A reading is a percentage from 0 to 200, and may have a fraction. Any other is refused as a preview's other bad numbers are. One above 30 counts as 30.

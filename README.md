@@ -103,8 +103,8 @@ These hold for every blank, rig, wear and sequence of controls whose numbers are
 - Wood is cut only in a step that turns it toward the tool, and only in the sectors that pass the tool.
 - No radius ever grows, on the lathe or in the drying preview.
 - Each cell that's removed is in exactly one reported shaving, and no other cell is in any.
-- A step reports `snapped` exactly when the leg is somewhere below its breaking thickness, measured through the axis. After that, no step changes anything.
-- A blank is mounted as given, at rest, unless it's empty, is already too thin, or has the cord off its end.
+- A step reports `snapped` exactly when a ring, or the *joint* between two, is below the breaking thickness, measured through the axis. A joint has the lesser of its two rings' radii in each sector. The leg snaps at the ring of its last shaving. After that, no step changes anything.
+- A blank is mounted as given, at rest, unless it's empty, is already too thin at a ring or a joint, or has the cord off its end.
 
 **The pedal**
 - When the wood turns toward the tool, `pose()` shows the pedal going down. When it turns back, the pedal goes up. The pose's angle moves by exactly the reported turn.
@@ -148,7 +148,7 @@ These are only tested:
 - **The reported resistance.** The proof about the wear of a return takes it as reported, and assumes that it's a number that isn't negative.
 - **How slow the wood has to be before it stalls.**
 - **How the tool's angle scales the bite.** The bite is proved to follow from the pressure, the hardness, the blade's width and a sine. That the sine is right, and so that the chisel cuts at all, is only tested.
-- **The order of a step's shavings,** and so where a cut snaps the leg if it could in several places.
+- **The order of a step's shavings,** and so where a cut snaps the leg if it could in several places. The same goes for which ring a refused blank names.
 - **The shape of the dried oval,** which way it lies, and how far it shrinks for a given fall in moisture, or that it shrinks at all.
 - **The C++ wrapper,** and that `check_controls` and `check_honing` refuse just what a step or honing would.
 

@@ -13,8 +13,8 @@ import ./drive {
 }
 import ./drying { Drying, Readings, drier_shrinks_more, green_to_indoors, no_drier_is_unchanged }
 import ./leg {
-  BadBlank, Edge, Leg, Ring, Sector, Shaving, Thickness, cells_in, has_cell, holds_around, holds_throughout, nothing_grew,
-  sectors, times_reported,
+  BadBlank, Edge, Leg, Ring, Sector, Shaving, Thickness, cells_in, has_cell, holds_around,
+  holds_throughout, nothing_grew, sectors, times_reported,
 }
 import ./surface { Finish, RingFinish, is_marked, mark }
 import ./timber { Inertia, Timber }

@@ -1,7 +1,8 @@
 // The wood on the lathe, as a grid of radii. Only this module can change one.
 //
 // The leg is a row of rings, and each ring has a radius for each of its sectors. A cell is one
-// micrometer of one of those radii.
+// micrometer of one of those radii. A joint is the wood that two neighboring rings share, which has
+// the lesser of their radii in each sector.
 
 // How many sectors a ring has.
 export const sectors = 72
@@ -28,7 +29,8 @@ pub data Ring { radii: [Radius; sectors] }
 // The cells that were cut from one radius, which was `outer` and became `inner`.
 pub data Shaving { ring: Size, sector: Sector, inner: Radius, outer: Radius }
 
-// Why a blank can't be mounted. `too_thin` has the first ring that's below the breaking thickness.
+// Why a blank can't be mounted. `too_thin` has the first ring that's below the breaking thickness,
+// or whose joint with the ring before it is.
 pub type BadBlank = empty | too_thin(Size) | cord_off_end
 
 // How much further the wood pulls in an edge that has caught, in micrometers.
@@ -52,7 +54,7 @@ pub type Leg {
   pub readonly snapped_at: Size? = none,
 }
   // **Snapping.** A leg that's whole is nowhere too thin, and one that snapped is too thin there.
-  claim if @snapped_at is none { holds_throughout(@rings, @breaking_thickness) }
+  claim (@snapped_at is none) == holds_throughout(@rings, @breaking_thickness)
   claim if @snapped_at is some(at) {
     at < @rings.size and not holds_around(@rings, at, @breaking_thickness)
   }
@@ -73,12 +75,16 @@ spec fn joint_holds(left: Ring, right: Ring, thickness: Int) -> Bool {
 
 // Whether every ring and every joint is at least this thick.
 pub spec fn holds_throughout(rings: [Ring], thickness: Int) -> Bool {
+  opaque
+
   (every ring in rings { holds(ring, thickness) })
     and every at in 1..rings.size { joint_holds(rings[at - 1], rings[at], thickness) }
 }
 
 // Whether one ring, and its joint with each neighbor, is at least this thick.
 pub spec fn holds_around(rings: [Ring], at: Int, thickness: Int) -> Bool {
+  opaque
+
   require 0 <= at < rings.size
 
   holds(rings[at], thickness)
@@ -115,14 +121,24 @@ pub fn Ring.mean_radius_meters(self) -> F64 {
   F64(@radii.sum()) / F64(sectors) / 1e6
 }
 
-fn Ring.is_thinner_than(self, thickness: Thickness) -> Bool {
-  claim result == not holds(self, thickness)
+// Whether a ring, or its joint with the ring before it, is below this thickness.
+fn is_too_thin(rings: [Ring], at: Size, thickness: Thickness) -> Bool {
+  require at < rings.size
 
+  claim result == not joint_holds(rings[max(at - 1, 0)], rings[at], thickness)
+
+  // A joint is never thicker than its rings, and a ring's joint with itself is that ring.
   for sector in 0..half_turn {
-    if @radii[sector] + @radii[sector + half_turn] < thickness { return true }
+    if joint_thickness(rings[max(at - 1, 0)], rings[at], sector) < thickness { return true }
   }
 
   false
+}
+
+// Measures the joint between two rings through one sector and the one that's opposite.
+fn joint_thickness(left: Ring, right: Ring, sector: Sector) -> Size {
+  opposite = if sector < half_turn { sector + half_turn } else { sector - half_turn }
+  min(left.radii[sector], right.radii[sector]) + min(left.radii[opposite], right.radii[opposite])
 }
 
 pub fn Leg.new(rings: [Ring], breaking_thickness: Thickness) -> Leg fails BadBlank {
@@ -134,8 +150,8 @@ pub fn Leg.new(rings: [Ring], breaking_thickness: Thickness) -> Leg fails BadBla
   }
 
   if rings.is_empty() { fail :empty }
-  if rings.find_where(ring => ring.is_thinner_than(breaking_thickness)) is some(at) {
-    fail :too_thin(at)
+  for at in 0..rings.size {
+    if is_too_thin(rings, at, breaking_thickness) { fail :too_thin(at) }
   }
 
   Leg { rings, breaking_thickness }
@@ -196,6 +212,11 @@ fn Leg.lower(edit self, ring: Size, sector: Sector, inner: Size) -> Shaving? {
   if @snapped_at is not none or outer <= inner { return none }
 
   @rings[ring].radii[sector] = inner
-  if @rings[ring].is_thinner_than(@breaking_thickness) { @snapped_at = ring }
+
+  // The leg was whole, so it can only be too thin through this sector. At an end of the leg, the
+  // ring stands in for its missing neighbor.
+  before = joint_thickness(@rings[max(ring - 1, 0)], @rings[ring], sector)
+  after = joint_thickness(@rings[ring], @rings[min(ring + 1, @rings.size - 1)], sector)
+  if min(before, after) < @breaking_thickness { @snapped_at = ring }
   Shaving { ring, sector, inner, outer }
 }
