@@ -625,6 +625,29 @@ test "a stall costs nothing, on the way down or up" {
   expect spells(reports) == [(:stalled, 100)] and lathe.wear(1) == 0
 }
 
+test "a blade that's pressed into a cove stalls the return alike at any angle" {
+  cove = Chisel { ..tool_one, blade: Blade { width: 20_000, sweep: 10_000 } }
+  var lathe = mount(long_leg())
+  for _ in 0..15 {
+    _ = lathe.run(500, 400.0, Chisel { ..cove, distance: 15_000, tool: 0 })
+    _ = lathe.run(1000, 0.0, lifted)
+  }
+
+  _ = lathe.run(500, 400.0, lifted)
+  angle = each(0.0, 1.0, 15.0)
+  reports = lathe.run(5000, 0.0, Chisel { ..cove, angle, pressure: 200.0 })
+  expect (F64(reports.sum(report => report.turn)) / 1e6).round() == -855.0
+  expect reports[4999].activity == :stalled and lathe.pose().pedal.is_near(0.171, 0.0005)
+  expect if angle == 0.0 { lathe.wear(1) == 0 } else { 25_640_000 <= lathe.wear(1) <= 25_645_000 }
+}
+
+test "a blade that rides on a knot stalls the return alike at any angle" {
+  var lathe = mount(long_leg(26_000))
+  _ = lathe.run(500, 400.0, lifted)
+  reports = lathe.run(5000, 0.0, Chisel { ..tool_one, angle: each(0.0, 15.0), pressure: 170.0 })
+  expect reports[4999].activity == :stalled and lathe.pose().pedal.is_near(0.069, 0.0005)
+}
+
 test "a gouge costs a hundred points a cell, and dulls the edge as it goes" {
   var lathe = mount(long_leg())
   _ = lathe.run(100, 400.0, tool_one_lifted)
