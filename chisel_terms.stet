@@ -53,6 +53,42 @@ pub spec fn ride_height(chisel: Chisel, rings: [Ring]) -> Int {
   height
 }
 
+// Whether the edge touches a ring as it rides on the wood.
+spec fn touches(chisel: Chisel, rings: [Ring], ring: Int) -> Bool {
+  0 <= ring < rings.size and is_under(chisel, ring) and any radius in rings[ring].radii {
+    radius == ride_height(chisel, rings) + curve(chisel, ring)
+  }
+}
+
+// Whether this is the radius of the highest wood that the edge touches.
+spec fn is_highest_touched(radius: Int, chisel: Chisel, rings: [Ring]) -> Bool {
+  opaque
+
+  rise = radius - ride_height(chisel, rings)
+  (any ring in 0..rings.size { touches(chisel, rings, ring) and curve(chisel, ring) == rise })
+    and every ring in 0..rings.size {
+      if touches(chisel, rings, ring) { curve(chisel, ring) <= rise }
+    }
+}
+
+// Whether a torque is the bevel's friction, acting at the highest wood that the edge touches.
+pub spec fn is_return_drag(
+  torque: F64,
+  chisel: Chisel,
+  rings: [Ring],
+  timber: Timber,
+  wear: Wear,
+) -> Bool {
+  opaque
+
+  room = ride_height(chisel, rings) - chisel.distance
+  bite = chisel.bite(timber, wear)
+  friction = 0.3 * chisel.pressure * (if 0 < room < bite { F64(room) / F64(bite) } else { 1.0 })
+  any radius: Radius {
+    is_highest_touched(radius, chisel, rings) and torque == friction * (F64(radius) / 1e6)
+  }
+}
+
 // Where the learner's cut puts the tip: one bite into the wood, but no closer than it's held.
 pub spec fn intended_tip(chisel: Chisel, rings: [Ring], timber: Timber, wear: Wear) -> Int {
   max(ride_height(chisel, rings) - chisel.bite(timber, wear), chisel.distance)

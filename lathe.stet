@@ -6,7 +6,9 @@ must not panic
 
 part proofs/lathe
 
-import ./chisel { Chisel, Cut, actual_tip, curve, intended_tip, is_under, lies_at, stands_above }
+import ./chisel {
+  Chisel, Cut, actual_tip, curve, intended_tip, is_return_drag, is_under, lies_at, stands_above,
+}
 import ./drive {
   Cord, Drag, Motion, Newtons, Rig, Spindle, Turn, drag_only_slows, is_match_for, is_returning,
   is_treading, pedal_follows_cord, turns_or_stalls, unwinds,
@@ -262,6 +264,13 @@ spec fn Lathe.planned_cut(self, pedal_force: Newtons, chisel: Chisel) -> Cut? {
   chisel.plan(@leg.rings, @timber, @wear(chisel.tool), ahead)
 }
 
+// How the lathe moves against the planned cut. A snapped leg doesn't.
+spec fn Lathe.planned_motion(self, pedal_force: Newtons, chisel: Chisel) -> Motion? {
+  if @leg.snapped_at is not none { return none }
+  drag = @planned_cut(pedal_force, chisel)?.drag else Drag {}
+  @rig.motion(@cord, pedal_force, @spindle(), drag)
+}
+
 // Whether these points are what a step adds to a tool that began it so worn. Only shavings cost
 // anything, and wood that turns back over the edge.
 spec fn is_wear_for(
@@ -460,6 +469,26 @@ export fn Lathe.step(edit self, pedal_force: Newtons, chisel: Chisel) -> Report 
       and old @cord.speed == 0.0
       and is_treading(@rig, old @cord, pedal_force) {
     if planned is some(heavy) and pull <= heavy.drag.forward((old self).spindle()) {
+      result.activity is :stalled
+    }
+  }
+
+  // **Against a return, the chisel drags at the highest wood that it touches.** The wood moves as
+  // that drag lets it, and the pole can't start it against a drag that's as great as the pull.
+  spec moved = (old self).planned_motion(pedal_force, chisel)
+
+  claim if planned is some(cut) {
+    is_return_drag(cut.drag.rubbing, chisel, wood, old @timber, worn)
+  }
+
+  claim if moved is some(motion) {
+    result.turn == motion.turn and @cord.pulled == motion.cord.pulled
+  }
+
+  claim if old @leg.snapped_at is none
+      and old @cord.speed == 0.0
+      and is_returning(@rig, old @cord, pedal_force) {
+    if planned is some(heavy) and -pull <= heavy.drag.backward((old self).spindle()) {
       result.activity is :stalled
     }
   }

@@ -648,6 +648,42 @@ test "a blade that rides on a knot stalls the return alike at any angle" {
   expect reports[4999].activity == :stalled and lathe.pose().pedal.is_near(0.069, 0.0005)
 }
 
+test "on rough wood, any blade stalls the return by its drag at the highest wood touched" (
+  seed: u32,
+) {
+  // The blade is over rings 1 to 7. Its curve and the wood go up in steps of 100 µm, so that it
+  // often touches several rings at once.
+  var rng = random.new(seed)
+  var rings = cylinder(8, 20_000), spots = List<(Int, Int)>()
+  rise = 100 * rng.below(5)
+  for ring in 1..8 {
+    setback = rise * (ring - 4) * (ring - 4)
+    rings[ring].radii = [20_000 + setback - 100 * rng.below(4); sectors]
+    rings[ring].radii[rng.below(sectors)] += 100 * rng.below(3)
+    for radius in rings[ring].radii { spots.push((radius - setback, radius)) }
+  }
+
+  (_, highest) = spots.max() else panic("the blade is over the leg")
+  leverage = F64(highest) / 20_000.0
+
+  // The pole pulls with 95 N at first, and fades to 50 N.
+  drag = 60.0 + 50.0 * rng.float()
+  chisel = Chisel {
+    blade: Blade { width: 7000, sweep: rise * 49 / 4 },
+    along: 4500,
+    distance: 0,
+    angle: F64(rng.below(101) - 10),
+    pressure: drag / leverage / 0.3,
+  }
+
+  var lathe = mount(rings)
+  _ = lathe.run(100, 4000.0, lifted)
+  reports = lathe.run(3500, 0.0, chisel)
+  held_at = lathe.pose().spring_pull
+  expect reports[3499].activity == :stalled and held_at.is_near(min(drag, 95.0), 0.1)
+  expect reports.all(report => (report.resistance * leverage).is_near(min(drag, 95.0), 1e-6))
+}
+
 test "a gouge costs a hundred points a cell, and dulls the edge as it goes" {
   var lathe = mount(long_leg())
   _ = lathe.run(100, 400.0, tool_one_lifted)
