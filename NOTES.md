@@ -24,6 +24,7 @@ These hold at any wear.
 16. With readings of 30 and 10, the preview is exactly the one with no readings, which uses the shrinkages as given.
 17. With all else the same, a lower *later* reading never shows the leg thicker anywhere.
 18. Two equal readings show the leg exactly as it is on the lathe.
+19. Against a return, the chisel drags at the highest wood that it touches.
 
 ## Other rules
 - A cell is the smallest piece of the grid: 1 mm along the leg, 5° around it and 1 µm deep. So a radius is a count of cells.
@@ -44,7 +45,7 @@ These hold at any wear.
 - A step takes its drag from all the wood that would meet the tool if the chisel didn't slow it. So `cutting` can be reported up to one step's turn early.
 - Wood that creeps by less than half a millionth of a degree in a step hasn't turned. Unless that's a stall, the chisel on it is `rubbing`.
 - The lathe stalls when the cord is slower than 1 mm a second, and its pull doesn't beat the chisel's drag by over 0.1%. So a deep cut from rest or into slow wood may stall without a mark, where the same cut into fast wood leaves a scar. The pull fades as the pole bends, so a cut can stall partway down.
-- The drag acts at the mean radius of the wood that's being cut, or with no cut, at the highest wood that the blade touches.
+- Against a forward turn, the drag acts at the mean radius of the wood that's being cut, or with no cut, at the highest wood that the blade touches. Wood that's turning back, or held from doing so, has no cut at any angle.
 - A chisel that's left on the wood slows the return, and can stall it.
 - The joint between two neighboring rings has the lesser of their radii in each sector. The thickness of a ring or a joint is the least sum of two opposite radii. At exactly the breaking thickness it holds.
 - A cut ends with the shaving that snaps the leg, and that shaving is reported. The leg snaps at that shaving's ring, and the pedal stays where it was.

@@ -121,7 +121,8 @@ These hold for every blank, rig, wear and sequence of controls whose numbers are
 
 **Stalls**
 - A step that reports `stalled` leaves the wood still, and the cord's pull is at most 0.1% more than the chisel's drag.
-- Treading from rest always stalls if the drag is as great as the pull, and the pedal has room to go down.
+- Against a return, the drag is the bevel's friction, acting at the highest wood that the blade touches. That holds at every angle.
+- A tread or a return from rest always stalls if the drag is as great as the pull, and the pedal has room to move.
 - If the chisel holds wood still that the foot or the pole would have turned by a thousandth of a degree or more, the step reports `stalled`. That isn't proved for a step that begins with the wood moving against the pull.
 - Those last two are proved for pulls of over a millionth of a newton.
 
@@ -144,7 +145,7 @@ These hold for every blank, rig, wear and sequence of controls whose numbers are
 
 These are only tested:
 
-- **The sizes of the forces, and so how fast the wood turns.** That's the chisel's drag and the radius that it acts at, what a dull edge adds, the pull of the foot and the pole, the leg's inertia, and the radius that the cord winds at. The proofs about the pedal and stalls take these as the code works them out, so a wrong force could cause a stall or miss one. The drive is compared with a plain model on generated rigs. REVIEWS.md has two bugs that were found in the forces.
+- **The sizes of the forces, and so how fast the wood turns.** That's the chisel's drag on a forward turn and the radius that it acts at, what a dull edge adds, the pull of the foot and the pole, the leg's inertia, and the radius that the cord winds at. The proofs about the pedal and stalls take these as the code works them out, so a wrong force could cause a stall or miss one. The drive is compared with a plain model on generated rigs. REVIEWS.md has two bugs that were found in the forces.
 - **The reported resistance.** The proof about the wear of a return takes it as reported, and assumes that it's a number that isn't negative.
 - **How slow the wood has to be before it stalls.**
 - **How the tool's angle scales the bite.** The bite is proved to follow from the pressure, the hardness, the blade's width and a sine. That the sine is right, and so that the chisel cuts at all, is only tested.

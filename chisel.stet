@@ -35,8 +35,9 @@ pub data Chisel {
 } where -90.0 <= angle <= 90.0
 
 // What the chisel would do to the sectors that are about to pass it. `arm` is how far from the axis
-// it meets the wood, in meters.
-pub data Cut { edge: Edge, drag: Drag, arm: F64 }
+// it meets wood that turns forward, in meters, and `return_arm` is the same for wood that turns
+// back.
+pub data Cut { edge: Edge, drag: Drag, arm: F64, return_arm: F64 }
 
 // Whether the cut scars the leg as these sectors pass the tool.
 pub fn Cut.gouges(self, passed: [Sector]) -> Bool { passed.any(sector => @edge.gouged.has(sector)) }
@@ -134,39 +135,40 @@ fn is_deeper_than(depth: Radius, rings: [Ring], radii: [Size], sector: Sector) -
   false
 }
 
-// Returns how far the tip is from the axis when the edge rests on the highest of these rings.
-fn resting_height(rings: [Ring], setbacks: [Radius]) -> Radius {
+// Rests the edge on these rings. Returns how far its tip is from the axis, and the radius of the
+// highest wood that it touches.
+fn rest_on(rings: [Ring], setbacks: [Radius]) -> (Radius, Radius) {
   require rings.size == setbacks.size
 
+  claim result.0 <= result.1
   claim every at, ring in rings {
-    every radius in ring.radii { radius <= result + setbacks[at] }
+    every radius in ring.radii {
+      radius <= result.0 + setbacks[at] and (radius < result.0 + setbacks[at] or radius <= result.1)
+    }
   }
 
-  claim result == 0 or any at, ring in rings {
-    any radius in ring.radii { radius == result + setbacks[at] }
+  claim result.0 == 0 or any at, ring in rings {
+    result.1 == result.0 + setbacks[at] and any radius in ring.radii { radius == result.1 }
   }
 
-  var height: Radius = 0
+  var rest: Radius = 0, touched: Radius = 0
   for at, ring in rings {
-    for radius in ring.radii { height = max(height, radius - setbacks[at]) }
+    top = highest(ring)
+    height = top - setbacks[at]
+    if height > rest or (height == rest and top > touched) {
+      rest = height
+      touched = top
+    }
   }
 
-  height
+  (rest, touched)
 }
 
-// Returns the radius of the highest wood that the edge touches, when its tip rests at this height.
-fn touching_radius(rings: [Ring], setbacks: [Radius], rest: Radius) -> Radius {
-  require rings.size == setbacks.size
+fn highest(ring: Ring) -> Radius {
+  claim every radius in ring.radii { radius <= result }
+  claim any radius in ring.radii { radius == result }
 
-  claim result >= rest
-
-  var highest = rest
-  for at, ring in rings {
-    radius = rest + setbacks[at]
-    if radius > highest and ring.radii.any(wood => wood == radius) { highest = radius }
-  }
-
-  highest
+  ring.radii.max() else never
 }
 
 // The wood that stands above an edge. Its mean section is in square millimeters, and `radius` is
@@ -233,10 +235,15 @@ pub fn Chisel.plan(self, rings: [Ring], timber: Timber, wear: Wear, ahead: [Sect
     (cut.drag.cutting > 0.0) == any sector in ahead { stands_above(self, rings, sector, aim) }
   }
 
+  // **Against a return, the chisel drags at the highest wood that it touches.**
+  claim if result is some(cut) {
+    is_return_drag(cut.drag.returning, self, rings, timber, wear)
+  }
+
   (first, end) = @span(rings.size)
   under = rings[first..end]
   setbacks = List.filled_by(under.size, at => @setback(first + at))
-  rest = resting_height(under, setbacks)
+  (rest, touched) = rest_on(under, setbacks)
   prove every ring in first..end {
     setbacks[ring - first] == curve(self, ring) and under[ring - first] == rings[ring]
   }
@@ -246,6 +253,7 @@ pub fn Chisel.plan(self, rings: [Ring], timber: Timber, wear: Wear, ahead: [Sect
   prove rest == ride_height(self, rings)
   room = rest - @distance
   if room <= 0 { return none }
+  prove is_highest_touched(touched, self, rings)
 
   bite = @bite(timber, wear)
   tip = rest - min(bite, room)
@@ -258,13 +266,16 @@ pub fn Chisel.plan(self, rings: [Ring], timber: Timber, wear: Wear, ahead: [Sect
 
   gouged = ahead.filter(sector => is_deeper_than(safe_depth, under, radii, sector))
   edge = Edge { first_ring: first, radii, gouged }
-  chip = chip_above(edge, under, ahead)
-    else Chip { section: 0.0, radius: touching_radius(under, setbacks, rest) }
+  chip = chip_above(edge, under, ahead) else Chip { section: 0.0, radius: touched }
 
   // If the learner stops the edge short of its bite, their hand takes the rest of the pressure.
   pressed = if room < bite { fraction(room, bite) } else { 1.0 }
   arm = F64(chip.radius) / 1e6
-  Cut { edge, drag: @drag(chip, timber, wear, sine(@angle.abs()), pressed, arm), arm }
+
+  // Nothing is cut on a return, so there the bevel drags on the wood that it rests on.
+  return_arm = F64(touched) / 1e6
+  drag = @drag(chip, timber, wear, sine(@angle.abs()), pressed, arm, return_arm)
+  Cut { edge, drag, arm, return_arm }
 }
 
 fn fraction(part: Size, whole: Size) -> Share {
@@ -281,8 +292,9 @@ fn Chisel.drag(
   steepness: Share,
   pressed: Share,
   arm: F64,
+  return_arm: F64,
 ) -> Drag {
-  proved require 9e-7 <= arm <= 1.0
+  proved require 9e-7 <= arm <= 1.0, 0.0 <= return_arm <= 1.0
 
   claim if chip.section >= 1e-5 { result.cutting > 0.0 }
   claim if chip.section == 0.0 { result.cutting == 0.0 }
@@ -292,5 +304,9 @@ fn Chisel.drag(
   keen_force = chip.section * timber.hardness * (1.0 + steepness.powi(2))
   cutting_force = keen_force * (1.0 + dullness(wear))
   rubbing_force = bevel_friction * @pressure * pressed
-  Drag { cutting: cutting_force * arm, rubbing: rubbing_force * arm }
+  Drag {
+    cutting: cutting_force * arm,
+    rubbing: rubbing_force * arm,
+    returning: rubbing_force * return_arm,
+  }
 }

@@ -63,9 +63,10 @@ pub data Cord { pulled: F64 = 0.0, speed: F64 = 0.0 }
 // The radius is from half a millimeter to a meter, with room for rounding.
 pub data Spindle { radius: F64, inertia: Inertia } where 0.000_499 <= radius <= 1.001
 
-// The chisel's torques on the leg. Cutting only resists a forward turn, and rubbing resists both.
-pub data Drag { cutting: F64 = 0.0, rubbing: F64 = 0.0 }
-  where 0.0 <= cutting <= 1e12 and 0.0 <= rubbing <= 10_000.0
+// The chisel's torques on the leg. `cutting` and `rubbing` resist a forward turn, and `returning`
+// resists a turn back.
+pub data Drag { cutting: F64 = 0.0, rubbing: F64 = 0.0, returning: F64 = 0.0 }
+  where 0.0 <= cutting <= 1e12 and 0.0 <= rubbing <= 10_000.0 and 0.0 <= returning <= 10_000.0
 
 // More than the longest stroke gives around the thinnest leg.
 const max_turn = 1 << 42
@@ -74,8 +75,8 @@ const max_turn = 1 << 42
 pub type Turn = Int where -max_turn <= it <= max_turn
 
 // What one step does. `tool_torque` is as much of the drag as the wood really met, which in a stall
-// is only what the cord can pull.
-pub data Motion { cord: Cord, turn: Turn, tool_torque: F64, is_stalled: Bool }
+// is only what the cord can pull. `is_forward` says which way the wood pushed against it.
+pub data Motion { cord: Cord, turn: Turn, tool_torque: F64, is_forward: Bool, is_stalled: Bool }
 
 pub fn Rig.spring_pull(self, cord: Cord) -> F64 { @spring_preload + @spring_rate * cord.pulled }
 
@@ -141,6 +142,12 @@ pub fn Rig.motion(self, cord: Cord, pedal_force: Newtons, spindle: Spindle, drag
     result.is_stalled
   }
 
+  claim if is_returning(self, cord, pedal_force)
+      and cord.speed == 0.0
+      and -@net_pull(cord, pedal_force) <= drag.backward(spindle) {
+    result.is_stalled
+  }
+
   claim if result.cord.speed != 0.0 {
     result.cord.pulled == cord.pulled + result.cord.speed * 0.001
   }
@@ -157,17 +164,22 @@ pub fn Rig.motion(self, cord: Cord, pedal_force: Newtons, spindle: Spindle, drag
   prove if is_returning(self, cord, pedal_force) { free_momentum < 0.0 }
   proof held_pull_stays(pull, forward_drag, backward_drag, free_momentum)
   speed = @damped_speed(momentum, mass)
+  prove if speed > 0.0 { cord.speed > 0.0 or pull > 0.0 }
+  prove if pull > 0.0 { pedal_force * @leverage > @spring_pull(cord) }
 
-  is_resting = if free_momentum > 0.0 { cord.pulled == @stroke } else { cord.pulled == 0.0 }
+  is_forward = free_momentum > 0.0
+  is_resting = if is_forward { cord.pulled == @stroke } else { cord.pulled == 0.0 }
   is_held = not is_resting and (can_hold(forward_drag, pull) or can_hold(backward_drag, -pull))
   is_stalled = is_held and speed.abs() < crawl
   moved = @advance(cord, if is_stalled { 0.0 } else { speed })
+  prove if moved.pulled - cord.pulled >= 1e-12 { speed > 0.0 }
   met_drag = (free_momentum - momentum).abs() / step_seconds
 
   Motion {
     cord: moved,
     turn: spindle.turn(moved.pulled - cord.pulled),
     tool_torque: if is_resting { 0.0 } else { met_drag * spindle.radius },
+    is_forward,
     is_stalled,
   }
 }
@@ -203,7 +215,7 @@ pub fn Drag.forward(self, spindle: Spindle) -> Force {
 pub fn Drag.backward(self, spindle: Spindle) -> Force {
   claim result >= 0.0
 
-  @rubbing / spindle.radius
+  @returning / spindle.radius
 }
 
 fn can_hold(drag: Force, pull: Force) -> Bool { 0.0 < pull <= drag * grip }
@@ -254,8 +266,8 @@ fn Rig.advance(self, cord: Cord, speed: Speed) -> Cord {
 fn Spindle.turn(self, length: F64) -> Turn {
   proved require -10.0 <= length <= 10.0
 
-  claim if result > 0 { length >= 1e-12 }
-  claim if result < 0 { length <= -1e-12 }
+  claim if result > 0 { length >= 2e-12 }
+  claim if result < 0 { length <= -2e-12 }
   claim unwinds(result, @radius, length)
 
   microdegrees(length / @radius)

@@ -4,7 +4,7 @@ const billet = Spindle { radius: 0.025, inertia: 0.0003 }
 
 // Takes several steps, and returns the last one's motion with the turn of them all.
 fn run(rig: Rig, from: Cord, steps: Int, force: Newtons, drag: Drag = Drag {}) -> Motion {
-  var total = Motion { cord: from, turn: 0, tool_torque: 0.0, is_stalled: false }
+  var total = Motion { cord: from, turn: 0, tool_torque: 0.0, is_forward: false, is_stalled: false }
   for _ in 0..steps {
     motion = rig.motion(total.cord, force, billet, drag)
     total = Motion { ..motion, turn: total.turn + motion.turn }
@@ -57,16 +57,16 @@ test "spinning wood runs a little way into a cut that stalls it" {
   expect motion.is_stalled and 0.103 < motion.cord.pulled < 0.11
 }
 
-test "rubbing holds back the return, and cutting doesn't" {
+test "the return's own drag holds it back, and a forward turn's doesn't" {
   bottom = Cord { pulled: 0.45 }
   free = run(Rig.typical(), bottom, 100, 0.0)
-  expect run(Rig.typical(), bottom, 100, 0.0, Drag { cutting: 99.0 }) == free
-  expect free.turn < run(Rig.typical(), bottom, 100, 0.0, Drag { rubbing: 1.0 }).turn < 0
-  expect run(Rig.typical(), bottom, 100, 0.0, Drag { rubbing: 3.0 }).is_stalled
+  expect run(Rig.typical(), bottom, 100, 0.0, Drag { cutting: 99.0, rubbing: 99.0 }) == free
+  expect free.turn < run(Rig.typical(), bottom, 100, 0.0, Drag { returning: 1.0 }).turn < 0
+  expect run(Rig.typical(), bottom, 100, 0.0, Drag { returning: 3.0 }).is_stalled
 }
 
 test "resting at either end of the pedal's travel isn't a stall" {
-  drag = Drag { cutting: 99.0, rubbing: 99.0 }
+  drag = Drag { cutting: 99.0, rubbing: 99.0, returning: 99.0 }
   expect not run(Rig.typical(), Cord {}, 10, 0.0, drag).is_stalled
   expect not run(Rig.typical(), Cord { pulled: 0.45 }, 10, 400.0, drag).is_stalled
 }
@@ -94,7 +94,7 @@ fn Flywheel.step(edit self, rig: Rig, force: Newtons, spindle: Spindle, drag: Dr
 
   // The tool gives the torque that would stop the wood in this step, if it can.
   stopping_torque = torque + inertia * @spin * 1000.0
-  resisting = stopping_torque.clamp(-drag.rubbing, drag.cutting + drag.rubbing)
+  resisting = stopping_torque.clamp(-drag.returning, drag.cutting + drag.rubbing)
   @spin = (stopping_torque - resisting) / (inertia * 1000.0 + rig.damping * radius * radius)
 
   end = rig.stroke / radius
@@ -102,7 +102,7 @@ fn Flywheel.step(edit self, rig: Rig, force: Newtons, spindle: Spindle, drag: Dr
   @tool_torque = if is_at_end { 0.0 } else { resisting.abs() }
 
   // Wood that's down to a crawl sticks, unless the torque clearly beats the tool's.
-  is_matched = -drag.rubbing <= torque / 1.001 <= drag.cutting + drag.rubbing
+  is_matched = -drag.returning <= torque / 1.001 <= drag.cutting + drag.rubbing
   if is_matched and not is_at_end and (@spin * radius).abs() < 0.001 { @spin = 0.0 }
 
   @angle += @spin / 1000.0
@@ -125,7 +125,12 @@ test "other rigs and legs move as a plain model does" (seed: u32) {
   var cord = Cord {}, model = Flywheel {}
   for stroke in 0..6 {
     force = if stroke % 2 == 0 { 1000.0 * rng.float() } else { 0.0 }
-    drag = Drag { cutting: 10.0 * rng.float(), rubbing: 3.0 * rng.float() }
+    drag = Drag {
+      cutting: 10.0 * rng.float(),
+      rubbing: 3.0 * rng.float(),
+      returning: 3.0 * rng.float(),
+    }
+
     for _ in 0..200 {
       motion = rig.motion(cord, force, spindle, drag)
       model.step(rig, force, spindle, drag)

@@ -6,9 +6,7 @@ must not panic
 
 part proofs/lathe
 
-import ./chisel {
-  Chisel, Cut, actual_tip, curve, intended_tip, is_return_drag, is_under, lies_at, stands_above,
-}
+import ./chisel { Chisel, Cut, actual_tip, curve, intended_tip, is_under, lies_at, stands_above }
 import ./drive {
   Cord, Drag, Motion, Newtons, Rig, Spindle, Turn, drag_only_slows, is_match_for, is_returning,
   is_treading, pedal_follows_cord, turns_or_stalls, unwinds,
@@ -473,13 +471,9 @@ export fn Lathe.step(edit self, pedal_force: Newtons, chisel: Chisel) -> Report 
     }
   }
 
-  // **Against a return, the chisel drags at the highest wood that it touches.** The wood moves as
-  // that drag lets it, and the pole can't start it against a drag that's as great as the pull.
+  // **The wood moves as the planned drag lets it,** and the pole can't start it against a drag
+  // that's as great as the pull.
   spec moved = (old self).planned_motion(pedal_force, chisel)
-
-  claim if planned is some(cut) {
-    is_return_drag(cut.drag.rubbing, chisel, wood, old @timber, worn)
-  }
 
   claim if moved is some(motion) {
     result.turn == motion.turn and @cord.pulled == motion.cord.pulled
@@ -580,7 +574,7 @@ export fn Lathe.step(edit self, pedal_force: Newtons, chisel: Chisel) -> Report 
   report = Report {
     activity,
     turn: motion.turn,
-    resistance: motion.tool_torque / cut.arm,
+    resistance: motion.tool_torque / (if motion.is_forward { cut.arm } else { cut.return_arm }),
     shavings,
   }
 

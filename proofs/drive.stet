@@ -210,4 +210,8 @@ proof fn held_pull_stays(pull: Force, forward: Force, backward: Force, momentum:
   claim if pull <= forward and 0.0 < momentum <= pull * step_seconds {
     resisted(momentum, forward, backward) == 0.0
   }
+
+  claim if -pull <= backward and pull * step_seconds <= momentum < 0.0 {
+    resisted(momentum, forward, backward) == 0.0
+  }
 }
