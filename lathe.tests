@@ -336,6 +336,31 @@ test "a cord on thinner wood gives more turns" {
   expect lathe.run(500, 400.0, lifted).sum(report => report.turn) / 1_000_000 == 2062
 }
 
+// Spins up a leg with the cord on a tenon, and lets it run on against the chisel with the foot off.
+// Returns how far down the pedal gets, and the cells that come off.
+fn coast_on_tenon(chisel: Chisel) -> (F64, Int) {
+  var lathe = mount(cylinder(6, 7000) + cylinder(394, 30_000))
+  _ = lathe.run(250, 400.0, lifted)
+
+  var cut = 0
+  loop {
+    pedal = lathe.pose().pedal
+    report = lathe.step(0.0, chisel)
+    if report.turn <= 0 { return (pedal, cut) }
+    cut += cells([report])
+  }
+}
+
+test "with the foot off, a cut under the cord doesn't drive the pedal further" {
+  blade = Blade { width: 3000, sweep: 0 }
+  chisel = Chisel { blade, along: 1500, distance: 5000, angle: 15.0, pressure: 15.0 }
+  expect coast_on_tenon(lifted).0.is_near(0.941, 0.0005)
+  expect coast_on_tenon(Chisel { ..chisel, along: 4500 }).0.is_near(0.894, 0.0005)
+
+  (pedal, cut) = coast_on_tenon(chisel)
+  expect cut > 0 and pedal < 0.94
+}
+
 test "a cord on a rough ring winds at its mean radius" {
   var rings = cylinder(3, 24_900)
   rings[0].radii[each(0, 17, 71)] += 7200
