@@ -107,6 +107,20 @@ pub spec fn is_match_for(drag: Drag, spindle: Spindle, pull: F64) -> Bool {
   }
 }
 
+// The energy of the spinning wood and the moving pedal and pole, in joules.
+pub spec fn Rig.kinetic_energy(self, cord: Cord, spindle: Spindle) -> F64 {
+  opaque
+
+  0.5 * @mass(spindle) * (cord.speed * cord.speed)
+}
+
+// Whether an energy is no more than another, but for rounding.
+pub spec fn is_no_gain(after: F64, before: F64) -> Bool {
+  opaque
+
+  after <= before * 1.000_000_000_001 + 1e-12
+}
+
 pub fn Rig.motion(self, cord: Cord, pedal_force: Newtons, spindle: Spindle, drag: Drag) -> Motion {
   require cord.pulled <= @stroke
 

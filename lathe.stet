@@ -8,8 +8,8 @@ part proofs/lathe
 
 import ./chisel { Chisel, Cut, actual_tip, curve, intended_tip, is_under, lies_at, stands_above }
 import ./drive {
-  Cord, Drag, Motion, Newtons, Rig, Spindle, Turn, drag_only_slows, is_match_for, is_returning,
-  is_treading, pedal_follows_cord, turns_or_stalls, unwinds,
+  Cord, Drag, Motion, Newtons, Rig, Spindle, Turn, drag_only_slows, is_match_for, is_no_gain,
+  is_returning, is_treading, pedal_follows_cord, turns_or_stalls, unwinds,
 }
 import ./drying { Drying, Readings, drier_shrinks_more, green_to_indoors, no_drier_is_unchanged }
 import ./leg {
@@ -485,6 +485,14 @@ export fn Lathe.step(edit self, pedal_force: Newtons, chisel: Chisel) -> Report 
     if planned is some(heavy) and -pull <= heavy.drag.backward((old self).spindle()) {
       result.activity is :stalled
     }
+  }
+
+  // **Taking wood off adds no energy** to what that motion leaves, even under the cord.
+  claim if @leg.snapped_at is none and moved is some(motion) {
+    is_no_gain(
+      @rig.kinetic_energy(@cord, @spindle()),
+      @rig.kinetic_energy(motion.cord, (old self).spindle()),
+    )
   }
 
   // **A tool's wear rises by exactly what its steps report,** and only the tool in hand wears.

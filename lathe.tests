@@ -361,6 +361,61 @@ test "with the foot off, a cut under the cord doesn't drive the pedal further" {
   expect cut > 0 and pedal < 0.94
 }
 
+// Works out the joules in the spinning wood, the moving mass and the bent pole.
+fn Lathe.energy(self) -> F64 {
+  var fourth_powers = 0.0
+  for ring in @shape() {
+    for radius in ring.radii { fourth_powers += (F64(radius) / 1e6).powi(4) }
+  }
+
+  inertia = @timber.density * 0.001 * pi / 2.0 * fourth_powers / 72.0
+  spin = @cord.speed / (F64(@shape()[@cord_ring].radii.sum()) / 72e6)
+  (inertia * spin.powi(2) + @rig.moving_mass * @cord.speed.powi(2)) / 2.0
+    + (@rig.spring_preload + @pose().spring_pull) / 2.0 * @cord.pulled
+}
+
+test "with the foot off, no cut lets any lathe spend more energy than it held" (seed: u32) {
+  var rng = random.new(seed)
+  rig = Rig {
+    stroke: 0.5 + 2.0 * rng.float(),
+    leverage: 0.5,
+    spring_preload: 100.0 * rng.float(),
+    spring_rate: 500.0 * rng.float(),
+    moving_mass: 0.1 + 3.0 * rng.float(),
+    damping: 50.0 * rng.float() * F64(rng.below(2)),
+  }
+
+  var rings = cylinder(6, 40_000 + rng.below(60_000))
+  (cord_ring, tenon) = (rng.below(6), 3000 + rng.below(20_000))
+  for sector in 0..sectors { rings[cord_ring].radii[sector] = tenon + rng.below(500) }
+
+  // In dense, soft wood, the work of a cut is too little to hide a gain.
+  timber = Timber { density: 850.0 + 9000.0 * rng.float(), hardness: 1.0 + 2.0 * rng.float() }
+  var lathe = Lathe.new(Blank { rings, timber, breaking_thickness: 1000, cord_ring }, rig)
+  for _ in 0..4 {
+    _ = lathe.run(30, 10_000.0 * rng.float(), lifted)
+    ring = if rng.below(3) == 0 { rng.below(6) } else { cord_ring }
+    chisel = Chisel {
+      blade: Blade { width: 1000 + rng.below(1500), sweep: rng.below(1000) },
+      along: i32(1000 * ring + 500),
+      distance: 0,
+      angle: 70.0 * rng.float() - 10.0,
+      pressure: rng.float(),
+    }
+
+    for _ in 0..100 {
+      (held, start) = (lathe.energy(), lathe.cord.pulled)
+      if lathe.step(0.0, chisel).activity == :snapped { return }
+
+      // A step uses the pull that it began with, so it bends the pole slightly too cheaply.
+      travel = lathe.cord.pulled - start
+      step_error = rig.spring_rate * travel.powi(2) / 2.0
+      damped = rig.damping * travel.powi(2) * 1000.0
+      expect lathe.energy() + damped <= held + step_error + 1e-9
+    }
+  }
+}
+
 test "a cord on a rough ring winds at its mean radius" {
   var rings = cylinder(3, 24_900)
   rings[0].radii[each(0, 17, 71)] += 7200
