@@ -25,6 +25,7 @@ These hold at any wear.
 17. With all else the same, a lower *later* reading never shows the leg thicker anywhere.
 18. Two equal readings show the leg exactly as it is on the lathe.
 19. Against a return, the chisel drags at the highest wood that it touches.
+20. With my foot off the pedal, no cut adds to the lathe's energy.
 
 ## Other rules
 - A cell is the smallest piece of the grid: 1 mm along the leg, 5° around it and 1 µm deep. So a radius is a count of cells.
@@ -34,6 +35,8 @@ These hold at any wear.
 - A caller of lathe.h checks the controls with `check_controls` before a step, as the wrapper does. Otherwise bad controls abort the process or lose the lathe.
 - The figures for bite, gouging, friction, ash, the lathe and a stall (1 mm a second and 0.1%) are accepted as they are, though they weren't measured.
 - The cord never slips or stretches. It winds at the mean radius of its ring, so thinner wood there gives more turns and less torque. The chisel can cut under it.
+- Shavings take their own energy with them. If they come from under the cord, the cord slows so that the pedal, the pole and the wood that's left keep the energy that they had.
+- A step uses the pole's pull from its start. So on a rig with next to no damping, the energy wobbles slightly as the pole swings, with or without a chisel.
 - The pedal stops dead at each end of its travel, and so does the wood. That isn't a stall, and the resistance there is 0.
 - A sector is cut all at once, as its far side passes the tool, and at most once in a step. So a step can report `cutting` and have no shavings yet, even in a cut that's too deep.
 - The bevel rides on the highest wood under the blade, all the way round, so corners come off first. That holds even in a stroke that's too short to bring that wood to the tool.

@@ -110,6 +110,7 @@ These hold for every blank, rig, wear and sequence of controls whose numbers are
 - When the wood turns toward the tool, `pose()` shows the pedal going down. When it turns back, the pedal goes up. The pose's angle moves by exactly the reported turn.
 - That turn matches the cord that moved, to 10 nanometers.
 - Unless it's already moving that way, a step turns the wood toward the tool only if the foot pulls harder than the pole.
+- Taking wood off never adds to the energy of the moving parts, even under the cord, and takes away only the shavings' own. Both hold to one part in a trillion, plus a trillionth of a joule.
 
 **The chisel**
 - It takes only wood that's under its blade. Unless the leg snaps, all such wood that passes is cut down to the edge, and only a gouge goes further.
@@ -145,7 +146,8 @@ These hold for every blank, rig, wear and sequence of controls whose numbers are
 
 These are only tested:
 
-- **The sizes of the forces, and so how fast the wood turns.** That's the chisel's drag on a forward turn and the radius that it acts at, what a dull edge adds, the pull of the foot and the pole, the leg's inertia, and the radius that the cord winds at. The proofs about the pedal and stalls take these as the code works them out, so a wrong force could cause a stall or miss one. The drive is compared with a plain model on generated rigs. REVIEWS.md has two bugs that were found in the forces.
+- **The sizes of the forces, and so how fast the wood turns.** That's the chisel's drag on a forward turn and the radius that it acts at, what a dull edge adds, the pull of the foot and the pole, the leg's inertia, and the radius that the cord winds at. The proofs about the pedal and stalls take these as the code works them out, so a wrong force could cause a stall or miss one. The drive is compared with a plain model on generated rigs.
+- **The energy of a whole step.** The proof starts from the speed that the foot, the pole and the drag leave. That those add nothing with the foot off is tested on generated rigs, allowing for the small error of moving a millisecond at a time.
 - **The reported resistance.** The proof about the wear of a return takes it as reported, and assumes that it's a number that isn't negative.
 - **How slow the wood has to be before it stalls.**
 - **How the tool's angle scales the bite.** The bite is proved to follow from the pressure, the hardness, the blade's width and a sine. That the sine is right, and so that the chisel cuts at all, is only tested.

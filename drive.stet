@@ -111,8 +111,10 @@ pub spec fn is_match_for(drag: Drag, spindle: Spindle, pull: F64) -> Bool {
 pub spec fn Rig.kinetic_energy(self, cord: Cord, spindle: Spindle) -> F64 {
   opaque
 
-  0.5 * @mass(spindle) * (cord.speed * cord.speed)
+  energy_of(@mass(spindle), cord.speed)
 }
+
+spec fn energy_of(mass: F64, speed: F64) -> F64 { 0.5 * mass * (speed * speed) }
 
 // Whether an energy is no more than another, but for rounding.
 pub spec fn is_no_gain(after: F64, before: F64) -> Bool {
@@ -196,6 +198,39 @@ pub fn Rig.motion(self, cord: Cord, pedal_force: Newtons, spindle: Spindle, drag
     is_forward,
     is_stalled,
   }
+}
+
+// Returns the cord once the wood under it has been thinned from one spindle to another. Thinner
+// wood spins faster for the same cord, so the cord slows until what's left has the energy it had.
+pub fn Rig.rewound(self, cord: Cord, from: Spindle, to: Spindle) -> Cord {
+  proved require to.radius <= from.radius, to.inertia <= from.inertia
+
+  spec energy = @kinetic_energy(result, to)
+
+  claim identical(result.pulled, cord.pulled)
+  claim if cord.speed >= 1e-10 { result.speed > 0.0 }
+  claim is_no_gain(energy, @kinetic_energy(cord, from))
+  claim is_no_gain(@kinetic_energy(cord, Spindle { ..from, inertia: to.inertia }), energy)
+
+  // The shavings take their own energy with them.
+  before = @mass(Spindle { ..from, inertia: to.inertia })
+  proof thinner_feels_heavier(self, Spindle { ..from, inertia: to.inertia }, to)
+  proof thinner_feels_heavier(self, Spindle { ..from, inertia: to.inertia }, from)
+  speed = slowed(cord.speed, before, @mass(to))
+  proof slowing_keeps_energy(cord.speed, before, @mass(to), @mass(from))
+  Cord { ..cord, speed }
+}
+
+// Returns the speed at which a heavier mass has the energy that a lighter one has at this speed.
+fn slowed(speed: F64, lighter: Mass, heavier: Mass) -> F64 {
+  proved require -20_000.0 <= speed <= 20_000.0, lighter <= heavier
+
+  claim -20_000.0 <= result <= 20_000.0
+  claim if speed >= 1e-10 { result > 0.0 }
+
+  prove 1e-26 <= lighter / heavier <= 1.0
+  prove 1e-14 <= (lighter / heavier).sqrt() <= 1.0
+  speed * (lighter / heavier).sqrt()
 }
 
 // These ranges follow from those of the rig, the cord, the spindle and the drag.

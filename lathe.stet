@@ -9,7 +9,8 @@ part proofs/lathe
 import ./chisel { Chisel, Cut, actual_tip, curve, intended_tip, is_under, lies_at, stands_above }
 import ./drive {
   Cord, Drag, Motion, Newtons, Rig, Spindle, Turn, drag_only_slows, is_match_for, is_no_gain,
-  is_returning, is_treading, pedal_follows_cord, turns_or_stalls, unwinds,
+  is_returning, is_treading, lighter_has_less_energy, pedal_follows_cord, turning_takes_speed,
+  turns_or_stalls, unwinds,
 }
 import ./drying { Drying, Readings, drier_shrinks_more, green_to_indoors, no_drier_is_unchanged }
 import ./leg {
@@ -452,10 +453,6 @@ export fn Lathe.step(edit self, pedal_force: Newtons, chisel: Chisel) -> Report 
     result.turn < 0 or result.activity is :stalled
   }
 
-  claim if result.activity is not :snapped and @cord.speed != 0.0 {
-    @cord.pulled == old @cord.pulled + @cord.speed * 0.001
-  }
-
   spec planned = (old self).planned_cut(pedal_force, chisel)
   spec pull = (old @rig).net_pull(old @cord, pedal_force)
 
@@ -495,6 +492,23 @@ export fn Lathe.step(edit self, pedal_force: Newtons, chisel: Chisel) -> Report 
     )
   }
 
+  // The cord keeps the speed that it moved at, unless the wood under it is cut. Even then, the only
+  // energy that's lost is the shavings' own.
+  claim if moved is some(motion) and motion.cord.speed != 0.0 {
+    @cord.pulled == old @cord.pulled + motion.cord.speed * 0.001
+  }
+
+  claim if @leg.snapped_at is none and moved is some(motion) {
+    if any shaving in result.shavings { shaving.ring == @cord_ring } {
+      is_no_gain(
+        @rig.kinetic_energy(motion.cord, Spindle { ..(old self).spindle(), inertia: @inertia }),
+        @rig.kinetic_energy(@cord, @spindle()),
+      )
+    } else {
+      identical(@cord, motion.cord)
+    }
+  }
+
   // **A tool's wear rises by exactly what its steps report,** and only the tool in hand wears.
   claim @wear(chisel.tool) == worn + result.wear
   claim every tool in 0..=tool_count { tool == chisel.tool or @wear(tool) == (old self).wear(tool) }
@@ -519,6 +533,7 @@ export fn Lathe.step(edit self, pedal_force: Newtons, chisel: Chisel) -> Report 
   ahead = sectors_from(@angle, sectors_passed(@angle, free.turn) + 1)
   wear = @wear(chisel.tool)
   cut = chisel.plan(@leg.rings, @timber, wear, ahead) else {
+    proof lighter_has_less_energy(@rig, free.cord, spindle, spindle)
     @follow(free)
     return Report { activity: :clear, turn: free.turn, resistance: 0.0, shavings: [] }
   }
@@ -563,6 +578,13 @@ export fn Lathe.step(edit self, pedal_force: Newtons, chisel: Chisel) -> Report 
     gouge_shows_in_shavings(chisel, wood, @leg.rings, shavings, sector, aim)
   }
 
+  prove every sector in 0..sectors {
+    if passes_tool(sector, before.angle, motion.turn)
+        and stands_above(chisel, wood, sector, too_deep) {
+      passed.has(sector) and cut.edge.gouged.has(sector) and cut.gouges(passed) and motion.turn > 0
+    }
+  }
+
   @follow(motion)
   prove identical(@cord, motion.cord)
   prove @pose().angle == (before.angle + motion.turn).floor_mod(full_turn)
@@ -570,6 +592,15 @@ export fn Lathe.step(edit self, pedal_force: Newtons, chisel: Chisel) -> Report 
   prove if motion.turn < 0 { old @cord.pulled - @cord.pulled >= 1e-12 }
   prove unwinds(motion.turn, wood[@cord_ring].mean_radius_meters(), @cord.pulled - old @cord.pulled)
   prove every shaving in shavings { passes_tool(shaving.sector, before.angle, motion.turn) }
+
+  proof shaving_thins(wood[@cord_ring], @leg.rings[@cord_ring])
+  @rewind(spindle, shavings)
+  prove if motion.turn <= 0 { identical(@cord, motion.cord) }
+  prove if motion.turn > 0 and motion.cord.speed != 0.0 {
+    motion.cord.speed > 0.0 and @cord.speed > 0.0
+  } by {
+    turning_takes_speed(@rig, old @cord, pedal_force, spindle, cut.drag)
+  }
 
   activity = if @leg.snapped_at is not none {
     Activity.snapped
@@ -611,6 +642,35 @@ fn Lathe.follow(edit self, motion: Motion) {
 
   @cord = motion.cord
   @angle = (@angle + motion.turn).floor_mod(full_turn)
+}
+
+// Lets the cord settle on the wood that these shavings left under it. `from` is the spindle before
+// they came off.
+fn Lathe.rewind(edit self, from: Spindle, shavings: [Shaving]) {
+  proved require @leg.rings[@cord_ring].mean_radius_meters() <= from.radius
+  proved require @inertia <= from.inertia
+
+  spec is_thinned = any shaving in shavings { shaving.ring == old @cord_ring }
+
+  claim identical(@cord.pulled, old @cord.pulled)
+  claim if old @cord.speed >= 1e-10 { @cord.speed > 0.0 }
+  claim is_thinned or identical(@cord, old @cord)
+  claim if @leg.snapped_at is none and (is_thinned or identical(@spindle().radius, from.radius)) {
+    is_no_gain(@rig.kinetic_energy(@cord, @spindle()), @rig.kinetic_energy(old @cord, from))
+  }
+
+  claim if @leg.snapped_at is none and is_thinned {
+    is_no_gain(
+      @rig.kinetic_energy(old @cord, Spindle { ..from, inertia: @inertia }),
+      @rig.kinetic_energy(@cord, @spindle()),
+    )
+  }
+
+  if @leg.snapped_at is not none { return }
+  proof lighter_has_less_energy(@rig, @cord, @spindle(), from)
+  if shavings.any(shaving => shaving.ring == @cord_ring) {
+    @cord = @rig.rewound(@cord, from, @spindle())
+  }
 }
 
 // Counts the sectors whose far sides a turn carries forward past the tool.

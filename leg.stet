@@ -188,6 +188,10 @@ pub fn Leg.shave(edit self, edge: Edge, passed: [Sector]) -> List<Shaving> {
   }
 
   claim if passed.is_empty() { @rings == old @rings }
+  claim every ring in 0..@rings.size {
+    @rings[ring] == (old @rings)[ring] or any shaving in result { shaving.ring == ring }
+  }
+
   claim if old @snapped_at is none and @snapped_at is some(at) {
     result.last() is some(last) and last.ring == at
   }

@@ -9,6 +9,29 @@ pub proof fn pedal_follows_cord(rig: Rig, higher: Cord, lower: Cord) {
   claim if lower.pulled - higher.pulled >= 1e-12 { rig.pedal(lower) > rig.pedal(higher) }
 }
 
+// A cord that has turned the wood is too fast for `rewound` to round it down to a stop.
+pub proof fn turning_takes_speed(
+  rig: Rig,
+  cord: Cord,
+  force: Newtons,
+  spindle: Spindle,
+  drag: Drag,
+) {
+  require cord.pulled <= rig.stroke
+
+  spec motion = rig.motion(cord, force, spindle, drag)
+
+  claim if motion.turn > 0 and motion.cord.speed != 0.0 { motion.cord.speed >= 1e-10 }
+
+  moving_takes_speed(cord, motion.cord)
+}
+
+proof fn moving_takes_speed(from: Cord, to: Cord) {
+  claim if to.pulled == from.pulled + to.speed * 0.001 and to.speed < 1e-10 {
+    to.pulled - from.pulled < 1e-12
+  }
+}
+
 // The chisel never makes the wood turn further toward it than it would have by itself.
 pub proof fn drag_only_slows(rig: Rig, cord: Cord, force: Newtons, spindle: Spindle, drag: Drag) {
   require cord.pulled <= rig.stroke
@@ -213,5 +236,35 @@ proof fn held_pull_stays(pull: Force, forward: Force, backward: Force, momentum:
 
   claim if -pull <= backward and pull * step_seconds <= momentum < 0.0 {
     resisted(momentum, forward, backward) == 0.0
+  }
+}
+
+proof fn thinner_feels_heavier(rig: Rig, light: Spindle, heavy: Spindle) {
+  require heavy.radius <= light.radius, light.inertia <= heavy.inertia
+
+  claim rig.mass(light) <= rig.mass(heavy)
+
+  prove 2e-7 <= heavy.radius.powi(2) <= light.radius.powi(2) <= 2.0
+  prove light.inertia / light.radius.powi(2) <= heavy.inertia / light.radius.powi(2)
+  prove heavy.inertia / light.radius.powi(2) <= heavy.inertia / heavy.radius.powi(2)
+}
+
+// `uncut` is the lighter mass with its shavings.
+proof fn slowing_keeps_energy(speed: F64, lighter: Mass, heavier: Mass, uncut: Mass) {
+  require -20_000.0 <= speed <= 20_000.0, lighter <= heavier, lighter <= uncut
+
+  spec energy = energy_of(heavier, slowed(speed, lighter, heavier))
+
+  claim is_no_gain(energy, energy_of(uncut, speed))
+  claim is_no_gain(energy_of(lighter, speed), energy)
+}
+
+pub proof fn lighter_has_less_energy(rig: Rig, cord: Cord, light: Spindle, heavy: Spindle) {
+  require light.inertia <= heavy.inertia
+
+  claim if heavy.radius <= light.radius {
+    is_no_gain(rig.kinetic_energy(cord, light), rig.kinetic_energy(cord, heavy))
+  } by {
+    thinner_feels_heavier(rig, light, heavy)
   }
 }

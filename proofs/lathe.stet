@@ -109,3 +109,13 @@ proof fn gouge_shows_in_shavings(
     shaving.sector == sector and shaving.outer - shaving.inner > chisel.safe_depth()
   }
 }
+
+proof fn shaving_thins(before: Ring, after: Ring) {
+  require every sector in 0..sectors { after.radii[sector] <= before.radii[sector] }
+
+  claim after.mean_radius_meters() <= before.mean_radius_meters()
+
+  prove 0 <= after.radii.sum() <= before.radii.sum() <= 72_000_000
+  prove F64(after.radii.sum()) <= F64(before.radii.sum())
+  prove F64(after.radii.sum()) / F64(sectors) <= F64(before.radii.sum()) / F64(sectors)
+}

@@ -25,9 +25,9 @@ The leg snapped at 102 mm.
 
 Lifting for each return: 110 strokes, 144844360 cells, up to 99 N, gouging 0 ms, stalled 0 ms
   Tool 1 has 144844360 points of wear. 31680 spots are clean, and 0 torn.
-Leaving the chisel on: 110 strokes, 103303180 cells, up to 99 N, gouging 0 ms, stalled 0 ms
-  Tool 1 has 916464323 points of wear. 17280 spots are clean, and 14400 torn.
+Leaving the chisel on: 110 strokes, 103310380 cells, up to 99 N, gouging 0 ms, stalled 0 ms
+  Tool 1 has 916439993 points of wear. 17280 spots are clean, and 14400 torn.
 Honing with 20 passes
   Tool 1 has 0 points of wear. 17280 spots are clean, and 14400 torn.
-A finishing cut: 51 strokes, 26848360 cells, up to 98 N, gouging 0 ms, stalled 0 ms
-  Tool 1 has 26848360 points of wear. 31680 spots are clean, and 0 torn.
+A finishing cut: 51 strokes, 26841160 cells, up to 98 N, gouging 0 ms, stalled 0 ms
+  Tool 1 has 26841160 points of wear. 31680 spots are clean, and 0 torn.
