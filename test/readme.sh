@@ -1,5 +1,6 @@
 #!/bin/sh
-# Builds README.md's program that gives the lathe its own heap, and runs it under Valgrind.
+# Builds each whole program in README.md as it's shown, and runs it under Valgrind. It has to free
+# all of its memory, and print the line that one of its comments gives.
 set -eu
 
 if ! command -v valgrind > /dev/null; then
@@ -18,13 +19,25 @@ awk -v out="$out" '
   file { print > file }
 ' README.md
 
-source=$(grep -l lathe_Heap "$out"/*.cpp) || {
+grep -l lathe_Heap "$out"/*.cpp | xargs grep -q '// 720000 cells' || {
   echo "README.md doesn't show how to use a lathe on its own heap"
   exit 1
 }
 
-c++ -std=c++20 -O2 -Wall -Wextra -Werror -I"$out" -Ihosts/cpp "$source" "$out"/*.o \
-  "$out/liblathe.a" -pthread -o "$out/example"
-printed=$(valgrind -q --error-exitcode=1 --leak-check=full --show-leak-kinds=all \
-  --errors-for-leak-kinds=all "$out/example")
-echo "$printed" | grep '^720000 cells'
+for source in $(grep -l '^int main' "$out"/*.cpp); do
+  c++ -std=c++20 -O2 -Wall -Wextra -Werror -I"$out" -Ihosts/cpp "$source" "$out"/*.o \
+    "$out/liblathe.a" -pthread -o "$out/example"
+  printed=$(valgrind -q --error-exitcode=1 --leak-check=full --show-leak-kinds=all \
+    --errors-for-leak-kinds=all "$out/example")
+  echo "$source printed: $printed"
+  grep -qxF "  // $printed" "$source"
+  cat "$source" >> "$out/ran.txt"
+done
+
+# They have to show how to free whatever the library returns. Shavings go with their report.
+for drop in $(grep -o 'lathe_drop_[A-Za-z]*' "$out/lathe.h" | grep -v ShavingList | sort -u); do
+  grep -qF "$drop(" "$out/ran.txt" || {
+    echo "No program in README.md calls $drop"
+    exit 1
+  }
+done
