@@ -95,6 +95,64 @@ Each number that C++ passes in is checked against its range at run time. What a 
 
 Either way, running out of memory in a plain `lathe_Lathe_step`, which the wrapper uses, aborts the process.
 
+### Freeing memory without the wrapper
+
+**Free each report, each preview and the lathe on the heap that made it,** by putting its drop inside `lathe_TRY(&heap, …)`. A plain drop of something that was made on a heap crashes the process. It's right only for what was made with a null heap, or by a plain call. Every step and honing of a lathe has to use that lathe's heap too.
+
+```cpp
+#include <algorithm>
+#include <cstdio>
+#include <vector>
+
+#include "lathe.h"
+
+// lathe_TRY uses a setjmp, so keep it in a function of its own, away from your variables.
+void drop(lathe_Heap &heap, lathe_Report &report) { lathe_TRY(&heap, lathe_drop_Report(&report)); }
+void drop(lathe_Heap &heap, lathe_Lathe &lathe) { lathe_TRY(&heap, lathe_drop_Lathe(&lathe)); }
+
+int main() {
+  lathe_Ring ring;
+  std::ranges::fill(ring.radii.data, 25'000);
+  const std::vector rings(400, ring);
+  const lathe_Blank blank{.rings = {rings.data(), rings.size()}, .timber = lathe_Timber_green_ash(),
+                          .breaking_thickness = 10'000, .cord_ring = 0};
+  const lathe_Rig rig = lathe_Rig_typical();
+  const lathe_Chisel chisel{.blade = {.width = 20'000, .sweep = 0}, .along = 200'000,
+                            .distance = 24'500, .angle = 15, .pressure = 40, .tool = 0};
+
+  lathe_Heap heap{};  // Don't move or copy it once it has been used.
+  lathe_LatheOrBadBlank mounted;
+  if (lathe_try_Lathe_new(&heap, &blank, &rig, &mounted) != lathe_RETURNED) return 1;
+  if (mounted.kind != lathe_LatheOrBadBlank_ok) return 1;
+  lathe_Lathe &lathe = mounted.ok;
+
+  long long cells = 0;
+  for (int ms = 0; ms < 1000; ++ms) {
+    const double force = ms < 500 ? 400 : 0;
+    if (lathe_try_check_controls(nullptr, force, &chisel) != lathe_RETURNED) continue;
+
+    lathe_Report report;
+    if (lathe_try_Lathe_step(&heap, &lathe, force, &chisel, &report) != lathe_RETURNED) return 1;
+    for (std::size_t at = 0; at < report.shavings.size; ++at) {
+      cells += report.shavings.data[at].outer - report.shavings.data[at].inner;
+    }
+    drop(heap, report);  // This frees its shavings too.
+  }
+
+  // This preview is made with a null heap, so it has a plain drop.
+  const lathe_Drying ash = lathe_Drying_ash();
+  lathe_RingList dry;
+  if (lathe_try_Lathe_dried(nullptr, &lathe, &ash, &dry) != lathe_RETURNED) return 1;
+  // 720000 cells, 23.64 mm when dry
+  std::printf("%lld cells, %.2f mm when dry\n", cells, dry.data[200].radii.data[0] / 1e3);
+  lathe_drop_RingList(&dry);
+
+  drop(heap, lathe);
+}
+```
+
+A call that's refused on a heap frees all that was made on it. Don't use or free that lathe or its reports afterward.
+
 ## What's proved
 
 These hold for every blank, rig, wear and sequence of controls whose numbers are in range.
@@ -172,5 +230,6 @@ Nothing checks the figures against a real lathe. They're plausible, but weren't 
 | trig.stet | Sines and cosines whose ranges the prover can see |
 | proofs/ | Lemmas, and saved searches |
 | hosts/cpp/ | The C++ wrapper, the demo and their tests, which test/hosts.sh runs |
+| test/readme.sh | Builds this page's programs, and runs them under Valgrind |
 | NOTES.md | The rules that must always hold, and the model's other rules |
 | REVIEWS.md | What reviews tried, and the bugs that they found |
