@@ -322,6 +322,26 @@ void the_chisel_names_its_tool_or_else_is_tool_zero() {
   CHECK(bite(chisel) == 75);
 }
 
+// As it was written before tools could wear. Only -Wextra minds that it names no tool.
+#pragma GCC diagnostic push
+#pragma GCC diagnostic ignored "-Wmissing-field-initializers"
+constexpr lathe_Chisel plain_cut{
+    .blade = {20'000, 0}, .along = 200'000, .distance = 24'500, .angle = 15, .pressure = 40};
+#pragma GCC diagnostic pop
+
+void the_wrapper_takes_a_plain_chisel_and_checks_it() {
+  const Blank blank = cylinder(400, 25'000);
+  Lathe lathe(blank);
+  lathe_Chisel bad_angle = plain_cut, bad_tool = plain_cut;
+  bad_angle.angle = std::nan("");
+  bad_tool.tool = 9;
+  CHECK(is_refused([&] { lathe.step(400, bad_angle); }));
+  CHECK(is_refused([&] { lathe.step(400, bad_tool); }));
+  CHECK(is_refused([&] { lathe.step(-1, plain_cut); }));
+  CHECK(same_shape(lathe.shape(), blank.rings) && lathe.pose().pedal == 0);
+  CHECK(std::abs(lathe.step(400, plain_cut).resistance - 97.3) < 0.05);
+}
+
 void the_reports_add_up_to_the_wear() {
   Lathe lathe(cylinder(40, 25'000));
   Chisel chisel = light_cut;
@@ -446,6 +466,7 @@ int main() {
   refused_readings_lose_the_lathe_only_if_they_share_a_heap();
   tools_are_mounted_with_their_wear_and_honed();
   the_chisel_names_its_tool_or_else_is_tool_zero();
+  the_wrapper_takes_a_plain_chisel_and_checks_it();
   the_reports_add_up_to_the_wear();
   each_spot_has_its_own_finish();
   bad_tools_wear_and_passes_are_refused_and_change_nothing();
