@@ -3,6 +3,7 @@
 #include <cmath>
 #include <cstdio>
 #include <cstdlib>
+#include <functional>
 #include <string_view>
 
 #include "pole_lathe.hpp"
@@ -342,6 +343,36 @@ void the_wrapper_takes_a_plain_chisel_and_checks_it() {
   CHECK(std::abs(lathe.step(400, plain_cut).resistance - 97.3) < 0.05);
 }
 
+// Most of the test is that this builds, with no warning and no ambiguous call.
+template <class AnyChisel>
+void every_way_to_pass_a_chisel_cuts_alike(AnyChisel chisel) {
+  struct Derived : AnyChisel {};
+  struct Hand {
+    AnyChisel held;
+    operator AnyChisel() const { return held; }
+  };
+
+  const auto cuts = [](auto step) {
+    Lathe lathe(cylinder(400, 25'000));
+    for (int ms = 0; ms < 500; ++ms) step(lathe);
+    return lathe.shape()[200].radii.data[0] == 24'500 && wear_of(lathe) == ToolWear{};
+  };
+
+  Report (Lathe::*const member)(double, const AnyChisel &) = &Lathe::step;
+  CHECK(cuts([&](Lathe &lathe) { (lathe.*member)(400, chisel); }));
+  CHECK(cuts([&](Lathe &lathe) { lathe.step(400, chisel); }));
+  CHECK(cuts([&](Lathe &lathe) { lathe.step(400, AnyChisel(chisel)); }));
+  CHECK(cuts([&](Lathe &lathe) { lathe.step(400, {chisel}); }));
+  CHECK(cuts([&](Lathe &lathe) { lathe.step(400, std::cref(chisel)); }));
+  CHECK(cuts([&](Lathe &lathe) { lathe.step(400, Derived{chisel}); }));
+  CHECK(cuts([&](Lathe &lathe) { lathe.step(400, Hand{chisel}); }));
+  CHECK(cuts([](Lathe &lathe) { lathe.step(400, {{20'000, 0}, 200'000, 24'500, 15, 40}); }));
+  CHECK(cuts([](Lathe &lathe) {
+    lathe.step(400, {.blade = {20'000, 0}, .along = 200'000, .distance = 24'500, .angle = 15,
+                     .pressure = 40});
+  }));
+}
+
 void the_reports_add_up_to_the_wear() {
   Lathe lathe(cylinder(40, 25'000));
   Chisel chisel = light_cut;
@@ -467,6 +498,8 @@ int main() {
   tools_are_mounted_with_their_wear_and_honed();
   the_chisel_names_its_tool_or_else_is_tool_zero();
   the_wrapper_takes_a_plain_chisel_and_checks_it();
+  every_way_to_pass_a_chisel_cuts_alike(plain_cut);
+  every_way_to_pass_a_chisel_cuts_alike(Chisel{{20'000, 0}, 200'000, 24'500, 15, 40});
   the_reports_add_up_to_the_wear();
   each_spot_has_its_own_finish();
   bad_tools_wear_and_passes_are_refused_and_change_nothing();
