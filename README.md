@@ -74,6 +74,18 @@ if (lathe.wear(1) >= pole_lathe::blunt / 2) lathe.hone(1, 20);  // Passes of the
 - **A spot's finish** is `uncut`, `clean` or `torn`. An edge that's at least half blunt tears the wood, as does a step that gouges or snaps it. A later shaving can leave it clean again.
 - **Through lathe.h,** mount worn tools with `lathe_Lathe_with_wear`, and read every ring's finish with `lathe_Lathe_finish`. An initializer that leaves out a `lathe_Chisel`'s `tool` makes it 0, though `-Wextra` may warn. If you fill one in field by field, set its `tool` too.
 
+### Programs from before tools could wear
+
+`pole_lathe::Chisel` and `lathe_Chisel` are different types. The wrapper's `step` takes either, and checks its numbers alike.
+
+| If your program | Write this instead |
+|-|-|
+| Passes a `pole_lathe::Chisel` to its own `void read(lathe_Chisel &)` | `void read(pole_lathe::Chisel &)` |
+| Clears a `pole_lathe::Chisel` with `memset` | `chisel = {};` |
+| Declares a `lathe_Chisel`, and then fills it in field by field | `lathe_Chisel chisel{};`, which makes its tool 0 |
+| Initializes a `lathe_Chisel` with no tool, under `-Wextra -Werror` | `.tool = 0`, or `-Wno-missing-field-initializers` |
+| Gives `&Lathe::step` to `auto` or `std::bind` | A lambda, or a cast to `Report (Lathe::*)(double, const Chisel &)` |
+
 ### Previews by the moisture meter
 
 ```cpp

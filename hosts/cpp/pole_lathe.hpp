@@ -138,7 +138,11 @@ class Lathe {
   ~Lathe() { lathe_drop_Lathe(&handle_); }
 
   // Runs the lathe for one millisecond.
-  Report step(double pedal_force, const Chisel &chisel) {
+  Report step(double pedal_force, const Chisel &chisel) { return step<>(pedal_force, chisel); }
+
+  // The same, for lathe.h's chisel. It's a template so that a chisel in braces isn't ambiguous.
+  template <class = void>
+  Report step(double pedal_force, const lathe_Chisel &chisel) {
     throw_if_stopped(lathe_try_check_controls(nullptr, pedal_force, &chisel));
     lathe_Report report = lathe_Lathe_step(&handle_, pedal_force, &chisel);
     const Owner<lathe_Report> owner(&report, lathe_drop_Report);
