@@ -1,7 +1,8 @@
 # Notes
 
 ## Open questions
-- **Should a preview show wood swelling?** If *turned* is under 30 and *later* is higher, as with 10 and then 18, (turned − later) ÷ 20 is negative, and the leg would come out thicker than it is on the lathe. Rule 2 forbids that. So those readings are accepted, and show the leg as it is on the lathe. Showing the swelling would need an exception to rule 2. Or they could be refused, which would catch two readings that were swapped.
+- **Does a program give `&Lathe::step` to `auto` or `std::bind`?** The wrapper has a `step` for each type of chisel, so that needs a cast or a lambda. The alternative, one `step` that takes a `lathe_Chisel`, would break the demo's chisels in braces under `-Wextra -Werror`.
+- **Is the old program built with `-Wextra -Werror`?** Then gcc refuses its `lathe_Chisel` that names no tool, and README.md says what to add. The wrapper could turn that warning off, but only for the caller's whole file.
 
 ## Rules that must always hold
 These hold at any wear.
@@ -32,14 +33,16 @@ These hold at any wear.
 - The chisel's pressure and angle decide how much comes off in one pass, and its position is where the cutting stops.
 - The tool's angle is how far the bevel is lifted off the wood. The chisel can't be skewed.
 - The caller sets the breaking thickness, with the blank. It doesn't depend on the load.
-- A caller of lathe.h checks the controls with `check_controls` before a step, as the wrapper does. Otherwise bad controls abort the process or lose the lathe.
+- A caller of lathe.h checks the controls with `check_controls` before a step, as the wrapper does. Otherwise bad controls abort the process or lose the lathe. Any call that's refused on the lathe's own heap loses the lathe.
 - The figures for bite, gouging, friction, ash, the lathe and a stall (1 mm a second and 0.1%) are accepted as they are, though they weren't measured.
 - The cord never slips or stretches. It winds at the mean radius of its ring, so thinner wood there gives more turns and less torque. The chisel can cut under it.
 - Shavings take their own energy with them. If they come from under the cord, the cord slows so that the pedal, the pole and the wood that's left keep the energy that they had.
 - A step uses the pole's pull from its start. So on a rig with next to no damping, the energy wobbles slightly as the pole swings, with or without a chisel.
 - The pedal stops dead at each end of its travel, and so does the wood. That isn't a stall, and the resistance there is 0.
-- A sector is cut all at once, as its far side passes the tool, and at most once in a step. So a step can report `cutting` and have no shavings yet, even in a cut that's too deep.
-- The bevel rides on the highest wood under the blade, all the way round, so corners come off first. That holds even in a stroke that's too short to bring that wood to the tool.
+- A sector is cut all at once, as its far side passes the tool, and at most once in a step. So a step can report `cutting` and have no shavings yet, even in a cut that's too deep. The sector comes off whole, however late the jab began.
+- A blade rides on the wood that its edge meets first, so corners come off first. For a flat blade that's the highest wood under it, and for a curved one it needn't be.
+- It rides there all the way round, even in a stroke that's too short to bring that wood to the tool. That wood drags on it all the way round too, so it can stall the lathe or wear the tool before it arrives.
+- A blade is measured only at the middle of each ring. So a narrow, pointed one that's between two rings can be in the wood and report `clear`.
 - The edge sinks for its next pass only between steps, so very fast wood loses a little less than a bite a turn.
 - The bite grows with pressure, is greatest at 45°, and is less in hard wood or with a wide blade. At 0° or less the bevel only rubs.
 - The pressure is spread over the blade's whole width, even if only one corner touches.
@@ -56,7 +59,7 @@ These hold at any wear.
 - Drying keeps the leg's length, leaves each mark in its sector, and works on a snapped leg too.
 - A preview may be given two moisture readings: *turned*, on the lathe, and *later*, at the time to be shown. With none, they're 30 and 10. They belong to that one preview, and don't affect how the wood cuts or weighs.
 - A reading is a percentage from 0 to 200, and may have a fraction. Any other is refused as a preview's other bad numbers are. One above 30 counts as 30.
-- The shrinkages, from 0 to 0.5, are those from 30% to 10%. The oval is made from each of them times (turned − later) ÷ 20, which may come to 0.75. If *later* is the higher reading, the leg is shown as it is on the lathe.
+- The shrinkages, from 0 to 0.5, are those from 30% to 10%. The oval is made from each of them times (turned − later) ÷ 20, which may come to 0.75. A preview never shows swelling: a higher *later* reading is accepted, and shows the leg as it is on the lathe.
 - Tools 1 to 8 each have a wear, from 0 (keen) to 1,000,000,000 (blunt). They start keen unless their wear is given with the blank. Tool 0 never wears, and is the tool of a chisel that names none.
 - Only the tool in hand wears. It gains a point for each cell in a step's shavings, or 100 if the step reports `gouging`. So a gouge that snaps the leg costs one point a cell.
 - Wood that turns back costs 500 points for each degree and each newton of reported resistance, to the nearest point in each step. That's free at an angle of 0° or less, and nothing else costs anything.

@@ -49,10 +49,15 @@ int main() {
 ```
 
 - **The grid** has a ring for each millimeter of the leg, with a radius every 5°. A *cell* is one micrometer of one radius.
+- **A leg snaps** when a ring, or its joint with a neighbor, is cut below the breaking thickness. A blank like that is refused, naming the first ring that's too thin, or whose joint with the ring before it is.
 - **Call `step` once for each millisecond** that has passed. The demo's half hour at the lathe takes about half a second.
 - **A report** has the shavings, the resistance in newtons, how far the wood turned, the points of wear that the step added, and one of `clear`, `rubbing`, `cutting`, `gouging`, `stalled` and `snapped`.
 - **`gouging` means that the step scarred the leg,** and its shavings show where. A cut that's too deep reports `cutting` until its sector has passed the tool, so it may stall the lathe and leave no mark.
-- **A pressed chisel can take nothing.** Its bevel rides on the highest wood under the blade, all the way round. So strokes that never bring that wood to the tool cut no more than one bite below it, or 2 mm more if they gouge. If the rest of the wood is lower than that bite, they only report `rubbing`. A longer stroke takes the high spot off.
+- **A sector comes off whole** as its far side passes the tool, however late the jab began.
+- **A blade rides on the wood that its edge meets first,** all the way round. For a flat blade that's the highest wood under it. A curved one may clear a high spot near its corner.
+- **So a pressed chisel can take nothing.** Strokes that never bring that wood to the tool sink the edge no more than one bite below where it rides, or 2 mm more if they gouge. If the rest of the wood is lower than that, they only report `rubbing`. A longer stroke takes the high spot off.
+- **That wood drags on the chisel all the way round,** so it can stall the lathe or wear the tool before it arrives.
+- **A blade is measured only at the middle of each ring.** A narrow, pointed one that's between two rings can be in the wood and report `clear`.
 - **To draw,** use `shape()`, `finish(ring, sector)`, `dried()`, `snapped_at()`, and `pose()` for the pedal and the wood's angle.
 - **For another lathe or wood,** pass your own `Rig`, `Timber` or `Drying`. out/lathe.h gives each field's unit and range.
 - Nothing else may use a `Lathe` while a thread steps it.
@@ -188,7 +193,7 @@ These hold for every blank, rig, wear and sequence of controls whose numbers are
 - A cut is *too deep* if it's deeper than the bevel supports, which is 1.5 mm near 0° and 0.46 mm at 45°. When a sector with such a cut passes the tool, the step reports `gouging`, or `snapped` if the leg snaps. No other step reports `gouging`.
 - A `gouging` step has a shaving that's thicker than the bevel supports. A `cutting` step has none.
 - A gouge goes exactly 2 mm deeper, or to the axis, in just those sectors where the cut was too deep. No cut goes deeper than that, even one that snaps the leg.
-- A step that reports `clear`, `rubbing` or `stalled` has no shavings. On a whole leg, it reports `clear` exactly when the edge is held clear of all the wood.
+- A step that reports `clear`, `rubbing` or `stalled` has no shavings. On a whole leg, it reports `clear` exactly when the edge is held clear of the wood at the middle of every ring.
 
 **Stalls**
 - A step that reports `stalled` leaves the wood still, and the cord's pull is at most 0.1% more than the chisel's drag.

@@ -1,5 +1,7 @@
 # Reviews
 
+Each review describes the commit that it names. Bugs 1 to 4 have since been fixed, as has README.md's advice on heaps. NOTES.md has the owner's answers to the other questions.
+
 ## 2027-01-08, at e56c3a7
 
 Two bugs, both in the forces, which aren't proved. Neither loses wood or panics.

@@ -1,8 +1,8 @@
 // Works out how deep the chisel goes, and how hard the wood pushes back.
 //
-// A hand can't follow a spinning surface, so the bevel rides on the highest wood under the blade.
-// Pressure and angle sink the edge below that by its bite. That's why a rough blank loses its
-// corners first.
+// A hand can't follow a spinning surface, so the blade rides all the way round on the wood that its
+// edge meets first. Pressure and angle sink the edge below that by its bite. That's why a rough
+// blank loses its corners first.
 
 part chisel_terms
 

@@ -42,7 +42,7 @@ pub data Blank {
 
 // What happened in a step. If several of these did, it's the last of them.
 pub type Activity =
-  // The chisel isn't touching the wood.
+  // The chisel isn't touching the wood at the middle of any ring.
   | clear
   // The chisel is touching the wood, but isn't cutting it.
   | rubbing
