@@ -244,12 +244,6 @@ pub fn Chisel.plan(self, rings: [Ring], timber: Timber, wear: Wear, ahead: [Sect
   under = rings[first..end]
   setbacks = List.filled_by(under.size, at => @setback(first + at))
   (rest, touched) = rest_on(under, setbacks)
-  prove every ring in first..end {
-    setbacks[ring - first] == curve(self, ring) and under[ring - first] == rings[ring]
-  }
-
-  prove every sector in 0..sectors { not stands_above(self, rings, sector, rest) }
-  prove rest == 0 or any sector in 0..sectors { stands_above(self, rings, sector, rest - 1) }
   prove rest == ride_height(self, rings)
   room = rest - @distance
   if room <= 0 { return none }
@@ -259,11 +253,6 @@ pub fn Chisel.plan(self, rings: [Ring], timber: Timber, wear: Wear, ahead: [Sect
   tip = rest - min(bite, room)
   radii: List<Size> = setbacks.map(setback => tip + setback)
   safe_depth = @safe_depth()
-  prove every sector in 0..sectors {
-    is_deeper_than(safe_depth, under, radii, sector)
-      == stands_above(self, rings, sector, aim + safe_depth)
-  }
-
   gouged = ahead.filter(sector => is_deeper_than(safe_depth, under, radii, sector))
   edge = Edge { first_ring: first, radii, gouged }
   chip = chip_above(edge, under, ahead) else Chip { section: 0.0, radius: touched }

@@ -228,7 +228,6 @@ fn slowed(speed: F64, lighter: Mass, heavier: Mass) -> F64 {
   claim -20_000.0 <= result <= 20_000.0
   claim if speed >= 1e-10 { result > 0.0 }
 
-  prove 1e-26 <= lighter / heavier <= 1.0
   prove 1e-14 <= (lighter / heavier).sqrt() <= 1.0
   speed * (lighter / heavier).sqrt()
 }

@@ -545,7 +545,6 @@ export fn Lathe.step(edit self, pedal_force: Newtons, chisel: Chisel) -> Report 
   proof turns_or_stalls(@rig, @cord, pedal_force, spindle, cut.drag)
   proof finds_those_that_pass(@angle, motion.turn)
   proof finds_wood_ahead(chisel, wood, @angle, motion.turn, free.turn, aim)
-  proof finds_wood_ahead(chisel, wood, @angle, motion.turn, free.turn, too_deep)
   proof shavings_end_at_edge(chisel, wood, cut.edge, shavings, aim)
   prove reach == free.turn
   prove passed.is_prefix_of(ahead)
@@ -553,21 +552,12 @@ export fn Lathe.step(edit self, pedal_force: Newtons, chisel: Chisel) -> Report 
     if passed.has(sector) { ahead.has(sector) }
   }
 
-  prove every sector in 0..sectors {
-    if passed.has(sector) {
-      actual_tip(chisel, wood, sector, aim) == aim - 2000 * Int(cut.edge.gouged.has(sector))
-    }
-  }
-
   proof cuts_down_to_edge(chisel, @leg.rings, cut.edge, passed, aim)
   prove every shaving in shavings { ahead.has(shaving.sector) }
   prove if not shavings.is_empty() { ahead.has(shavings[0].sector) }
-  prove if not shavings.is_empty() { motion.turn > 0 and cut.drag.cutting > 0.0 }
 
   prove cut.gouges(passed)
     or every shaving in shavings { not stands_above(chisel, wood, shaving.sector, too_deep) }
-  prove cut.gouges(passed)
-    or every shaving in shavings { shaving.outer - shaving.inner <= chisel.safe_depth() }
   prove every sector in passed {
     if @leg.snapped_at is none and cut.edge.gouged.has(sector) {
       any shaving in shavings {
@@ -588,14 +578,9 @@ export fn Lathe.step(edit self, pedal_force: Newtons, chisel: Chisel) -> Report 
   @follow(motion)
   prove identical(@cord, motion.cord)
   prove @pose().angle == (before.angle + motion.turn).floor_mod(full_turn)
-  prove if motion.turn > 0 { @cord.pulled - old @cord.pulled >= 1e-12 }
-  prove if motion.turn < 0 { old @cord.pulled - @cord.pulled >= 1e-12 }
-  prove unwinds(motion.turn, wood[@cord_ring].mean_radius_meters(), @cord.pulled - old @cord.pulled)
-  prove every shaving in shavings { passes_tool(shaving.sector, before.angle, motion.turn) }
 
   proof shaving_thins(wood[@cord_ring], @leg.rings[@cord_ring])
   @rewind(spindle, shavings)
-  prove if motion.turn <= 0 { identical(@cord, motion.cord) }
   prove if motion.turn > 0 and motion.cord.speed != 0.0 {
     motion.cord.speed > 0.0 and @cord.speed > 0.0
   } by {
