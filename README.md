@@ -185,7 +185,7 @@ These hold for every blank, rig, wear and sequence of controls whose numbers are
 - When the wood turns toward the tool, `pose()` shows the pedal going down. When it turns back, the pedal goes up. The pose's angle moves by exactly the reported turn.
 - That turn matches the cord that moved, to 10 nanometers.
 - Unless it's already moving that way, a step turns the wood toward the tool only if the foot pulls harder than the pole.
-- Taking wood off never adds to the energy of the moving parts, even under the cord, and takes away only the shavings' own. Both hold to one part in a trillion, plus a trillionth of a joule.
+- Unless the leg snaps, which stops everything, taking wood off never adds to the energy of the moving parts, even under the cord, and takes away only the shavings' own. Both hold to one part in a trillion, plus a trillionth of a joule.
 
 **The chisel**
 - It takes only wood that's under its blade. Unless the leg snaps, all such wood that passes is cut down to the edge, and only a gouge goes further.
