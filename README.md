@@ -249,4 +249,3 @@ Nothing checks the figures against a real lathe. They're plausible, but weren't 
 | hosts/cpp/ | The C++ wrapper, the demo and their tests, which test/hosts.sh runs |
 | test/readme.sh | Builds this page's programs, and runs them under Valgrind |
 | NOTES.md | The rules that must always hold, and the model's other rules |
-| REVIEWS.md | What reviews tried, and the bugs that they found |
