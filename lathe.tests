@@ -336,17 +336,20 @@ test "a cord on thinner wood gives more turns" {
   expect lathe.run(500, 400.0, lifted).sum(report => report.turn) / 1_000_000 == 2062
 }
 
+// How far down the pedal got, how far the wood ran on, and the cells that came off.
+data Coast { pedal: F64, degrees: F64, cells: Int }
+
 // Spins up a leg with the cord on a tenon, and lets it run on against the chisel with the foot off.
-// Returns how far down the pedal gets, and the cells that come off.
-fn coast_on_tenon(chisel: Chisel) -> (F64, Int) {
+fn coast_on_tenon(chisel: Chisel) -> Coast {
   var lathe = mount(cylinder(6, 7000) + cylinder(394, 30_000))
   _ = lathe.run(250, 400.0, lifted)
 
-  var cut = 0
+  var turn = 0, cut = 0
   loop {
     pedal = lathe.pose().pedal
     report = lathe.step(0.0, chisel)
-    if report.turn <= 0 { return (pedal, cut) }
+    if report.turn <= 0 { return Coast { pedal, degrees: F64(turn) / 1e6, cells: cut } }
+    turn += report.turn
     cut += cells([report])
   }
 }
@@ -354,11 +357,11 @@ fn coast_on_tenon(chisel: Chisel) -> (F64, Int) {
 test "with the foot off, a cut under the cord doesn't drive the pedal further" {
   blade = Blade { width: 3000, sweep: 0 }
   chisel = Chisel { blade, along: 1500, distance: 5000, angle: 15.0, pressure: 15.0 }
-  expect coast_on_tenon(lifted).0.is_near(0.941, 0.0005)
-  expect coast_on_tenon(Chisel { ..chisel, along: 4500 }).0.is_near(0.894, 0.0005)
+  expect coast_on_tenon(lifted).pedal.is_near(0.941, 0.0005)
+  expect coast_on_tenon(Chisel { ..chisel, along: 4500 }).pedal.is_near(0.894, 0.0005)
 
-  (pedal, cut) = coast_on_tenon(chisel)
-  expect cut > 0 and pedal < 0.94
+  under = coast_on_tenon(chisel)
+  expect under.cells > 0 and under.pedal.is_near(0.901, 0.0005) and under.degrees.round() == 1088.0
 }
 
 // Works out the joules in the spinning wood, the moving mass and the bent pole.
@@ -917,4 +920,66 @@ test "with any tools, a clumsy learner's wear and finish are as a plain model sa
     expect lathe.finish() == ledger.finish
     for other in 0..=8 { expect lathe.wear(other) == ledger.wear[other] }
   }
+}
+
+test "a curved blade rides on the wood that its edge meets first, and clears a knot at its corner" {
+  var rings = long_leg()
+  rings[190].radii[40] = 27_000
+  var lathe = mount(rings)
+  blade = Blade { width: 20_000, sweep: 3000 }
+  reports = lathe.run(50, 400.0, Chisel { ..wide_jab, blade, pressure: 40.0 })
+  expect spells(reports) == [(:cutting, 50)] and cells(reports) == 31_878
+  expect lathe.shape()[200].radii.min() == 24_667 and lathe.shape()[190].radii[40] == 27_000
+}
+
+test "a knot on the far side stalls the lathe before it arrives" {
+  var lathe = mount(long_leg(27_000))
+  chisel = Chisel { ..wide_jab, distance: 26_000, angle: 0.0, pressure: 200.0 }
+  expect spells(lathe.run(500, 200.0, chisel)) == [(:stalled, 500)] and lathe.pose().pedal == 0.0
+}
+
+test "a sector comes off whole, however late the jab began" {
+  var lathe = mount(long_leg())
+  _ = lathe.run(8, 400.0, lifted)
+  reports = lathe.run(50, 400.0, wide_jab)
+  expect spells(reports) == [(:gouging, 1), (:stalled, 49)]
+  expect_scar(reports[0], 0, 21_750)
+}
+
+test "a jab that stalls just short of a sector's far side takes none of it" {
+  var lathe = mount(long_leg())
+  _ = lathe.run(7, 400.0, lifted)
+  reports = lathe.run(50, 400.0, wide_jab)
+  expect spells(reports) == [(:cutting, 1), (:stalled, 49)]
+  expect cells(reports) == 0 and lathe.shape() == long_leg()
+}
+
+test "a pointed blade is clear between two rings, and cuts at the middle of one" {
+  blade = Blade { width: 2000, sweep: 3000 }
+  pointed = Chisel { ..wide_jab, blade, distance: 24_500, pressure: 4.0 }
+  var between = mount(long_leg()), over = mount(long_leg())
+  expect spells(between.run(500, 400.0, pointed)) == [(:clear, 500)]
+  expect cells(over.run(500, 400.0, Chisel { ..pointed, along: 200_500 })) == 36_000
+  expect over.shape()[200].radii.all(radius => radius == 24_500)
+}
+
+test "a leg that snaps under the cord leaves the pedal where it was" {
+  var lathe = mount(long_leg(), breaking_thickness: 49_000)
+  _ = lathe.run(100, 400.0, lifted)
+  jab = lathe.run(50, 400.0, Chisel { ..wide_jab, along: 10_000 })
+  expect lathe.pose().pedal.is_near(0.386, 0.0005)
+
+  reports = jab + lathe.run(500, 0.0, lifted)
+  expect spells(reports) == [(:snapped, 550)] and lathe.snapped_at() == 0
+  expect lathe.pose().pedal.is_near(0.386, 0.0005)
+  expect reports.flat_map(report => report.shavings)
+    == [Shaving { ring: 0, sector: 6, inner: 21_750, outer: 25_000 }]
+}
+
+test "a blank that's too thin or empty is refused for that, and not for its cord" {
+  var rings = long_leg()
+  rings[100].radii[0] = 5000
+  rings[101].radii[36] = 4999
+  expect mount(rings, cord_ring: 400) fails :too_thin(101)
+  expect mount([], cord_ring: 400) fails :empty
 }

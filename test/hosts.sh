@@ -1,5 +1,5 @@
 #!/bin/sh
-# Builds the library for C++, and runs its tests and its demo. It runs in the package's folder.
+# Builds the library for C++, and runs the programs in hosts/cpp. It runs in the package's folder.
 set -eu
 
 stet build --lib c lathe.stet -o dist/c
@@ -16,3 +16,11 @@ dist/tests
 build demo
 dist/demo > dist/demo.txt
 diff hosts/cpp/demo.txt dist/demo.txt
+
+build older_program
+printed=$(dist/older_program)
+test "$printed" = "97.3 N"
+if command -v valgrind > /dev/null; then
+  valgrind -q --error-exitcode=1 --leak-check=full --show-leak-kinds=all \
+    --errors-for-leak-kinds=all dist/older_program
+fi
