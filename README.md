@@ -236,7 +236,8 @@ Nothing checks the figures against a real lathe. They're plausible, but weren't 
 
 | File | What it has |
 |-|-|
-| lathe.stet | The lathe, its step, and the main claims |
+| lathe.stet | The lathe and its step |
+| step_rules.stet | The rules that a step is proved to keep |
 | leg.stet | The grid of radii, shavings and snapping |
 | drive.stet | The pedal, cord and pole |
 | chisel.stet | The depth of a cut, gouging and drag |

@@ -94,11 +94,6 @@ pub spec fn intended_tip(chisel: Chisel, rings: [Ring], timber: Timber, wear: We
   max(ride_height(chisel, rings) - chisel.bite(timber, wear), chisel.distance)
 }
 
-// Where a tip that's aimed at a distance goes in a sector, which is 2 mm deeper if that's too deep.
-pub spec fn actual_tip(chisel: Chisel, rings: [Ring], sector: Sector, aim: Int) -> Int {
-  if stands_above(chisel, rings, sector, aim + chisel.safe_depth()) { aim - 2000 } else { aim }
-}
-
 // Whether an edge is the part of this chisel's that's over the leg, with its tip at a distance.
 pub spec fn lies_at(chisel: Chisel, edge: Edge, ring_count: Int, tip: Int) -> Bool {
   every ring in 0..ring_count {

@@ -4,9 +4,9 @@
 // A panic would cost the learner their leg.
 must not panic
 
-part proofs/lathe
+part step_rules, proofs/lathe
 
-import ./chisel { Chisel, Cut, actual_tip, curve, intended_tip, is_under, lies_at, stands_above }
+import ./chisel { Chisel, Cut, curve, intended_tip, is_under, lies_at, stands_above }
 import ./drive {
   Cord, Drag, Motion, Newtons, Rig, Spindle, Turn, drag_only_slows, is_match_for, is_no_gain,
   is_returning, is_treading, lighter_has_less_energy, pedal_follows_cord, turning_takes_speed,
@@ -233,295 +233,46 @@ export fn check_honing(_tool: Tool, _passes: Passes) {}
 // loses its lathe, so try this first on whatever comes from an input device.
 export fn check_controls(_pedal_force: Newtons, _chisel: Chisel) {}
 
-// Whether a turn from this angle carries the far side of a sector forward past the tool.
-spec fn passes_tool(sector: Int, angle: Int, turn: Int) -> Bool {
-  far_side = (sector + 1) * 5_000_000
-  angle < far_side <= angle + turn or far_side + 360_000_000 <= angle + turn
-}
-
-// Whether any part of a sector is at the tool during a turn from this angle.
-spec fn meets_tool(sector: Int, angle: Int, turn: Int) -> Bool {
-  passes_tool(sector, angle, max(turn, 0) + 5_000_000)
-}
-
-// Whether a turn brings the tool any wood that stands above its edge, with its tip at a distance.
-spec fn meets_wood(chisel: Chisel, rings: [Ring], angle: Int, turn: Int, tip: Int) -> Bool {
-  opaque
-
-  any sector in 0..sectors {
-    meets_tool(sector, angle, turn) and stands_above(chisel, rings, sector, tip)
-  }
-}
-
-spec fn Lathe.free_turn(self, pedal_force: Newtons) -> Turn {
-  if @leg.snapped_at is not none { return 0 }
-  @rig.motion(@cord, pedal_force, @spindle(), Drag {}).turn
-}
-
-spec fn Lathe.planned_cut(self, pedal_force: Newtons, chisel: Chisel) -> Cut? {
-  ahead = sectors_from(@angle, sectors_passed(@angle, @free_turn(pedal_force)) + 1)
-  chisel.plan(@leg.rings, @timber, @wear(chisel.tool), ahead)
-}
-
-// How the lathe moves against the planned cut. A snapped leg doesn't.
-spec fn Lathe.planned_motion(self, pedal_force: Newtons, chisel: Chisel) -> Motion? {
-  if @leg.snapped_at is not none { return none }
-  drag = @planned_cut(pedal_force, chisel)?.drag else Drag {}
-  @rig.motion(@cord, pedal_force, @spindle(), drag)
-}
-
-// Whether these points are what a step adds to a tool that began it so worn. Only shavings cost
-// anything, and wood that turns back over the edge.
-spec fn is_wear_for(
-  points: Int,
-  chisel: Chisel,
-  worn: Wear,
-  activity: Activity,
-  turn: Turn,
-  resistance: F64,
-  shavings: [Shaving],
-) -> Bool {
-  opaque
-
-  room = if chisel.tool == 0 { 0 } else { 1_000_000_000 - worn }
-  if turn < 0 and chisel.angle > 0.0 {
-    is_return_cost(points, turn, resistance, room)
-  } else {
-    points == min(cells_in(shavings) * (if activity is :gouging { 100 } else { 1 }), room)
-  }
-}
-
 // Runs the lathe for one millisecond.
 export fn Lathe.step(edit self, pedal_force: Newtons, chisel: Chisel) -> Report {
-  spec before = (old self).pose()
+  spec step = Step { before: old self, pedal_force, chisel }
 
-  // **The wood turns toward the tool as the pedal goes down,** and the pose shows both.
-  claim @pose().angle == (before.angle + result.turn).floor_mod(full_turn)
-  claim if result.turn > 0 { @pose().pedal > before.pedal } by {
+  // step_rules.stet spells out each of these.
+  claim step.turns_with_pedal(self, result) by {
     pedal_follows_cord(@rig, old @cord, @cord)
-  }
-
-  claim if result.turn < 0 { @pose().pedal < before.pedal } by {
     pedal_follows_cord(@rig, @cord, old @cord)
   }
 
-  claim if old @leg.snapped_at is none {
-    unwinds(
-      result.turn,
-      (old @leg.rings)[@cord_ring].mean_radius_meters(),
-      @cord.pulled - old @cord.pulled,
-    )
-  }
+  claim step.turns_with_cord(self, result)
+  claim step.moves_as_planned(self, result)
+  claim step.adds_no_energy(self, result)
 
-  claim if result.turn > 0 {
-    old @cord.speed > 0.0 or pedal_force * @rig.leverage > before.spring_pull
-  }
+  claim step.cuts_only_passing_wood(self, result)
+  claim step.reports_each_cell(self, result)
+  claim step.snaps_when_too_thin(self, result)
+  claim step.leaves_snapped_leg_alone(self, result)
 
-  // **Wood is cut only while it turns toward the tool.**
-  claim if result.turn <= 0 { @leg.rings == old @leg.rings }
-  claim every shaving in result.shavings { passes_tool(shaving.sector, before.angle, result.turn) }
+  claim step.cuts_all_passing_wood(self, result)
+  claim step.shavings_end_at_edge(result)
+  claim step.keeps_its_distance(result)
+  claim step.gouges_when_too_deep(result)
 
-  // **The cells removed match the shavings.** Each one is reported once, and no other cell is.
-  claim every ring: Int, sector: Int, height: Int {
-    times_reported(result.shavings, ring, sector, height) == Int(
-      has_cell(old @leg.rings, ring, sector, height)
-        and not has_cell(@leg.rings, ring, sector, height)
-    )
-  }
+  claim step.activity_is_true(self, result)
+  claim step.reports_when_clear(result)
+  claim step.reports_each_cut(result)
 
-  claim every shaving in result.shavings { shaving.inner < shaving.outer }
+  claim step.stalls_only_for_drag(result)
+  claim step.stalls_from_rest(result)
+  claim step.moves_unless_stalled(self, result)
+  claim step.reports_each_stall(result)
 
-  // **A leg snaps exactly when a ring or a joint is too thin,** and can't be turned further.
-  claim (result.activity is not :snapped) == holds_throughout(@leg.rings, @leg.breaking_thickness)
-  claim if old @leg.snapped_at is none and @snapped_at() is some(at) {
-    result.shavings.last() is some(last) and last.ring == at
-  }
+  claim step.wears_tool_in_hand(self, result)
+  claim step.marks_shaved_spots(self, result)
 
-  claim if old @leg.snapped_at is not none { identical(self, old self) and result.turn == 0 }
-
-  // **The activity is true.**
-  claim if result.activity is :clear | :rubbing | :stalled { result.shavings.is_empty() }
-  claim if result.activity is :cutting | :gouging { result.turn > 0 }
-  claim if result.activity is :stalled {
-    result.turn == 0 and @cord == Cord { pulled: old @cord.pulled }
-  }
-
-  claim if old @leg.snapped_at is none {
-    (result.activity is not :clear) == any sector in 0..sectors {
-      stands_above(chisel, old @leg.rings, sector, chisel.distance)
-    }
-  }
-
-  // **No damage comes unannounced.**
-  claim every shaving in result.shavings { is_under(chisel, shaving.ring) }
-  claim if result.activity is not :gouging | :snapped {
-    every shaving in result.shavings { shaving.inner >= chisel.distance }
-  }
-
-  claim every shaving in result.shavings { shaving.inner >= chisel.distance - 2000 }
-  claim if result.activity is :cutting {
-    every shaving in result.shavings { shaving.outer - shaving.inner <= chisel.safe_depth() }
-  }
-
-  // **The chisel cuts** all the wood that passes it down to its edge, which a gouge pulls 2 mm
-  // deeper.
+  spec before = (old self).pose()
   spec wood = old @leg.rings
-  spec worn = (old self).wear(chisel.tool)
-  spec aim = intended_tip(chisel, wood, old @timber, worn)
-
-  claim if result.activity is not :snapped {
-    every ring in 0..wood.size {
-      every sector in 0..sectors {
-        if is_under(chisel, ring) and passes_tool(sector, before.angle, result.turn) {
-          tip = actual_tip(chisel, wood, sector, aim)
-          @leg.rings[ring].radii[sector] <= max(tip + curve(chisel, ring), 0)
-        }
-      }
-    }
-  }
-
-  claim every shaving in result.shavings {
-    edge = aim + curve(chisel, shaving.ring)
-    shaving.inner == edge
-      or (shaving.inner == max(edge - 2000, 0) and result.activity is :gouging | :snapped)
-  }
-
-  // How far the wood would turn with no chisel on it.
-  spec reach = (old self).free_turn(pedal_force)
-
-  claim if result.activity is :cutting { meets_wood(chisel, wood, before.angle, reach, aim) }
-  claim if result.activity is :rubbing and result.turn > 0 {
-    not meets_wood(chisel, wood, before.angle, result.turn, aim)
-  }
-
-  // **A cut that's too deep gouges,** if its sector passes the tool. No other cut does.
+  spec aim = intended_tip(chisel, wood, old @timber, (old self).wear(chisel.tool))
   spec too_deep = aim + chisel.safe_depth()
-
-  claim if result.turn > 0 and meets_wood(chisel, wood, before.angle, result.turn, too_deep) {
-    result.activity is :cutting | :gouging | :snapped
-  }
-
-  claim every sector in 0..sectors {
-    if passes_tool(sector, before.angle, result.turn)
-        and stands_above(chisel, wood, sector, too_deep) {
-      result.activity is :gouging | :snapped
-    }
-  }
-
-  claim if result.activity is :gouging { meets_wood(chisel, wood, before.angle, reach, too_deep) }
-  claim every shaving in result.shavings {
-    shaving.inner == aim + curve(chisel, shaving.ring)
-      or stands_above(chisel, wood, shaving.sector, too_deep)
-  }
-
-  // **A gouge is reported exactly when the step scars the leg,** and its shavings show the scar.
-  claim if result.activity is not :snapped {
-    (result.activity is :gouging)
-      == any shaving in result.shavings { stands_above(chisel, wood, shaving.sector, too_deep) }
-  }
-
-  claim if result.activity is :gouging {
-    any shaving in result.shavings { shaving.outer - shaving.inner > chisel.safe_depth() }
-  }
-
-  // A cut that's too deep never comes off as an ordinary shaving, even as the leg snaps.
-  claim every shaving in result.shavings {
-    if stands_above(chisel, wood, shaving.sector, too_deep) {
-      shaving.inner == max(aim + curve(chisel, shaving.ring) - 2000, 0)
-    }
-  }
-
-  // **Otherwise it stalls.** Only a stall keeps the foot or the pole from moving the wood, and it
-  // takes a cut whose drag is a match for them.
-  claim if result.activity is not :stalled | :snapped
-      and is_treading(@rig, old @cord, pedal_force) {
-    @cord.speed > 0.0 or @cord.pulled == @rig.stroke
-  }
-
-  claim if result.activity is not :stalled | :snapped
-      and is_returning(@rig, old @cord, pedal_force) {
-    @cord.speed < 0.0 or @cord.pulled == 0.0
-  }
-
-  // **No stall goes unreported.** If the foot or the pole would have turned the wood by as little
-  // as a thousandth of a degree, and the chisel keeps it still, the learner is told.
-  claim if is_treading(@rig, old @cord, pedal_force) and reach >= 1000 {
-    result.turn > 0 or result.activity is :stalled
-  }
-
-  claim if is_returning(@rig, old @cord, pedal_force) and reach <= -1000 {
-    result.turn < 0 or result.activity is :stalled
-  }
-
-  spec planned = (old self).planned_cut(pedal_force, chisel)
-  spec pull = (old @rig).net_pull(old @cord, pedal_force)
-
-  claim if result.activity is :stalled {
-    planned is some(heavy) and is_match_for(heavy.drag, (old self).spindle(), pull)
-  }
-
-  claim if old @leg.snapped_at is none
-      and old @cord.speed == 0.0
-      and is_treading(@rig, old @cord, pedal_force) {
-    if planned is some(heavy) and pull <= heavy.drag.forward((old self).spindle()) {
-      result.activity is :stalled
-    }
-  }
-
-  // **The wood moves as the planned drag lets it,** and the pole can't start it against a drag
-  // that's as great as the pull.
-  spec moved = (old self).planned_motion(pedal_force, chisel)
-
-  claim if moved is some(motion) {
-    result.turn == motion.turn and @cord.pulled == motion.cord.pulled
-  }
-
-  claim if old @leg.snapped_at is none
-      and old @cord.speed == 0.0
-      and is_returning(@rig, old @cord, pedal_force) {
-    if planned is some(heavy) and -pull <= heavy.drag.backward((old self).spindle()) {
-      result.activity is :stalled
-    }
-  }
-
-  // **Taking wood off adds no energy** to what that motion leaves, even under the cord.
-  claim if @leg.snapped_at is none and moved is some(motion) {
-    is_no_gain(
-      @rig.kinetic_energy(@cord, @spindle()),
-      @rig.kinetic_energy(motion.cord, (old self).spindle()),
-    )
-  }
-
-  // The cord keeps the speed that it moved at, unless the wood under it is cut. Even then, the only
-  // energy that's lost is the shavings' own.
-  claim if moved is some(motion) and motion.cord.speed != 0.0 {
-    @cord.pulled == old @cord.pulled + motion.cord.speed * 0.001
-  }
-
-  claim if @leg.snapped_at is none and moved is some(motion) {
-    if any shaving in result.shavings { shaving.ring == @cord_ring } {
-      is_no_gain(
-        @rig.kinetic_energy(motion.cord, Spindle { ..(old self).spindle(), inertia: @inertia }),
-        @rig.kinetic_energy(@cord, @spindle()),
-      )
-    } else {
-      identical(@cord, motion.cord)
-    }
-  }
-
-  // **A tool's wear rises by exactly what its steps report,** and only the tool in hand wears.
-  claim @wear(chisel.tool) == worn + result.wear
-  claim every tool in 0..=tool_count { tool == chisel.tool or @wear(tool) == (old self).wear(tool) }
-  claim is_wear_for(
-    result.wear, chisel, worn, result.activity, result.turn, result.resistance, result.shavings,
-  )
-
-  // **The finish changes only where a shaving is reported,** and there it's torn or clean.
-  claim if worn >= 500_000_000 or result.activity is :gouging | :snapped {
-    is_marked((old self).finish(), @finish(), result.shavings, :torn)
-  } else {
-    is_marked((old self).finish(), @finish(), result.shavings, :clean)
-  }
 
   if @leg.snapped_at is not none {
     return Report { activity: :snapped, turn: 0, resistance: 0.0, shavings: [] }
@@ -546,7 +297,6 @@ export fn Lathe.step(edit self, pedal_force: Newtons, chisel: Chisel) -> Report 
   proof finds_those_that_pass(@angle, motion.turn)
   proof finds_wood_ahead(chisel, wood, @angle, motion.turn, free.turn, aim)
   proof shavings_end_at_edge(chisel, wood, cut.edge, shavings, aim)
-  prove reach == free.turn
   prove passed.is_prefix_of(ahead)
   prove every sector in 0..sectors {
     if passed.has(sector) { ahead.has(sector) }
