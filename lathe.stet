@@ -63,7 +63,7 @@ pub data Report {
   resistance: F64,
   shavings: List<Shaving>,
   // The points that the step added to the wear of the tool in hand.
-  wear: Wear = 0,
+  wear: Wear,
 }
 
 // Where the moving parts are.
@@ -245,7 +245,7 @@ export fn Lathe.step(edit self, pedal_force: Newtons, chisel: Chisel) -> Report 
 
   claim step.turns_with_cord(self, result)
   claim step.moves_as_planned(self, result)
-  claim step.adds_no_energy(self, result)
+  claim step.adds_no_energy(self, result) by { same_cord_is_no_gain(self) }
 
   claim step.cuts_only_passing_wood(self, result)
   claim step.reports_each_cell(self, result)
@@ -269,91 +269,38 @@ export fn Lathe.step(edit self, pedal_force: Newtons, chisel: Chisel) -> Report 
   claim step.wears_tool_in_hand(self, result)
   claim step.marks_shaved_spots(self, result)
 
-  spec before = (old self).pose()
-  spec wood = old @leg.rings
-  spec aim = intended_tip(chisel, wood, old @timber, (old self).wear(chisel.tool))
-  spec too_deep = aim + chisel.safe_depth()
-
   if @leg.snapped_at is not none {
-    return Report { activity: :snapped, turn: 0, resistance: 0.0, shavings: [] }
+    return Report { activity: :snapped, turn: 0, resistance: 0.0, shavings: [], wear: 0 }
   }
 
   // The chisel can only slow the wood, so it meets no sector that a free turn wouldn't bring.
   spindle = @spindle()
   free = @rig.motion(@cord, pedal_force, spindle, Drag {})
   ahead = sectors_from(@angle, sectors_passed(@angle, free.turn) + 1)
-  wear = @wear(chisel.tool)
-  cut = chisel.plan(@leg.rings, @timber, wear, ahead) else {
-    proof lighter_has_less_energy(@rig, free.cord, spindle, spindle)
+  worn = @wear(chisel.tool)
+  cut = chisel.plan(@leg.rings, @timber, worn, ahead) else {
     @follow(free)
-    return Report { activity: :clear, turn: free.turn, resistance: 0.0, shavings: [] }
+    return Report { activity: :clear, turn: free.turn, resistance: 0.0, shavings: [], wear: 0 }
   }
 
+  // The wood turns against the cut's drag, and the sectors that pass the tool come off.
   motion = @rig.motion(@cord, pedal_force, spindle, cut.drag)
   passed = sectors_from(@angle, sectors_passed(@angle, motion.turn))
   shavings = @shave(cut.edge, passed)
-  proof drag_only_slows(@rig, @cord, pedal_force, spindle, cut.drag)
-  proof turns_or_stalls(@rig, @cord, pedal_force, spindle, cut.drag)
-  proof finds_those_that_pass(@angle, motion.turn)
-  proof finds_wood_ahead(chisel, wood, @angle, motion.turn, free.turn, aim)
-  proof shavings_end_at_edge(chisel, wood, cut.edge, shavings, aim)
-  prove passed.is_prefix_of(ahead)
-  prove every sector in 0..sectors {
-    if passed.has(sector) { ahead.has(sector) }
-  }
-
-  proof cuts_down_to_edge(chisel, @leg.rings, cut.edge, passed, aim)
-  prove every shaving in shavings { ahead.has(shaving.sector) }
-  prove if not shavings.is_empty() { ahead.has(shavings[0].sector) }
-
-  prove cut.gouges(passed)
-    or every shaving in shavings { not stands_above(chisel, wood, shaving.sector, too_deep) }
-  prove every sector in passed {
-    if @leg.snapped_at is none and cut.edge.gouged.has(sector) {
-      any shaving in shavings {
-        shaving.sector == sector and shaving.outer - shaving.inner > chisel.safe_depth()
-      }
-    }
-  } by {
-    gouge_shows_in_shavings(chisel, wood, @leg.rings, shavings, sector, aim)
-  }
-
-  prove every sector in 0..sectors {
-    if passes_tool(sector, before.angle, motion.turn)
-        and stands_above(chisel, wood, sector, too_deep) {
-      passed.has(sector) and cut.edge.gouged.has(sector) and cut.gouges(passed) and motion.turn > 0
-    }
-  }
-
   @follow(motion)
-  prove identical(@cord, motion.cord)
-  prove @pose().angle == (before.angle + motion.turn).floor_mod(full_turn)
-
-  proof shaving_thins(wood[@cord_ring], @leg.rings[@cord_ring])
   @rewind(spindle, shavings)
-  prove if motion.turn > 0 and motion.cord.speed != 0.0 {
-    motion.cord.speed > 0.0 and @cord.speed > 0.0
-  } by {
-    turning_takes_speed(@rig, old @cord, pedal_force, spindle, cut.drag)
-  }
 
-  activity = if @leg.snapped_at is not none {
-    Activity.snapped
-  } else {
-    activity_of(cut, motion, passed)
-  }
+  activity = @activity(cut, motion, passed)
+  mark(edit @surface, shavings, finish_of(activity, worn))
+  resistance = motion.tool_torque / (if motion.is_forward { cut.arm } else { cut.return_arm })
+  wear = wear_tool(edit @tools, chisel, activity, motion.turn, resistance, shavings)
 
-  mark(edit @surface, shavings, finish_of(activity, wear))
-
-  report = Report {
-    activity,
-    turn: motion.turn,
-    resistance: motion.tool_torque / (if motion.is_forward { cut.arm } else { cut.return_arm }),
-    shavings,
-  }
-
-  added = wear_tool(edit @tools, chisel, report)
-  Report { ..report, wear: added }
+  proof drag_only_slows(@rig, old @cord, pedal_force, spindle, cut.drag)
+  proof turns_or_stalls(@rig, old @cord, pedal_force, spindle, cut.drag)
+  proof turning_takes_speed(@rig, old @cord, pedal_force, spindle, cut.drag)
+  proof plan_covers_turn(step, motion.turn, free.turn)
+  proof shavings_follow_edge(step, cut.edge, passed, @leg, shavings)
+  Report { activity, turn: motion.turn, resistance, shavings, wear }
 }
 
 fn Lathe.spindle(self) -> Spindle {
@@ -365,6 +312,13 @@ fn Lathe.spindle(self) -> Spindle {
 fn Lathe.shave(edit self, edge: Edge, passed: [Sector]) -> List<Shaving> {
   require edge.first_ring + edge.radii.size <= @leg.rings.size
 
+  spec wound = (old @leg.rings)[old @cord_ring]
+
+  claim @inertia <= old @inertia
+  claim @leg.rings[@cord_ring].mean_radius_meters() <= wound.mean_radius_meters() by {
+    shaving_thins(wound, @leg.rings[@cord_ring])
+  }
+
   shavings = @leg.shave(edge, passed)
 
   // When nearly all of the wood has gone, rounding can take off more than is left.
@@ -374,6 +328,9 @@ fn Lathe.shave(edit self, edge: Edge, passed: [Sector]) -> List<Shaving> {
 
 fn Lathe.follow(edit self, motion: Motion) {
   proved require motion.cord.pulled <= @rig.stroke
+
+  claim identical(@cord, motion.cord)
+  claim @angle == (old @angle + motion.turn).floor_mod(full_turn)
 
   @cord = motion.cord
   @angle = (@angle + motion.turn).floor_mod(full_turn)
@@ -422,7 +379,8 @@ fn sectors_from(angle: Angle, count: Size) -> List<Sector> {
   List.filled_by(min(count, sectors), offset => (angle / sector_turn + offset) % sectors)
 }
 
-fn activity_of(cut: Cut, motion: Motion, passed: [Sector]) -> Activity {
+fn Lathe.activity(self, cut: Cut, motion: Motion, passed: [Sector]) -> Activity {
+  if @leg.snapped_at is not none { return :snapped }
   if motion.turn <= 0 {
     return if motion.is_stalled { :stalled } else { :rubbing }
   }
@@ -431,8 +389,15 @@ fn activity_of(cut: Cut, motion: Motion, passed: [Sector]) -> Activity {
 }
 
 // Wears the tool in hand by what a step did, and returns the points that were added.
-fn wear_tool(edit tools: Toolkit, chisel: Chisel, report: Report) -> Wear {
-  proved require every shaving in report.shavings { shaving.inner < shaving.outer }
+fn wear_tool(
+  edit tools: Toolkit,
+  chisel: Chisel,
+  activity: Activity,
+  turn: Turn,
+  resistance: F64,
+  shavings: [Shaving],
+) -> Wear {
+  proved require every shaving in shavings { shaving.inner < shaving.outer }
 
   spec worn = (old tools).wear(chisel.tool)
 
@@ -441,14 +406,12 @@ fn wear_tool(edit tools: Toolkit, chisel: Chisel, report: Report) -> Wear {
     tool == chisel.tool or tools.wear(tool) == (old tools).wear(tool)
   }
 
-  claim is_wear_for(
-    result, chisel, worn, report.activity, report.turn, report.resistance, report.shavings,
-  )
+  claim is_wear_for(result, chisel, worn, activity, turn, resistance, shavings)
 
-  cost = if report.turn < 0 and chisel.angle > 0.0 {
-    return_cost(report.turn, report.resistance)
+  cost = if turn < 0 and chisel.angle > 0.0 {
+    return_cost(turn, resistance)
   } else {
-    cutting_cost(report.shavings, report.activity is :gouging)
+    cutting_cost(shavings, activity is :gouging)
   }
 
   tools.wear_down(chisel.tool, cost)

@@ -274,7 +274,7 @@ test "a leg that's cut too thin snaps, and then nothing moves" {
 
   before = copy lathe
   expect lathe.step(each(0.0, 400.0), each(lifted, light_cut))
-    == Report { activity: :snapped, turn: 0, resistance: 0.0, shavings: [] }
+    == Report { activity: :snapped, turn: 0, resistance: 0.0, shavings: [], wear: 0 }
   expect lathe == before
 }
 
