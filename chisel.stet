@@ -6,7 +6,7 @@
 
 part chisel_terms
 
-import ./drive { Drag, Newtons }
+import ./drive { Drag, Load, Newtons }
 import ./leg { Edge, Radius, Ring, Sector, max_radius, ring_width, sectors }
 import ./timber { Timber }
 import ./tools { Tool, Wear, blunt, dullness }
@@ -34,10 +34,8 @@ pub data Chisel {
   tool: Tool = 0,
 } where -90.0 <= angle <= 90.0
 
-// What the chisel would do to the sectors that are about to pass it. `arm` is how far from the axis
-// it meets wood that turns forward, in meters, and `return_arm` is the same for wood that turns
-// back.
-pub data Cut { edge: Edge, drag: Drag, arm: F64, return_arm: F64 }
+// What the chisel would do to the sectors that are about to pass it.
+pub data Cut { edge: Edge, drag: Drag }
 
 // Whether the cut scars the leg as these sectors pass the tool.
 pub fn Cut.gouges(self, passed: [Sector]) -> Bool { passed.any(sector => @edge.gouged.has(sector)) }
@@ -232,12 +230,13 @@ pub fn Chisel.plan(self, rings: [Ring], timber: Timber, wear: Wear, ahead: [Sect
   }
 
   claim if result is some(cut) {
-    (cut.drag.cutting > 0.0) == any sector in ahead { stands_above(self, rings, sector, aim) }
+    (cut.drag.forward.cutting > 0.0)
+      == any sector in ahead { stands_above(self, rings, sector, aim) }
   }
 
   // **Against a return, the chisel drags at the highest wood that it touches.**
   claim if result is some(cut) {
-    is_return_drag(cut.drag.returning, self, rings, timber, wear)
+    is_backward_load(cut.drag.backward, self, rings, timber, wear)
   }
 
   (first, end) = @span(rings.size)
@@ -257,14 +256,33 @@ pub fn Chisel.plan(self, rings: [Ring], timber: Timber, wear: Wear, ahead: [Sect
   edge = Edge { first_ring: first, radii, gouged }
   chip = chip_above(edge, under, ahead) else Chip { section: 0.0, radius: touched }
 
-  // If the learner stops the edge short of its bite, their hand takes the rest of the pressure.
-  pressed = if room < bite { fraction(room, bite) } else { 1.0 }
-  arm = F64(chip.radius) / 1e6
+  cutting = chip.cutting_force(timber, wear, sine(@angle.abs()))
+  rubbing = @rubbing_force(room, bite)
+  forward = Load { cutting, rubbing, arm: meters(chip.radius) }
 
-  // Nothing is cut on a return, so there the bevel drags on the wood that it rests on.
-  return_arm = F64(touched) / 1e6
-  drag = @drag(chip, timber, wear, sine(@angle.abs()), pressed, arm, return_arm)
-  Cut { edge, drag, arm, return_arm }
+  // Wood that turns backward isn't cut, so there the bevel drags on the wood that it rests on.
+  backward = Load { cutting: 0.0, rubbing, arm: meters(touched) }
+  Cut { edge, drag: Drag { forward, backward } }
+}
+
+// `steepness` is the sine of the tool's angle.
+fn Chip.cutting_force(self, timber: Timber, wear: Wear, steepness: Share) -> F64 {
+  claim 0.0 <= result <= 1e12
+  claim if @section >= 1e-5 { result > 0.0 }
+  claim if @section == 0.0 { result == 0.0 }
+
+  // A steep edge scrapes, which takes up to twice the force of slicing. A dull one takes up to
+  // twice as much again.
+  keen_force = @section * timber.hardness * (1.0 + steepness.powi(2))
+  keen_force * (1.0 + dullness(wear))
+}
+
+// `room` is how far the learner lets the edge sink. If that's short of its bite, their hand takes
+// the rest of the pressure.
+fn Chisel.rubbing_force(self, room: Radius, bite: Bite) -> Newtons {
+  proved require room > 0
+
+  bevel_friction * @pressure * (if room < bite { fraction(room, bite) } else { 1.0 })
 }
 
 fn fraction(part: Size, whole: Size) -> Share {
@@ -273,29 +291,4 @@ fn fraction(part: Size, whole: Size) -> Share {
   F64(part) / F64(whole)
 }
 
-fn Chisel.drag(
-  self,
-  chip: Chip,
-  timber: Timber,
-  wear: Wear,
-  steepness: Share,
-  pressed: Share,
-  arm: F64,
-  return_arm: F64,
-) -> Drag {
-  proved require 9e-7 <= arm <= 1.0, 0.0 <= return_arm <= 1.0
-
-  claim if chip.section >= 1e-5 { result.cutting > 0.0 }
-  claim if chip.section == 0.0 { result.cutting == 0.0 }
-
-  // A steep edge scrapes, which takes up to twice the force of slicing. A dull one takes up to
-  // twice as much again.
-  keen_force = chip.section * timber.hardness * (1.0 + steepness.powi(2))
-  cutting_force = keen_force * (1.0 + dullness(wear))
-  rubbing_force = bevel_friction * @pressure * pressed
-  Drag {
-    cutting: cutting_force * arm,
-    rubbing: rubbing_force * arm,
-    returning: rubbing_force * return_arm,
-  }
-}
+fn meters(radius: Radius) -> F64 { F64(radius) / 1e6 }

@@ -53,11 +53,14 @@ test depth_of_cut {
 }
 
 test "resistance comes from the shaving's section and the bevel's friction" {
-  cut = cut_in_cylinder(flat)
-  expect cut.arm == 0.025
-  expect (cut.drag.cutting / cut.arm).is_near(20.0 * 0.3 * 12.0 * 1.067, 0.01)
-  expect cut.drag.rubbing.is_near(0.27, 1e-9)
-  expect cut_in_cylinder(Chisel { ..flat, distance: 24_900 }).drag.rubbing.is_near(0.09, 1e-9)
+  Drag { forward, backward } = cut_in_cylinder(flat).drag
+  expect forward.arm == 0.025
+  expect forward.cutting.is_near(20.0 * 0.3 * 12.0 * 1.067, 0.01)
+  expect forward.rubbing.is_near(10.8, 1e-9)
+  expect backward == Load { ..forward, cutting: 0.0 }
+
+  held_short = cut_in_cylinder(Chisel { ..flat, distance: 24_900 })
+  expect held_short.drag.forward.rubbing.is_near(3.6, 1e-9)
 }
 
 test "harder wood takes more force for the same shaving" {
@@ -65,7 +68,7 @@ test "harder wood takes more force for the same shaving" {
   held = Chisel { ..flat, distance: 24_900 }
   cut = cut_in_cylinder(held, Timber { density: 850.0, hardness })
   expect cut.edge.radii == List.filled(20, 24_900)
-  expect (cut.drag.cutting / cut.arm).is_near(force, 0.001)
+  expect cut.drag.forward.cutting.is_near(force, 0.001)
 }
 
 test "the drag grows with the leg's radius, and as the edge gets steeper" {
@@ -74,9 +77,9 @@ test "the drag grows with the leg's radius, and as the edge gets steeper" {
   pressure = each(5.0, 20.0)
   cut = cut_by(Chisel { ..flat, angle, pressure }, cylinder(40, radius), [0])
   section = 20.0 * F64(radius - cut.edge.radii[0]) / 1000.0
-  expect cut.arm == F64(radius) / 1e6 and section > 0.0
-  expect cut.drag.cutting.is_near(section * 12.0 * scraping * cut.arm, 1e-9)
-  expect cut.drag.rubbing.is_near(0.3 * pressure * cut.arm, 1e-9)
+  expect cut.drag.forward.arm == F64(radius) / 1e6 and section > 0.0
+  expect cut.drag.forward.cutting.is_near(section * 12.0 * scraping, 1e-9)
+  expect cut.drag.forward.rubbing.is_near(0.3 * pressure, 1e-9)
 }
 
 test "harder wood gives a thinner shaving for the same pressure" {
@@ -109,7 +112,8 @@ test "a shaving from wood of two radii drags as its parts would" {
   rings[2].radii = [23_800; sectors]
   blade = Blade { width: 3000, sweep: 9000 }
   cut = cut_by(Chisel { ..flat, blade, along: 1500, distance: 19_700, angle: 30.0 }, rings, [0])
-  expect cut.drag.cutting.is_near(12.0 * 1.25 * (0.3 * 0.02 + 0.1 * 0.0238), 1e-9)
+  load = cut.drag.forward
+  expect (load.cutting * load.arm).is_near(12.0 * 1.25 * (0.3 * 0.02 + 0.1 * 0.0238), 1e-9)
 }
 
 test "any blade drags on any profile at the radius of the wood that it meets" (seed: u32) {
@@ -137,19 +141,21 @@ test "any blade drags on any profile at the radius of the wood that it meets" (s
 
   nearest = gaps.map(((gap, _)) => gap).min() else panic("the blade is over the leg")
   met = gaps.filter(((gap, _)) => gap < 0 or gap == nearest).map(((_, wood)) => F64(wood) / 1e6)
-  expect met.any(wood => wood <= cut.arm) and met.any(wood => wood >= cut.arm)
+  arm = cut.drag.forward.arm
+  expect met.any(wood => wood <= arm) and met.any(wood => wood >= arm)
 
   section = F64(gaps.sum(((gap, _)) => max(-gap, 0))) / 1000.0
-  expect cut.drag.cutting.is_near(section * 12.0 * 1.25 * cut.arm, 1e-9)
-  expect cut.drag.rubbing.is_near(0.3 * chisel.pressure * cut.arm, 1e-9)
+  expect cut.drag.forward.cutting.is_near(section * 12.0 * 1.25, 1e-9)
+  expect cut.drag.forward.rubbing.is_near(0.3 * chisel.pressure, 1e-9)
 }
 
 test "the bevel rides on a corner, so the low side isn't cut" {
   var rings = cylinder(40, 25_000)
   rings[15].radii[9] = 28_000
-  expect cut_by(flat, rings, [8]).drag.cutting == 0.0
+  expect cut_by(flat, rings, [8]).drag.forward.cutting == 0.0
   expect cut_by(flat, rings, [9]).edge.radii == List.filled(20, 27_700)
-  expect cut_by(flat, rings, [8, 9]).drag.cutting == cut_by(flat, rings, [9]).drag.cutting / 2.0
+  expect cut_by(flat, rings, [8, 9]).drag.forward.cutting
+    == cut_by(flat, rings, [9]).drag.forward.cutting / 2.0
 }
 
 test "a blade that overhangs an end cuts only the rings that are there" {
@@ -195,15 +201,15 @@ test "a dull edge drags more in the same shaving, and its bevel has no such fact
   keen = cut_in_cylinder(flat)
   dull = cut_in_cylinder(Chisel { ..flat, pressure }, wear: wear)
   expect dull.edge == keen.edge
-  expect dull.drag.cutting.is_near(keen.drag.cutting * factor, 1e-9)
-  expect dull.drag.rubbing.is_near(0.3 * pressure * 0.025, 1e-9)
+  expect dull.drag.forward.cutting.is_near(keen.drag.forward.cutting * factor, 1e-9)
+  expect dull.drag.forward.rubbing.is_near(0.3 * pressure, 1e-9) and dull.drag.forward.arm == 0.025
 }
 
 test "a dull edge that's held short of its bite bears that share of the pressure" {
   // The blunt bite is 75 µm.
   (distance, share) = each((24_950, 50.0 / 75.0), (24_900, 1.0))
   cut = cut_in_cylinder(Chisel { ..flat, distance }, wear: blunt)
-  expect cut.drag.rubbing.is_near(0.27 * share, 1e-9)
+  expect cut.drag.forward.rubbing.is_near(10.8 * share, 1e-9)
 }
 
 test "a blunt edge gouges at the same depth as a keen one, and by as much" {

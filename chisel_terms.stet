@@ -71,9 +71,9 @@ spec fn is_highest_touched(radius: Int, chisel: Chisel, rings: [Ring]) -> Bool {
     }
 }
 
-// Whether a torque is the bevel's friction, acting at the highest wood that the edge touches.
-pub spec fn is_return_drag(
-  torque: F64,
+// Whether a load is the bevel's friction alone, acting at the highest wood that the edge touches.
+pub spec fn is_backward_load(
+  load: Load,
   chisel: Chisel,
   rings: [Ring],
   timber: Timber,
@@ -84,8 +84,8 @@ pub spec fn is_return_drag(
   room = ride_height(chisel, rings) - chisel.distance
   bite = chisel.bite(timber, wear)
   friction = 0.3 * chisel.pressure * (if 0 < room < bite { F64(room) / F64(bite) } else { 1.0 })
-  any radius: Radius {
-    is_highest_touched(radius, chisel, rings) and torque == friction * (F64(radius) / 1e6)
+  load.cutting == 0.0 and load.rubbing == friction and any radius: Radius {
+    is_highest_touched(radius, chisel, rings) and load.arm == F64(radius) / 1e6
   }
 }
 

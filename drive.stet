@@ -63,10 +63,14 @@ pub data Cord { pulled: F64 = 0.0, speed: F64 = 0.0 }
 // The radius is from half a millimeter to a meter, with room for rounding.
 pub data Spindle { radius: F64, inertia: Inertia } where 0.000_499 <= radius <= 1.001
 
-// The chisel's torques on the leg. `cutting` and `rubbing` resist a forward turn, and `returning`
-// resists a turn back.
-pub data Drag { cutting: F64 = 0.0, rubbing: F64 = 0.0, returning: F64 = 0.0 }
-  where 0.0 <= cutting <= 1e12 and 0.0 <= rubbing <= 10_000.0 and 0.0 <= returning <= 10_000.0
+// The chisel's forces against wood that turns one way, in newtons. `cutting` is the edge's, and
+// `rubbing` is the bevel's friction. Both act `arm` meters from the axis. With no force, any arm
+// will do.
+pub data Load { cutting: F64 = 0.0, rubbing: F64 = 0.0, arm: F64 = 1.0 }
+  where 0.0 <= cutting <= 1e12 and 0.0 <= rubbing <= 10_000.0 and 9e-7 <= arm <= 1.0
+
+// What the wood meets if it turns forward, toward the tool, and if it turns backward.
+pub data Drag { forward: Load = Load {}, backward: Load = Load {} }
 
 // More than the longest stroke gives around the thinnest leg.
 const max_turn = 1 << 42
@@ -74,9 +78,9 @@ const max_turn = 1 << 42
 // How far the wood turns, in millionths of a degree. It's positive toward the tool.
 pub type Turn = Int where -max_turn <= it <= max_turn
 
-// What one step does. `tool_torque` is as much of the drag as the wood really met, which in a stall
-// is only what the cord can pull. `is_forward` says which way the wood pushed against it.
-pub data Motion { cord: Cord, turn: Turn, tool_torque: F64, is_forward: Bool, is_stalled: Bool }
+// What one step does. `resistance` is as much of the chisel's force as the wood really met, which
+// in a stall is only what the cord can pull.
+pub data Motion { cord: Cord, turn: Turn, resistance: F64, is_stalled: Bool }
 
 pub fn Rig.spring_pull(self, cord: Cord) -> F64 { @spring_preload + @spring_rate * cord.pulled }
 
@@ -101,9 +105,9 @@ pub spec fn is_returning(rig: Rig, cord: Cord, pedal_force: Newtons) -> Bool {
 // Whether a drag is as great as a pull, to one part in a thousand.
 pub spec fn is_match_for(drag: Drag, spindle: Spindle, pull: F64) -> Bool {
   if pull > 0.0 {
-    pull <= drag.forward(spindle) * 1.001
+    pull <= drag.forward.on_cord(spindle) * 1.001
   } else {
-    0.0 < -pull <= drag.backward(spindle) * 1.001
+    0.0 < -pull <= drag.backward.on_cord(spindle) * 1.001
   }
 }
 
@@ -154,13 +158,13 @@ pub fn Rig.motion(self, cord: Cord, pedal_force: Newtons, spindle: Spindle, drag
 
   claim if is_treading(self, cord, pedal_force)
       and cord.speed == 0.0
-      and @net_pull(cord, pedal_force) <= drag.forward(spindle) {
+      and @net_pull(cord, pedal_force) <= drag.forward.on_cord(spindle) {
     result.is_stalled
   }
 
   claim if is_returning(self, cord, pedal_force)
       and cord.speed == 0.0
-      and -@net_pull(cord, pedal_force) <= drag.backward(spindle) {
+      and -@net_pull(cord, pedal_force) <= drag.backward.on_cord(spindle) {
     result.is_stalled
   }
 
@@ -170,8 +174,8 @@ pub fn Rig.motion(self, cord: Cord, pedal_force: Newtons, spindle: Spindle, drag
 
   mass = @mass(spindle)
   pull = @net_pull(cord, pedal_force)
-  forward_drag = drag.forward(spindle)
-  backward_drag = drag.backward(spindle)
+  forward_drag = drag.forward.on_cord(spindle)
+  backward_drag = drag.backward.on_cord(spindle)
 
   free_momentum = pulled_on(mass, cord, pull)
   momentum = resisted(free_momentum, forward_drag, backward_drag)
@@ -190,12 +194,12 @@ pub fn Rig.motion(self, cord: Cord, pedal_force: Newtons, spindle: Spindle, drag
   moved = @advance(cord, if is_stalled { 0.0 } else { speed })
   prove if moved.pulled - cord.pulled >= 1e-12 { speed > 0.0 }
   met_drag = (free_momentum - momentum).abs() / step_seconds
+  load = if is_forward { drag.forward } else { drag.backward }
 
   Motion {
     cord: moved,
     turn: spindle.turn(moved.pulled - cord.pulled),
-    tool_torque: if is_resting { 0.0 } else { met_drag * spindle.radius },
-    is_forward,
+    resistance: if is_resting { 0.0 } else { met_drag * spindle.radius / load.arm },
     is_stalled,
   }
 }
@@ -252,18 +256,14 @@ pub fn Rig.net_pull(self, cord: Cord, pedal_force: Newtons) -> Force {
   pedal_force * @leverage - @spring_pull(cord)
 }
 
-// Returns the pull that it takes to turn the wood forward against this drag.
-pub fn Drag.forward(self, spindle: Spindle) -> Force {
+// Returns the pull that it takes to turn the wood against this load.
+pub fn Load.on_cord(self, spindle: Spindle) -> Force {
+  claim never panics
   claim result >= 0.0
+  claim if @cutting == 0.0 { result == @rubbing * @arm / spindle.radius }
 
-  (@cutting + @rubbing) / spindle.radius
-}
-
-// Returns the pull that it takes to turn the wood back against this drag.
-pub fn Drag.backward(self, spindle: Spindle) -> Force {
-  claim result >= 0.0
-
-  @returning / spindle.radius
+  // Adding the forces first would round differently, and change the last bits of a step's answers.
+  (@cutting * @arm + @rubbing * @arm) / spindle.radius
 }
 
 fn can_hold(drag: Force, pull: Force) -> Bool { 0.0 < pull <= drag * grip }

@@ -292,15 +292,14 @@ export fn Lathe.step(edit self, pedal_force: Newtons, chisel: Chisel) -> Report 
 
   activity = @activity(cut, motion, passed)
   mark(edit @surface, shavings, finish_of(activity, worn))
-  resistance = motion.tool_torque / (if motion.is_forward { cut.arm } else { cut.return_arm })
-  wear = wear_tool(edit @tools, chisel, activity, motion.turn, resistance, shavings)
+  wear = wear_tool(edit @tools, chisel, activity, motion, shavings)
 
   proof drag_only_slows(@rig, old @cord, pedal_force, spindle, cut.drag)
   proof turns_or_stalls(@rig, old @cord, pedal_force, spindle, cut.drag)
   proof turning_takes_speed(@rig, old @cord, pedal_force, spindle, cut.drag)
   proof plan_covers_turn(step, motion.turn, free.turn)
   proof shavings_follow_edge(step, cut.edge, passed, @leg, shavings)
-  Report { activity, turn: motion.turn, resistance, shavings, wear }
+  Report { activity, turn: motion.turn, resistance: motion.resistance, shavings, wear }
 }
 
 fn Lathe.spindle(self) -> Spindle {
@@ -385,7 +384,13 @@ fn Lathe.activity(self, cut: Cut, motion: Motion, passed: [Sector]) -> Activity 
     return if motion.is_stalled { :stalled } else { :rubbing }
   }
 
-  if cut.gouges(passed) { :gouging } else if cut.drag.cutting > 0.0 { :cutting } else { :rubbing }
+  if cut.gouges(passed) {
+    :gouging
+  } else if cut.drag.forward.cutting > 0.0 {
+    :cutting
+  } else {
+    :rubbing
+  }
 }
 
 // Wears the tool in hand by what a step did, and returns the points that were added.
@@ -393,8 +398,7 @@ fn wear_tool(
   edit tools: Toolkit,
   chisel: Chisel,
   activity: Activity,
-  turn: Turn,
-  resistance: F64,
+  motion: Motion,
   shavings: [Shaving],
 ) -> Wear {
   proved require every shaving in shavings { shaving.inner < shaving.outer }
@@ -406,10 +410,10 @@ fn wear_tool(
     tool == chisel.tool or tools.wear(tool) == (old tools).wear(tool)
   }
 
-  claim is_wear_for(result, chisel, worn, activity, turn, resistance, shavings)
+  claim is_wear_for(result, chisel, worn, activity, motion.turn, motion.resistance, shavings)
 
-  cost = if turn < 0 and chisel.angle > 0.0 {
-    return_cost(turn, resistance)
+  cost = if motion.turn < 0 and chisel.angle > 0.0 {
+    return_cost(motion.turn, motion.resistance)
   } else {
     cutting_cost(shavings, activity is :gouging)
   }

@@ -182,8 +182,8 @@ spec fn Step.stalls_from_rest(self, report: Report) -> Bool {
   if not @before.is_whole() or @before.cord.speed != 0.0 { return true }
   cut = @planned_cut() else return true
 
-  holds_tread = @is_tread() and @pull() <= cut.drag.forward(@before.spindle())
-  holds_return = @is_return() and -@pull() <= cut.drag.backward(@before.spindle())
+  holds_tread = @is_tread() and @pull() <= cut.drag.forward.on_cord(@before.spindle())
+  holds_return = @is_return() and -@pull() <= cut.drag.backward.on_cord(@before.spindle())
   if holds_tread or holds_return { report.activity is :stalled }
 }
 

@@ -41,9 +41,9 @@ pub proof fn drag_only_slows(rig: Rig, cord: Cord, force: Newtons, spindle: Spin
 
   mass = rig.mass(spindle)
   momentum = pulled_on(mass, cord, rig.net_pull(cord, force))
-  slow = resisted(momentum, drag.forward(spindle), drag.backward(spindle))
-  fast = resisted(momentum, Drag {}.forward(spindle), Drag {}.backward(spindle))
-  prove Drag {}.forward(spindle) == 0.0 and Drag {}.backward(spindle) == 0.0
+  slow = resisted(momentum, drag.forward.on_cord(spindle), drag.backward.on_cord(spindle))
+  fast = resisted(momentum, Load {}.on_cord(spindle), Load {}.on_cord(spindle))
+  prove Load {}.on_cord(spindle) == 0.0
   more_momentum_is_faster(rig, mass, slow, fast)
   faster_turns_further(
     rig,
@@ -72,15 +72,15 @@ pub proof fn turns_or_stalls(rig: Rig, cord: Cord, force: Newtons, spindle: Spin
   mass = rig.mass(spindle)
   pull = rig.net_pull(cord, force)
   momentum = pulled_on(mass, cord, pull)
-  left = resisted(momentum, drag.forward(spindle), drag.backward(spindle))
+  left = resisted(momentum, drag.forward.on_cord(spindle), drag.backward.on_cord(spindle))
   slow = unstalled_speed(rig, cord, force, spindle, drag)
   fast = unstalled_speed(rig, cord, force, spindle, Drag {})
-  prove Drag {}.forward(spindle) == 0.0 and Drag {}.backward(spindle) == 0.0
+  prove Load {}.on_cord(spindle) == 0.0
   prove not free.is_stalled
   prove fast == rig.damped_speed(momentum, mass)
   turns_by_its_speed(rig, cord, force, spindle, Drag {})
   turns_by_its_speed(rig, cord, force, spindle, drag)
-  unheld_pull_moves(pull, drag.forward(spindle), drag.backward(spindle), momentum)
+  unheld_pull_moves(pull, drag.forward.on_cord(spindle), drag.backward.on_cord(spindle), momentum)
   speed_keeps_its_share(rig, mass, left, momentum)
   prove if is_treading(rig, cord, force) and not dragged.is_stalled {
     slow >= crawl or slow * 1200.0 >= fast
@@ -106,7 +106,10 @@ spec fn unstalled_speed(
 ) -> Speed {
   mass = rig.mass(spindle)
   momentum = pulled_on(mass, cord, rig.net_pull(cord, force))
-  rig.damped_speed(resisted(momentum, drag.forward(spindle), drag.backward(spindle)), mass)
+  rig.damped_speed(
+    resisted(momentum, drag.forward.on_cord(spindle), drag.backward.on_cord(spindle)),
+    mass,
+  )
 }
 
 proof fn turns_by_its_speed(rig: Rig, cord: Cord, force: Newtons, spindle: Spindle, drag: Drag) {
