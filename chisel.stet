@@ -225,11 +225,6 @@ pub fn Chisel.plan(self, rings: [Ring], timber: Timber, wear: Wear, ahead: [Sect
   }
 
   claim if result is some(cut) {
-    cut.gouges(ahead)
-      == any sector in ahead { stands_above(self, rings, sector, aim + @safe_depth()) }
-  }
-
-  claim if result is some(cut) {
     (cut.drag.forward.cutting > 0.0)
       == any sector in ahead { stands_above(self, rings, sector, aim) }
   }

@@ -206,7 +206,7 @@ pub fn Rig.motion(self, cord: Cord, pedal_force: Newtons, spindle: Spindle, drag
 
 // Returns the cord once the wood under it has been thinned from one spindle to another. Thinner
 // wood spins faster for the same cord, so the cord slows until what's left has the energy it had.
-pub fn Rig.rewound(self, cord: Cord, from: Spindle, to: Spindle) -> Cord {
+pub fn Rig.slowed_cord(self, cord: Cord, from: Spindle, to: Spindle) -> Cord {
   proved require to.radius <= from.radius, to.inertia <= from.inertia
 
   spec energy = @kinetic_energy(result, to)
@@ -217,12 +217,11 @@ pub fn Rig.rewound(self, cord: Cord, from: Spindle, to: Spindle) -> Cord {
   claim is_no_gain(@kinetic_energy(cord, Spindle { ..from, inertia: to.inertia }), energy)
 
   // The shavings take their own energy with them.
-  before = @mass(Spindle { ..from, inertia: to.inertia })
-  proof thinner_feels_heavier(self, Spindle { ..from, inertia: to.inertia }, to)
-  proof thinner_feels_heavier(self, Spindle { ..from, inertia: to.inertia }, from)
-  speed = slowed(cord.speed, before, @mass(to))
-  proof slowing_keeps_energy(cord.speed, before, @mass(to), @mass(from))
-  Cord { ..cord, speed }
+  lightened = Spindle { ..from, inertia: to.inertia }
+  proof thinner_feels_heavier(self, lightened, to)
+  proof thinner_feels_heavier(self, lightened, from)
+  proof slowing_keeps_energy(cord.speed, @mass(lightened), @mass(to), @mass(from))
+  Cord { ..cord, speed: slowed(cord.speed, @mass(lightened), @mass(to)) }
 }
 
 // Returns the speed at which a heavier mass has the energy that a lighter one has at this speed.

@@ -97,7 +97,7 @@ fn shrink(radius: Radius, share: Millionths) -> Radius {
   (radius * share + million / 2) / million
 }
 
-pub fn Drying.apply(self, green: [Ring], readings: Readings = green_to_indoors) -> List<Ring> {
+pub fn Drying.apply(self, green: [Ring], readings: Readings) -> List<Ring> {
   claim nothing_grew(green, result)
   claim every ring in 0..green.size {
     every sector in 0..sectors {

@@ -1,7 +1,8 @@
 import ./shapes { cylinder }
 
 test "a round leg dries oval, and stays widest toward the bark" {
-  dry = Drying { radial: 0.04, tangential: 0.08, bark_sector: 10 }.apply(cylinder(3, 25_000))
+  drying = Drying { radial: 0.04, tangential: 0.08, bark_sector: 10 }
+  dry = drying.apply(cylinder(3, 25_000), green_to_indoors)
   expect dry.size == 3
   for ring in dry {
     expect [10, 28, 46, 64].map(sector => ring.radii[sector]) == [24_000, 23_000, 24_000, 23_000]
@@ -9,13 +10,13 @@ test "a round leg dries oval, and stays widest toward the bark" {
 }
 
 test "a section loses as much area as the two shrinkages say" (drying: Drying) {
-  radii = drying.apply(cylinder(1, 100_000))[0].radii
+  radii = drying.apply(cylinder(1, 100_000), green_to_indoors)[0].radii
   share = F64(radii.sum(radius => radius * radius)) / 72e10
   expect share.is_near((1.0 - drying.radial) * (1.0 - drying.tangential), 2e-5)
 }
 
 test "swelling the dried oval again gives back the circle" (drying: Drying) {
-  for sector, radius in drying.apply(cylinder(1, 1_000_000))[0].radii {
+  for sector, radius in drying.apply(cylinder(1, 1_000_000), green_to_indoors)[0].radii {
     from_bark = F64(5 * (sector - drying.bark_sector)).to_radians()
     across = F64(radius) * from_bark.cos() / (1.0 - drying.radial)
     along = F64(radius) * from_bark.sin() / (1.0 - drying.tangential)
@@ -24,13 +25,15 @@ test "swelling the dried oval again gives back the circle" (drying: Drying) {
 }
 
 test "wood that doesn't shrink keeps its shape" (ring: Ring, bark_sector: Sector) {
-  expect Drying { radial: 0.0, tangential: 0.0, bark_sector }.apply([ring]) == [ring]
+  drying = Drying { radial: 0.0, tangential: 0.0, bark_sector }
+  expect drying.apply([ring], green_to_indoors) == [ring]
 }
 
 test "a scar is still there after drying" {
   var rings = cylinder(2, 25_000)
   rings[1].radii[0] = 20_000
-  expect Drying.ash().apply(rings).map(ring => ring.radii[0]) == [24_125, 19_300]
+  dry = Drying.ash().apply(rings, green_to_indoors)
+  expect dry.map(ring => ring.radii[0]) == [24_125, 19_300]
 }
 
 // Dries a leg 50 mm thick, and checks each ring's radii at 0°, 45° and 90° from the bark.
@@ -42,10 +45,10 @@ fn expect_oval(drying: Drying, readings: Readings, radii: [Int]) {
   }
 }
 
-test "no readings are the same as 30 and 10, and a reading above 30 counts as 30" {
+test "drying from green to indoors is from 30 to 10, and a reading above 30 counts as 30" {
   readings = Readings { turned: each(30.0, 60.0), later: 10.0 }
   green = cylinder(400, 25_000)
-  expect Drying.ash().apply(green, readings) == Drying.ash().apply(green)
+  expect Drying.ash().apply(green, readings) == Drying.ash().apply(green, green_to_indoors)
   expect_oval(Drying.ash(), readings, [24_125, 23_741, 23_375])
 }
 

@@ -288,7 +288,7 @@ export fn Lathe.step(edit self, pedal_force: Newtons, chisel: Chisel) -> Report 
   passed = sectors_from(@angle, sectors_passed(@angle, motion.turn))
   shavings = @shave(cut.edge, passed)
   @follow(motion)
-  @rewind(spindle, shavings)
+  @slow_cord_if_cut(spindle, shavings)
 
   activity = @activity(cut, motion, passed)
   mark(edit @surface, shavings, finish_of(activity, worn))
@@ -335,9 +335,9 @@ fn Lathe.follow(edit self, motion: Motion) {
   @angle = (@angle + motion.turn).floor_mod(full_turn)
 }
 
-// Lets the cord settle on the wood that these shavings left under it. `from` is the spindle before
-// they came off.
-fn Lathe.rewind(edit self, from: Spindle, shavings: [Shaving]) {
+// Slows the cord if any of these shavings came from under it. `from` is the spindle before they
+// came off.
+fn Lathe.slow_cord_if_cut(edit self, from: Spindle, shavings: [Shaving]) {
   proved require @leg.rings[@cord_ring].mean_radius_meters() <= from.radius
   proved require @inertia <= from.inertia
 
@@ -360,7 +360,7 @@ fn Lathe.rewind(edit self, from: Spindle, shavings: [Shaving]) {
   if @leg.snapped_at is not none { return }
   proof lighter_has_less_energy(@rig, @cord, @spindle(), from)
   if shavings.any(shaving => shaving.ring == @cord_ring) {
-    @cord = @rig.rewound(@cord, from, @spindle())
+    @cord = @rig.slowed_cord(@cord, from, @spindle())
   }
 }
 

@@ -9,7 +9,7 @@ pub proof fn pedal_follows_cord(rig: Rig, higher: Cord, lower: Cord) {
   claim if lower.pulled - higher.pulled >= 1e-12 { rig.pedal(lower) > rig.pedal(higher) }
 }
 
-// A cord that has turned the wood is too fast for `rewound` to round it down to a stop.
+// A cord that has turned the wood is too fast for `slowed_cord` to round it down to a stop.
 pub proof fn turning_takes_speed(
   rig: Rig,
   cord: Cord,
