@@ -66,7 +66,15 @@ proof fn shavings_follow_edge(
     }
   }
 
-  claim every sector in passed {
+  claim if leg.snapped_at is none and any sector in passed { edge.gouged.has(sector) } {
+    any shaving in shavings {
+      passed.has(shaving.sector)
+        and step.is_too_deep(shaving.sector)
+        and shaving.outer - shaving.inner > step.chisel.safe_depth()
+    }
+  }
+
+  prove every sector in passed {
     if leg.snapped_at is none and step.is_too_deep(sector) {
       any shaving in shavings {
         shaving.sector == sector and shaving.outer - shaving.inner > step.chisel.safe_depth()
