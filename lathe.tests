@@ -4,6 +4,36 @@ import ./chisel { Blade }
 import ./shapes { cylinder }
 import ./tools { blunt }
 
+// ---- Legs ----
+
+fn short_leg() -> List<Ring> { cylinder(20, 25_000) }
+fn long_leg() -> List<Ring> { cylinder(400, 25_000) }
+
+// Raises sector 40 of some rings to a radius. By default they're the middle ten of the long leg.
+fn knotted(
+  take rings: List<Ring>,
+  radius: leg.Radius,
+  first: Size = 195,
+  width: Size = 10,
+) -> List<Ring> {
+  for ring in first..first + width { rings[ring].radii[40] = radius }
+  rings
+}
+
+// Returns a short leg whose radii are 20 mm, and up to this much more.
+fn rough_leg(edit rng: random.Rng, roughness: leg.Radius) -> List<Ring> {
+  var rings = cylinder(20, 20_000)
+  for edit ring in rings {
+    for sector in 0..sectors { ring.radii[sector] += rng.below(roughness) }
+  }
+
+  rings
+}
+
+// ---- Chisels ----
+// Each is named for what the learner does with it, and is tool 0 unless a test says otherwise.
+
+// This is over the middle of the short leg.
 const light_cut = Chisel {
   blade: Blade { width: 10_000, sweep: 0 },
   along: 10_000,
@@ -12,16 +42,36 @@ const light_cut = Chisel {
   pressure: 18.0,
 }
 
+// This is over the middle of the long leg, from ring 190 to ring 209.
+const wide_cut = Chisel {
+  blade: Blade { width: 20_000, sweep: 0 },
+  along: 200_000,
+  distance: 0,
+  angle: 15.0,
+  pressure: 40.0,
+}
+
+const jab = Chisel { ..wide_cut, pressure: 150.0 }
 const lifted = Chisel { ..light_cut, distance: 100_000 }
+
+fn Chisel.with_tool(self, tool: Tool) -> Chisel { Chisel { ..self, tool } }
+
+// ---- Running a lathe ----
 
 fn mount(
   rings: [Ring],
   breaking_thickness: Thickness = 10_000,
   cord_ring: Size = 0,
   timber: Timber = Timber.green_ash(),
+  rig: Rig = Rig.typical(),
+  wear: [Wear; tool_count]? = none,
 ) -> Lathe {
-  Lathe.new(Blank { rings, timber, breaking_thickness, cord_ring }, Rig.typical())
+  blank = Blank { rings, timber, breaking_thickness, cord_ring }
+  if wear is some(points) { Lathe.with_wear(blank, rig, points) } else { Lathe.new(blank, rig) }
 }
+
+// Returns the wear of a kit in which only tool 1 is worn.
+fn first_worn(wear: Wear) -> [Wear; tool_count] { [wear, 0, 0, 0, 0, 0, 0, 0] }
 
 fn Lathe.run(edit self, steps: Size, pedal_force: Newtons, chisel: Chisel) -> List<Report> {
   var reports = List<Report>()
@@ -29,43 +79,61 @@ fn Lathe.run(edit self, steps: Size, pedal_force: Newtons, chisel: Chisel) -> Li
   reports
 }
 
-fn cells(reports: [Report]) -> Int {
-  reports.sum(report => report.shavings.sum(shaving => shaving.outer - shaving.inner))
+fn Lathe.stroke(edit self, down: Chisel, up: Chisel) -> List<Report> {
+  treading = @run(500, 400.0, down)
+  treading + @run(500, 0.0, up)
+}
+
+// ---- Reading reports ----
+
+fn shavings_of(reports: [Report]) -> List<Shaving> { reports.flat_map(report => report.shavings) }
+
+fn cells_of(reports: [Report]) -> Int {
+  shavings_of(reports).sum(shaving => shaving.outer - shaving.inner)
+}
+
+fn turn_of(reports: [Report]) -> Int { reports.sum(report => report.turn) }
+fn wear_of(reports: [Report]) -> Int { reports.sum(report => report.wear) }
+fn degrees(turn: Int) -> F64 { F64(turn) / 1e6 }
+
+// Returns each activity in turn, with how many steps it lasted.
+fn spells(reports: [Report]) -> List<(Activity, Int)> {
+  reports.chunks_by(report => report.activity).map(spell => (spell[0].activity, spell.size))
 }
 
 test "a stroke takes one bite for each turn, and the return only rubs" {
-  var lathe = mount(cylinder(20, 25_000))
+  var lathe = mount(short_leg())
   down = lathe.run(500, 400.0, light_cut)
 
   // The stroke is 1031°, so 206 sectors pass the ten rings under the blade.
-  expect cells(down) == 206 * 10 * 300
+  expect cells_of(down) == 206 * 10 * 300
   expect lathe.shape()[5].radii[61] == 24_100 and lathe.shape()[14].radii[62] == 24_400
   expect down[100].activity == :cutting and down[100].resistance.is_near(43.8, 0.1)
   expect lathe.pose().pedal == 1.0 and lathe.pose().spring_pull == 95.0
   expect down[499].activity == :rubbing and down[499].resistance == 0.0
 
   up = lathe.run(600, 0.0, light_cut)
-  expect cells(up) == 0 and up.all(report => report.activity == :rubbing)
+  expect cells_of(up) == 0 and up.all(report => report.activity == :rubbing)
   expect up[100].turn < 0 and up[100].resistance.is_near(5.4, 1e-6)
   expect lathe.pose().pedal == 0.0
 }
 
 test "shavings come in the order that the wood passes, even with several sectors to a step" {
-  var lathe = mount(cylinder(20, 25_000))
+  var lathe = mount(short_leg())
   _ = lathe.run(5, 10_000.0, lifted)
   start = lathe.pose().angle / 5_000_000
   reports = lathe.run(100, 10_000.0, Chisel { ..light_cut, distance: 24_800 })
-  shavings = reports.flat_map(report => report.shavings).filter(shaving => shaving.ring == 10)
+  shavings = shavings_of(reports).filter(shaving => shaving.ring == 10)
   expect shavings.map(shaving => Int(shaving.sector)) == List.filled_by(72, at => (start + at) % 72)
 }
 
 test "a lifted chisel leaves the wood to spin" {
-  var lathe = mount(cylinder(20, 25_000))
+  var lathe = mount(short_leg())
   reports = lathe.run(100, 400.0, lifted)
   expect reports.all(
     report => report.activity == :clear and report.turn > 0 and report.resistance == 0.0
   )
-  expect lathe.shape() == cylinder(20, 25_000)
+  expect lathe.shape() == short_leg()
 }
 
 test "a rough blank ends up round, at the distance where the chisel is held" {
@@ -85,7 +153,7 @@ test "a rough blank ends up round, at the distance where the chisel is held" {
 
 test "a heavy cut stalls the lathe, until the foot pushes harder or the hand eases off" {
   heavy = Chisel { ..light_cut, blade: Blade { width: 18_000, sweep: 0 }, pressure: 85.0 }
-  var lathe = mount(cylinder(20, 25_000))
+  var lathe = mount(short_leg())
   for report in lathe.run(50, 400.0, heavy) {
     expect report.activity == :stalled and report.turn == 0 and report.shavings.is_empty()
     expect report.resistance.is_near(150.0, 1e-6)
@@ -93,7 +161,7 @@ test "a heavy cut stalls the lathe, until the foot pushes harder or the hand eas
 
   (force, pressure) = each((700.0, 85.0), (400.0, 40.0))
   freed = lathe.run(50, force, Chisel { ..heavy, pressure })
-  expect freed.all(report => report.activity == :cutting) and cells(freed) > 0
+  expect freed.all(report => report.activity == :cutting) and cells_of(freed) > 0
 }
 
 test "a shaving stalls the lathe alike, whichever part of a curved blade takes it" {
@@ -119,7 +187,7 @@ test "a cut that stops the pedal partway down is a stall" {
 }
 
 test "a bevel that stops the pedal partway up is a stall" {
-  var lathe = mount(cylinder(20, 25_000))
+  var lathe = mount(short_leg())
   _ = lathe.run(500, 400.0, lifted)
   reports = lathe.run(10_000, 0.0, Chisel { ..light_cut, angle: 0.0, pressure: 250.0 })
   expect lathe.pose().spring_pull.is_near(75.0, 0.1)
@@ -127,59 +195,33 @@ test "a bevel that stops the pedal partway up is a stall" {
 }
 
 test "a jab into spinning wood gouges it deeper than the chisel is held, and then stalls" {
-  var lathe = mount(cylinder(20, 25_000))
+  var lathe = mount(short_leg())
   _ = lathe.run(100, 400.0, lifted)
-  jab = lathe.run(100, 400.0, Chisel { ..light_cut, distance: 24_000, pressure: 200.0 })
-  expect jab[0].activity == :gouging and jab[99].activity == :stalled
+  reports = lathe.run(100, 400.0, Chisel { ..light_cut, distance: 24_000, pressure: 200.0 })
+  expect reports[0].activity == :gouging and reports[99].activity == :stalled
 
   radii = lathe.shape()[10].radii
   expect radii.all(radius => radius == 22_000 or radius == 25_000)
   expect 2 <= radii.count(radius => radius == 22_000) <= 12
 }
 
-// The chisel is held 1 mm clear of the cylinder, and 1 mm into the knot, which is too deep.
-const into_knot = Chisel { ..light_cut, distance: 26_000, pressure: 100.0 }
-
-fn knotted_cylinder() -> List<Ring> {
-  var rings = cylinder(20, 25_000)
-  rings[10].radii[40] = 27_000
-  rings
-}
+// This is held 1 mm clear of the short leg, and 1 mm into a knot of 27 mm, which is too deep.
+const knot_jab = Chisel { ..light_cut, distance: 26_000, pressure: 100.0 }
 
 test "at any speed, a gouge in a knot spares the wood that the chisel is held clear of" {
-  var lathe = mount(knotted_cylinder())
-  reports = lathe.run(500, each(400.0, 1500.0, 10_000.0), into_knot)
-  shavings = reports.flat_map(report => report.shavings)
-  expect shavings.map(shaving => (shaving.sector, shaving.inner)) == List.filled(10, (40, 24_000))
+  var lathe = mount(knotted(short_leg(), 27_000, first: 10, width: 1))
+  reports = lathe.run(500, each(400.0, 1500.0, 10_000.0), knot_jab)
+  expect shavings_of(reports).map(shaving => (shaving.sector, shaving.inner))
+    == List.filled(10, (40, 24_000))
 }
 
 test "a knot that hasn't reached the chisel can't snap the leg" {
   // The leg is thin across the sector before the knot, and thick enough to be gouged at the knot.
-  var rings = knotted_cylinder()
+  var rings = knotted(short_leg(), 27_000, first: 10, width: 1)
   rings[10].radii[3] = 20_500
   var lathe = mount(rings, breaking_thickness: 45_000)
-  _ = lathe.run(500, 400.0, into_knot)
+  _ = lathe.run(500, 400.0, knot_jab)
   expect lathe.snapped_at() is none and lathe.shape()[10].radii[40] == 24_000
-}
-
-// These tests are on a leg of full size.
-const wide_jab = Chisel {
-  blade: Blade { width: 20_000, sweep: 0 },
-  along: 200_000,
-  distance: 0,
-  angle: 15.0,
-  pressure: 150.0,
-}
-
-fn long_leg(knot: leg.Radius = 25_000) -> List<Ring> {
-  var rings = cylinder(400, 25_000)
-  for ring in 195..205 { rings[ring].radii[40] = knot }
-  rings
-}
-
-// Returns each activity in turn, with how many steps it lasted.
-fn spells(reports: [Report]) -> List<(Activity, Int)> {
-  reports.chunks_by(report => report.activity).map(spell => (spell[0].activity, spell.size))
 }
 
 // Checks that a step took one sector down to a radius, right across the wide blade.
@@ -191,72 +233,72 @@ fn expect_scar(report: Report, sector: Sector, radius: leg.Radius) {
 test "a jab that stalls the lathe before it takes any wood isn't a gouge" {
   var lathe = mount(long_leg())
   _ = lathe.run(100, 200.0, lifted)
-  reports = lathe.run(100, 200.0, wide_jab)
+  reports = lathe.run(100, 200.0, jab)
   expect spells(reports) == [(:cutting, 2), (:stalled, 98)]
-  expect cells(reports) == 0 and lathe.shape() == long_leg()
+  expect cells_of(reports) == 0 and lathe.shape() == long_leg()
 }
 
 test "a jab is a gouge in just the steps that scar a sector" {
   var lathe = mount(long_leg())
   _ = lathe.run(100, 400.0, lifted)
-  reports = lathe.run(100, 400.0, wide_jab)
+  reports = lathe.run(100, 400.0, jab)
   expect spells(reports)
     == [(:gouging, 3), (:cutting, 2), (:gouging, 1), (:cutting, 1), (:stalled, 93)]
   for (step, sector) in [(0, 6), (1, 7), (2, 8), (5, 9)] {
     expect_scar(reports[step], sector, 21_750)
   }
 
-  expect cells(reports) == 260_000
+  expect cells_of(reports) == 260_000
 }
 
 test "a jab from rest only stalls" {
   var lathe = mount(long_leg())
-  reports = lathe.run(100, 400.0, wide_jab)
-  expect spells(reports) == [(:stalled, 100)] and cells(reports) == 0
+  reports = lathe.run(100, 400.0, jab)
+  expect spells(reports) == [(:stalled, 100)] and cells_of(reports) == 0
 }
 
 test "a knot is reported as gouged when it comes off, and not as it nears the tool" {
-  var lathe = mount(long_leg(27_000))
-  reports = lathe.run(100, 400.0, Chisel { ..wide_jab, distance: 26_000, angle: 45.0 })
+  var lathe = mount(knotted(long_leg(), 27_000))
+  reports = lathe.run(100, 400.0, Chisel { ..jab, distance: 26_000, angle: 45.0 })
   expect spells(reports) == [(:rubbing, 70), (:cutting, 1), (:gouging, 1), (:clear, 28)]
   expect_scar(reports[71], 40, 24_000)
-  expect cells(reports[71..72]) == 40_000 and cells(reports) == 40_000
+  expect cells_of(reports[71..72]) == 40_000 and cells_of(reports) == 40_000
 }
 
 test "ordinary shavings up to a knot that stalls the lathe aren't a gouge" {
-  var lathe = mount(long_leg(26_000))
-  reports = lathe.run(150, 400.0, Chisel { ..wide_jab, distance: 24_800 })
+  var lathe = mount(knotted(long_leg(), 26_000))
+  reports = lathe.run(150, 400.0, Chisel { ..jab, distance: 24_800 })
   expect spells(reports) == [(:cutting, 128), (:stalled, 22)]
 
-  var expected = long_leg(26_000)
+  var expected = knotted(long_leg(), 26_000)
   for ring in 190..210 {
     for sector in 0..40 { expected[ring].radii[sector] = 24_800 }
   }
 
-  expect cells(reports) == 160_000 and lathe.shape() == expected
+  expect cells_of(reports) == 160_000 and lathe.shape() == expected
 }
 
 test "a gouge that snaps the leg is reported as a snap" {
   var lathe = mount(long_leg(), breaking_thickness: 49_000)
   _ = lathe.run(100, 400.0, lifted)
-  report = lathe.step(400.0, wide_jab)
+  report = lathe.step(400.0, jab)
   expect report.activity == :snapped and lathe.snapped_at() == 190
   expect report.shavings == [Shaving { ring: 190, sector: 6, inner: 21_750, outer: 25_000 }]
 }
 
 test "a stroke that's too short to bring the knot to the tool only rubs" {
-  var lathe = mount(long_leg(27_000))
-  reports = lathe.run(50, 400.0, Chisel { ..wide_jab, distance: 24_000, pressure: 40.0 })
-  expect spells(reports) == [(:rubbing, 50)] and cells(reports) == 0
-  expect (F64(lathe.pose().angle) / 1e6).is_near(121.0, 1.0)
+  var lathe = mount(knotted(long_leg(), 27_000))
+  reports = lathe.run(50, 400.0, Chisel { ..wide_cut, distance: 24_000 })
+  expect spells(reports) == [(:rubbing, 50)] and cells_of(reports) == 0
+  expect degrees(lathe.pose().angle).is_near(121.0, 1.0)
 }
 
 test "short strokes cut one bite below a knot that they never reach, or gouge 2 mm deeper" {
   // The bites are 333 µm, and 1 mm at an angle where that's too deep.
   (angle, pressure, lowest) = each((15.0, 40.0, 24_867), (45.0, 60.0, 22_200))
-  var lathe = mount(long_leg(25_200))
+  var lathe = mount(knotted(long_leg(), 25_200))
   for _ in 0..3 {
-    _ = lathe.run(10, 4000.0, Chisel { ..wide_jab, angle, pressure })
+    _ = lathe.run(10, 4000.0, Chisel { ..wide_cut, angle, pressure })
     _ = lathe.run(500, 0.0, lifted)
   }
 
@@ -265,7 +307,7 @@ test "short strokes cut one bite below a knot that they never reach, or gouge 2 
 }
 
 test "a leg that's cut too thin snaps, and then nothing moves" {
-  var lathe = mount(cylinder(20, 25_000), breaking_thickness: 49_000)
+  var lathe = mount(short_leg(), breaking_thickness: 49_000)
   reports = lathe.run(500, 400.0, light_cut)
   snap = reports.find_where(report => report.activity == :snapped) else panic("it should snap")
   expect reports[snap].shavings.last()
@@ -279,7 +321,7 @@ test "a leg that's cut too thin snaps, and then nothing moves" {
 }
 
 test "a leg snaps as the other half of the next ring starts to come off" {
-  narrow = Chisel { ..wide_jab, blade: Blade { width: 1000, sweep: 0 }, pressure: 60.0 }
+  narrow = Chisel { ..wide_cut, blade: Blade { width: 1000, sweep: 0 }, pressure: 60.0 }
   var lathe = mount(cylinder(400, 11_000))
   _ = lathe.run(78, 500.0, Chisel { ..narrow, along: 200_500 })
   expect lathe.shape()[200].radii[..36].all(radius => radius == 0) and lathe.snapped_at() is none
@@ -294,9 +336,9 @@ test "a leg snaps as the other half of the next ring starts to come off" {
 // Gouges the leg 200 mm along and then at another place, and returns the second jab's reports.
 fn Lathe.jab_twice(edit self, along: i32) -> List<Report> {
   _ = @run(100, 400.0, lifted)
-  _ = @run(100, 400.0, wide_jab)
+  _ = @run(100, 400.0, jab)
   _ = @run(80, 400.0, lifted)
-  @run(100, 400.0, Chisel { ..wide_jab, along })
+  @run(100, 400.0, Chisel { ..jab, along })
 }
 
 test "two gouges side by side snap the leg at the shaving that leaves too little between them" {
@@ -333,7 +375,7 @@ test "a blank is refused for a joint that's too thin, and mounted at exactly the
 
 test "a cord on thinner wood gives more turns" {
   var lathe = mount(cylinder(10, 25_000) + cylinder(10, 12_500), cord_ring: 15)
-  expect lathe.run(500, 400.0, lifted).sum(report => report.turn) / 1_000_000 == 2062
+  expect turn_of(lathe.run(500, 400.0, lifted)) / 1_000_000 == 2062
 }
 
 // How far down the pedal got, how far the wood ran on, and the cells that came off.
@@ -348,9 +390,9 @@ fn coast_on_tenon(chisel: Chisel) -> Coast {
   loop {
     pedal = lathe.pose().pedal
     report = lathe.step(0.0, chisel)
-    if report.turn <= 0 { return Coast { pedal, degrees: F64(turn) / 1e6, cells: cut } }
+    if report.turn <= 0 { return Coast { pedal, degrees: degrees(turn), cells: cut } }
     turn += report.turn
-    cut += cells([report])
+    cut += cells_of([report])
   }
 }
 
@@ -394,7 +436,7 @@ test "with the foot off, no cut lets any lathe spend more energy than it held" (
 
   // In dense, soft wood, the work of a cut is too little to hide a gain.
   timber = Timber { density: 850.0 + 9000.0 * rng.float(), hardness: 1.0 + 2.0 * rng.float() }
-  var lathe = Lathe.new(Blank { rings, timber, breaking_thickness: 1000, cord_ring }, rig)
+  var lathe = mount(rings, 1000, cord_ring, timber, rig)
   for _ in 0..4 {
     _ = lathe.run(30, 10_000.0 * rng.float(), lifted)
     ring = if rng.below(3) == 0 { rng.below(6) } else { cord_ring }
@@ -423,12 +465,12 @@ test "a cord on a rough ring winds at its mean radius" {
   var rings = cylinder(3, 24_900)
   rings[0].radii[each(0, 17, 71)] += 7200
   var lathe = mount(rings)
-  expect lathe.run(500, 400.0, lifted).sum(report => report.turn) / 1000 == 1_031_324
+  expect turn_of(lathe.run(500, 400.0, lifted)) / 1000 == 1_031_324
 }
 
 test "the leg's inertia starts as a cylinder's, and falls as it's cut" {
   timber = Timber { density: each(400.0, 850.0, 1200.0, 10_000.0), hardness: 12.0 }
-  var lathe = mount(cylinder(20, 25_000), timber: timber)
+  var lathe = mount(short_leg(), timber: timber)
   expect lathe.inertia.is_near(timber.density * pi * 0.025.powi(4) * 0.02 / 2.0, 1e-15)
   _ = lathe.run(500, 400.0, light_cut)
   expect lathe.inertia.is_near(timber.inertia(lathe.shape()), 1e-15)
@@ -439,14 +481,8 @@ test "the leg's inertia starts as a cylinder's, and falls as it's cut" {
 test "the pedal still works when a huge log has been cut down to a twig" {
   (length, blade_rings) = each((4000, 200), (2000, 1))
   timber = Timber { density: 10_000.0, hardness: 1.0 }
-  blank = Blank {
-    rings: cylinder(length, 1_000_000),
-    timber,
-    breaking_thickness: 1000,
-    cord_ring: 0,
-  }
-
-  var lathe = Lathe.new(blank, Rig { ..Rig.typical(), moving_mass: 0.1, damping: 0.0 })
+  rig = Rig { ..Rig.typical(), moving_mass: 0.1, damping: 0.0 }
+  var lathe = mount(cylinder(length, 1_000_000), 1000, 0, timber, rig)
   for place in 0..length / blade_rings {
     edge = Edge { first_ring: place * blade_rings, radii: List.filled(blade_rings, 500) }
     for sector in 0..sectors { _ = lathe.shave(edge, [sector]) }
@@ -462,20 +498,20 @@ test "denser wood is slower to start" {
   mass = 2.05 + density * pi * 0.025.powi(2) * 0.4 / 2.0
   radians = 150.0 / mass * 1e-6 / 0.025
 
-  var lathe = mount(cylinder(400, 25_000), timber: Timber { density, hardness: 12.0 })
+  var lathe = mount(long_leg(), timber: Timber { density, hardness: 12.0 })
   expect F64(lathe.step(400.0, lifted).turn).is_near(radians.to_degrees() * 1e6, 0.5)
 }
 
 test "the blank's hardness sets the resistance" {
   // A shaving of 1 mm², and the friction of the share of the pressure that it needs.
   hardness = each(6.0, 12.0, 30.0)
-  var lathe = mount(cylinder(20, 25_000), timber: Timber { density: 850.0, hardness })
+  var lathe = mount(short_leg(), timber: Timber { density: 850.0, hardness })
   report = lathe.step(400.0, Chisel { ..light_cut, distance: 24_900 })
   expect report.resistance.is_near((1.067 + 0.15) * hardness, 0.001)
 }
 
 test "the pose follows the wood down a stroke and back" {
-  var lathe = mount(cylinder(20, 25_000))
+  var lathe = mount(short_leg())
   expect lathe.pose() == Pose { angle: 0, pedal: 0.0, spring_pull: 50.0 }
 
   var turned = 0
@@ -485,7 +521,7 @@ test "the pose follows the wood down a stroke and back" {
     expect pose.angle == turned.floor_mod(360_000_000)
 
     // A whole stroke is 18 radians, and bends the pole by 45 N.
-    expect pose.pedal.is_near((F64(turned) / 1e6).to_radians() / 18.0, 1e-6)
+    expect pose.pedal.is_near(degrees(turned).to_radians() / 18.0, 1e-6)
     expect pose.spring_pull.is_near(50.0 + 45.0 * pose.pedal, 1e-9)
     if step == 499 { expect pose.angle / 1000 == 311_324 }
   }
@@ -494,7 +530,7 @@ test "the pose follows the wood down a stroke and back" {
 }
 
 test "the preview is of the leg as it's been cut, with the caller's shrinkage and bark" {
-  var lathe = mount(cylinder(20, 25_000))
+  var lathe = mount(short_leg())
   _ = lathe.run(200, 400.0, Chisel { ..light_cut, distance: 24_800 })
 
   for bark_sector in 0..sectors {
@@ -506,7 +542,7 @@ test "the preview is of the leg as it's been cut, with the caller's shrinkage an
 }
 
 test "the cord has to be on the blank" {
-  expect mount(cylinder(20, 25_000), cord_ring: 20) fails :cord_off_end
+  expect mount(short_leg(), cord_ring: 20) fails :cord_off_end
 }
 
 // The test's leg is six rings long, so this keeps the chisel on it or near it.
@@ -542,12 +578,7 @@ test "any wood, rig, wear and controls give sound steps" (
   wear: [Wear; tool_count],
   moves: List<Move>,
 ) {
-  rings = cylinder(6, radius)
-  var lathe = Lathe.with_wear(
-    Blank { rings, timber, breaking_thickness: 1000, cord_ring: 0 },
-    rig,
-    wear,
-  ) catch _ {
+  var lathe = mount(cylinder(6, radius), 1000, 0, timber, rig, wear) catch _ {
     expect radius < 500
     return
   }
@@ -562,41 +593,29 @@ test "any wood, rig, wear and controls give sound steps" (
 
 test "on a rough blank, a clumsy learner never takes a deep shaving without a gouge" {
   var rng = random.new(each(0..20))
-  var rings = cylinder(20, 20_000)
-  for edit ring in rings {
-    for sector in 0..sectors { ring.radii[sector] += rng.below(3000) }
-  }
-
-  var lathe = mount(rings)
+  var lathe = mount(rough_leg(edit rng, 3000))
   for _ in 0..20 {
     chisel = Chisel { ..light_cut, angle: 70.0 * rng.float() - 10.0, pressure: 100.0 * rng.float() }
     expect_sound_steps(edit lathe, 100, 900.0 * rng.float() * F64(rng.below(3) / 2), chisel)
   }
 }
 
-// Mounts the leg of full size, with this much wear on tool 1.
-fn mount_worn(wear: Wear, breaking_thickness: Thickness = 10_000) -> Lathe {
-  blank = Blank { rings: long_leg(), timber: Timber.green_ash(), breaking_thickness, cord_ring: 0 }
-  Lathe.with_wear(blank, Rig.typical(), [wear, 0, 0, 0, 0, 0, 0, 0])
-}
-
 test "tools start keen, unless their wear is given" {
-  expect mount(long_leg()) == mount_worn(0)
-  expect mount_worn(0).wear(each(0..=8)) == 0
-  expect mount_worn(77).wear(1) == 77
+  expect mount(long_leg()) == mount(long_leg(), wear: first_worn(0))
+  expect mount(long_leg(), wear: first_worn(0)).wear(each(0..=8)) == 0
+  expect mount(long_leg(), wear: first_worn(77)).wear(1) == 77
 }
 
 test "honing while the wood spins changes nothing else" {
-  var lathe = mount_worn(120_000_000), spare = mount_worn(20_000_000)
+  var lathe = mount(long_leg(), wear: first_worn(120_000_000))
+  var spare = mount(long_leg(), wear: first_worn(20_000_000))
   _ = lathe.run(100, 400.0, lifted)
   _ = spare.run(100, 400.0, lifted)
   lathe.hone(1, 2)
   expect lathe == spare
 }
 
-const tool_one = Chisel { ..wide_jab, pressure: 40.0, tool: 1 }
-
-// Returns the leg of full size, with its first few sectors cut down under the wide blade.
+// Returns the long leg, with its first few sectors cut down under the wide blade.
 fn shaved_leg(sector_count: Size, depth: leg.Radius) -> List<Ring> {
   var rings = long_leg()
   for ring in 190..210 {
@@ -607,43 +626,34 @@ fn shaved_leg(sector_count: Size, depth: leg.Radius) -> List<Ring> {
 }
 
 test "a blunt edge takes a quarter of the bite, against twice the drag" {
-  var lathe = mount_worn(blunt)
-  reports = lathe.run(100, 400.0, tool_one)
+  var lathe = mount(long_leg(), wear: first_worn(blunt))
+  reports = lathe.run(100, 400.0, wide_cut.with_tool(1))
   expect lathe.shape() == shaved_leg(50, 83)
   expect reports.all(report => report.resistance.is_near(54.5, 0.01))
 }
 
 test "pressing a blunt edge to a keen one's bite stalls the lathe" {
-  var lathe = mount_worn(blunt)
-  reports = lathe.run(500, 400.0, Chisel { ..tool_one, pressure: 160.0 })
-  expect spells(reports) == [(:stalled, 500)] and cells(reports) == 0
+  var lathe = mount(long_leg(), wear: first_worn(blunt))
+  reports = lathe.run(500, 400.0, Chisel { ..wide_cut, pressure: 160.0, tool: 1 })
+  expect spells(reports) == [(:stalled, 500)] and cells_of(reports) == 0
 }
 
 test "one tool's wear doesn't dull another" {
-  var lathe = mount_worn(blunt)
-  _ = lathe.run(100, 400.0, Chisel { ..tool_one, tool: each(0, 2, 8) })
+  var lathe = mount(long_leg(), wear: first_worn(blunt))
+  _ = lathe.run(100, 400.0, wide_cut.with_tool(each(0, 2, 8)))
   expect lathe.shape()[200].radii[0] == 25_000 - 333
 }
 
-const tool_one_lifted = Chisel { ..tool_one, distance: 100_000 }
-
-fn Lathe.stroke(edit self, down: Chisel, up: Chisel) -> List<Report> {
-  treading = @run(500, 400.0, down)
-  treading + @run(500, 0.0, up)
-}
-
-fn wear_reported(reports: [Report]) -> Int { reports.sum(report => report.wear) }
-
-// The ticket's figures that are "about" may differ by 0.01%.
+// Whether a total is within 0.01% of another.
 fn is_about(actual: Int, expected: Int) -> Bool { (actual - expected).abs() * 10_000 <= expected }
 
 test "each cell costs the tool in hand a point, unless that's tool 0" {
   tool = each(0..=8)
-  chisel = Chisel { ..tool_one, distance: 24_500, tool }
+  chisel = Chisel { ..wide_cut, distance: 24_500, tool }
   var lathe = mount(long_leg())
   reports = lathe.stroke(chisel, chisel)
-  expect cells(reports) == 720_000 and lathe.shape() == shaved_leg(72, 500)
-  expect wear_reported(reports) == lathe.wear(tool)
+  expect cells_of(reports) == 720_000 and lathe.shape() == shaved_leg(72, 500)
+  expect wear_of(reports) == lathe.wear(tool)
   for other in 0..=8 {
     expect lathe.wear(other) == (if other == tool and tool > 0 { 720_000 } else { 0 })
   }
@@ -651,31 +661,31 @@ test "each cell costs the tool in hand a point, unless that's tool 0" {
 
 test "wood that turns back over the edge wears it, and takes nothing off" {
   var lathe = mount(long_leg())
-  reports = lathe.stroke(tool_one_lifted, tool_one)
+  reports = lathe.stroke(lifted.with_tool(1), wide_cut.with_tool(1))
   back = reports.filter(report => report.turn < 0)
-  expect back.sum(report => report.turn) / 100_000 == -10_313
+  expect turn_of(back) / 100_000 == -10_313
   expect back.all(report => report.resistance.is_near(12.0, 1e-6))
-  expect cells(reports) == 0 and is_about(lathe.wear(1), 6_187_950)
-  expect wear_reported(reports) == lathe.wear(1)
+  expect cells_of(reports) == 0 and is_about(lathe.wear(1), 6_187_950)
+  expect wear_of(reports) == lathe.wear(1)
 }
 
 test "a return is free on the bevel, with the chisel lifted, or with tool 0" {
   up = each(
-    Chisel { ..tool_one, angle: 0.0 },
-    Chisel { ..tool_one, angle: -10.0 },
-    tool_one_lifted,
-    Chisel { ..tool_one, tool: 0 },
+    Chisel { ..wide_cut, angle: 0.0, tool: 1 },
+    Chisel { ..wide_cut, angle: -10.0, tool: 1 },
+    lifted.with_tool(1),
+    wide_cut.with_tool(0),
   )
   var lathe = mount(long_leg())
-  expect wear_reported(lathe.stroke(tool_one_lifted, up)) == 0 and lathe.wear(1) == 0
+  expect wear_of(lathe.stroke(lifted.with_tool(1), up)) == 0 and lathe.wear(1) == 0
 }
 
 test "eight strokes cost far more with the chisel left on, and take less wood" {
   var careful = mount(long_leg()), careless = mount(long_leg())
   var careful_cells = 0, careless_cells = 0
   for _ in 0..8 {
-    careful_cells += cells(careful.stroke(tool_one, tool_one_lifted))
-    careless_cells += cells(careless.stroke(tool_one, tool_one))
+    careful_cells += cells_of(careful.stroke(wide_cut.with_tool(1), lifted.with_tool(1)))
+    careless_cells += cells_of(careless.stroke(wide_cut.with_tool(1), wide_cut.with_tool(1)))
   }
 
   expect is_about(careful_cells, 8_066_340) and careful.wear(1) == careful_cells
@@ -683,33 +693,33 @@ test "eight strokes cost far more with the chisel left on, and take less wood" {
 }
 
 test "a half-blunt edge takes five eighths of the bite" {
-  var lathe = mount_worn(499_999_999)
-  _ = lathe.run(100, 400.0, tool_one)
+  var lathe = mount(long_leg(), wear: first_worn(499_999_999))
+  _ = lathe.run(100, 400.0, wide_cut.with_tool(1))
   expect lathe.shape() == shaved_leg(30, 208) and lathe.wear(1) == 500_124_799
 }
 
 test "wear stops at blunt, and only what was added is reported" {
-  var lathe = mount_worn(999_999_000)
-  reports = lathe.run(100, 400.0, tool_one)
+  var lathe = mount(long_leg(), wear: first_worn(999_999_000))
+  reports = lathe.run(100, 400.0, wide_cut.with_tool(1))
   expect lathe.shape() == shaved_leg(50, 83) and lathe.wear(1) == blunt
   expect reports.all(report => report.resistance.is_near(54.5, 0.01))
 
   first = reports.find_where(report => not report.shavings.is_empty()) else panic("it should cut")
-  expect reports[first].wear == 1000 and wear_reported(reports) == 1000
-  expect wear_reported(lathe.run(500, 0.0, tool_one)) == 0
+  expect reports[first].wear == 1000 and wear_of(reports) == 1000
+  expect wear_of(lathe.run(500, 0.0, wide_cut.with_tool(1))) == 0
 }
 
 test "a stall costs nothing, on the way down or up" {
   var lathe = mount(long_leg())
-  _ = lathe.run(500, 400.0, tool_one_lifted)
-  _ = lathe.run(100, 0.0, tool_one_lifted)
-  _ = lathe.run(200, 0.0, Chisel { ..tool_one, pressure: 1000.0, tool: 0 })
-  reports = lathe.run(100, each(0.0, 400.0), Chisel { ..tool_one, pressure: 1000.0 })
+  _ = lathe.run(500, 400.0, lifted.with_tool(1))
+  _ = lathe.run(100, 0.0, lifted.with_tool(1))
+  _ = lathe.run(200, 0.0, Chisel { ..wide_cut, pressure: 1000.0, tool: 0 })
+  reports = lathe.run(100, each(0.0, 400.0), Chisel { ..wide_cut, pressure: 1000.0, tool: 1 })
   expect spells(reports) == [(:stalled, 100)] and lathe.wear(1) == 0
 }
 
 test "a blade that's pressed into a cove stalls the return alike at any angle" {
-  cove = Chisel { ..tool_one, blade: Blade { width: 20_000, sweep: 10_000 } }
+  cove = Chisel { ..wide_cut, blade: Blade { width: 20_000, sweep: 10_000 }, tool: 1 }
   var lathe = mount(long_leg())
   for _ in 0..15 {
     _ = lathe.run(500, 400.0, Chisel { ..cove, distance: 15_000, tool: 0 })
@@ -719,15 +729,16 @@ test "a blade that's pressed into a cove stalls the return alike at any angle" {
   _ = lathe.run(500, 400.0, lifted)
   angle = each(0.0, 1.0, 15.0)
   reports = lathe.run(5000, 0.0, Chisel { ..cove, angle, pressure: 200.0 })
-  expect (F64(reports.sum(report => report.turn)) / 1e6).round() == -855.0
+  expect degrees(turn_of(reports)).round() == -855.0
   expect reports[4999].activity == :stalled and lathe.pose().pedal.is_near(0.171, 0.0005)
   expect if angle == 0.0 { lathe.wear(1) == 0 } else { 25_640_000 <= lathe.wear(1) <= 25_645_000 }
 }
 
 test "a blade that rides on a knot stalls the return alike at any angle" {
-  var lathe = mount(long_leg(26_000))
+  var lathe = mount(knotted(long_leg(), 26_000))
   _ = lathe.run(500, 400.0, lifted)
-  reports = lathe.run(5000, 0.0, Chisel { ..tool_one, angle: each(0.0, 15.0), pressure: 170.0 })
+  reports =
+    lathe.run(5000, 0.0, Chisel { ..wide_cut, angle: each(0.0, 15.0), pressure: 170.0, tool: 1 })
   expect reports[4999].activity == :stalled and lathe.pose().pedal.is_near(0.069, 0.0005)
 }
 
@@ -769,20 +780,20 @@ test "on rough wood, any blade stalls the return by its drag at the highest wood
 
 test "a gouge costs a hundred points a cell, and dulls the edge as it goes" {
   var lathe = mount(long_leg())
-  _ = lathe.run(100, 400.0, tool_one_lifted)
-  reports = lathe.run(100, 400.0, Chisel { ..tool_one, pressure: 150.0 })
+  _ = lathe.run(100, 400.0, lifted.with_tool(1))
+  reports = lathe.run(100, 400.0, jab.with_tool(1))
   gouges = reports.filter(report => report.activity == :gouging)
   expect gouges.size == 4
   for at, radius in [21_750, 21_756, 21_762, 21_768] { expect_scar(gouges[at], 6 + at, radius) }
-  expect cells(reports) == 259_280 and lathe.wear(1) == 25_928_000
+  expect cells_of(reports) == 259_280 and lathe.wear(1) == 25_928_000
 }
 
 test "a gouge that snaps the leg costs a point a cell, and the tool can still be honed" {
-  var lathe = mount_worn(0, breaking_thickness: 49_000)
-  _ = lathe.run(100, 400.0, tool_one_lifted)
-  reports = lathe.run(100, 400.0, Chisel { ..tool_one, pressure: 150.0 })
+  var lathe = mount(long_leg(), breaking_thickness: 49_000, wear: first_worn(0))
+  _ = lathe.run(100, 400.0, lifted.with_tool(1))
+  reports = lathe.run(100, 400.0, jab.with_tool(1))
   expect reports[0].activity == :snapped and reports[0].wear == 3250
-  expect wear_reported(reports[1..]) == 0 and lathe.wear(1) == 3250
+  expect wear_of(reports[1..]) == 0 and lathe.wear(1) == 3250
 
   lathe.hone(1, 1)
   expect lathe.wear(1) == 0 and lathe.snapped_at() == 190
@@ -791,7 +802,7 @@ test "a gouge that snaps the leg costs a point a cell, and the tool can still be
 test "readings preview a snapped leg, and leave the lathe as it was" {
   var lathe = mount(long_leg(), breaking_thickness: 49_000)
   _ = lathe.run(100, 400.0, lifted)
-  report = lathe.step(400.0, wide_jab)
+  report = lathe.step(400.0, jab)
   expect report.activity == :snapped and lathe.shape()[190].radii[6] == 21_750
 
   before = copy lathe
@@ -800,7 +811,7 @@ test "readings preview a snapped leg, and leave the lathe as it was" {
   expect lathe == before
 }
 
-// Returns the finish of the leg of full size, with a range of sectors cut under the wide blade.
+// Returns the finish of the long leg, with a range of sectors cut under the wide blade.
 fn band(first: Sector, end: Size, finish: Finish) -> List<RingFinish> {
   var rings = List.filled(400, RingFinish {})
   for ring in 190..210 {
@@ -811,7 +822,7 @@ fn band(first: Sector, end: Size, finish: Finish) -> List<RingFinish> {
 }
 
 test "a keen edge leaves what it cuts clean, and the rest uncut" {
-  chisel = Chisel { ..tool_one, distance: each(24_500, 24_999), tool: each(0, 1) }
+  chisel = Chisel { ..wide_cut, distance: each(24_500, 24_999), tool: each(0, 1) }
   var lathe = mount(long_leg())
   _ = lathe.stroke(chisel, chisel)
   expect lathe.finish() == band(0, 72, :clean)
@@ -819,15 +830,15 @@ test "a keen edge leaves what it cuts clean, and the rest uncut" {
 
 test "wood that only turns back over the edge stays uncut" {
   var lathe = mount(long_leg())
-  _ = lathe.stroke(tool_one_lifted, tool_one)
+  _ = lathe.stroke(lifted.with_tool(1), wide_cut.with_tool(1))
   expect lathe.finish().size == 400
   expect lathe.finish().all(ring => ring.spots.all(spot => spot == :uncut))
 }
 
 test "an edge tears from the first step that it begins half blunt" {
   (wear, first) = each((499_999_999, Finish.clean), (500_000_000, Finish.torn))
-  var lathe = mount_worn(wear)
-  _ = lathe.run(100, 400.0, tool_one)
+  var lathe = mount(long_leg(), wear: first_worn(wear))
+  _ = lathe.run(100, 400.0, wide_cut.with_tool(1))
 
   var expected = band(0, 30, :torn)
   for ring in 190..210 { expected[ring].spots[0] = first }
@@ -835,14 +846,14 @@ test "an edge tears from the first step that it begins half blunt" {
 }
 
 test "honing and a finishing cut clean up torn wood" {
-  var lathe = mount_worn(blunt)
-  _ = lathe.stroke(Chisel { ..tool_one, distance: 24_950 }, tool_one_lifted)
+  var lathe = mount(long_leg(), wear: first_worn(blunt))
+  _ = lathe.stroke(Chisel { ..wide_cut, distance: 24_950, tool: 1 }, lifted.with_tool(1))
   expect lathe.finish() == band(0, 72, :torn)
 
   lathe.hone(1, 11)
   expect lathe.wear(1) == 450_000_000 and lathe.finish() == band(0, 72, :torn)
 
-  _ = lathe.stroke(Chisel { ..tool_one, distance: 24_900 }, tool_one_lifted)
+  _ = lathe.stroke(Chisel { ..wide_cut, distance: 24_900, tool: 1 }, lifted.with_tool(1))
   expect lathe.wear(1) == 450_072_000 and lathe.finish() == band(0, 72, :clean)
 
   lathe.hone(1, 10)
@@ -851,15 +862,15 @@ test "honing and a finishing cut clean up torn wood" {
 
 test "a gouge tears the wood, even with tool 0" {
   var lathe = mount(long_leg())
-  _ = lathe.run(100, 400.0, tool_one_lifted)
-  _ = lathe.run(100, 400.0, Chisel { ..wide_jab, tool: each(0, 1) })
+  _ = lathe.run(100, 400.0, lifted.with_tool(1))
+  _ = lathe.run(100, 400.0, jab.with_tool(each(0, 1)))
   expect lathe.finish() == band(6, 10, :torn)
 }
 
 test "a snap tears only the spots that were shaved" {
-  var lathe = mount_worn(0, breaking_thickness: 49_000)
-  _ = lathe.run(100, 400.0, tool_one_lifted)
-  _ = lathe.run(100, 400.0, Chisel { ..wide_jab, tool: each(0, 1) })
+  var lathe = mount(long_leg(), breaking_thickness: 49_000, wear: first_worn(0))
+  _ = lathe.run(100, 400.0, lifted.with_tool(1))
+  _ = lathe.run(100, 400.0, jab.with_tool(each(0, 1)))
 
   var expected = List.filled(400, RingFinish {})
   expected[190].spots[6] = :torn
@@ -880,8 +891,8 @@ fn Ledger.record(edit self, chisel: Chisel, report: Report) -> Int {
   }
 
   if report.turn < 0 and chisel.angle > 0.0 {
-    degrees = F64(-report.turn) / 1e6
-    points += (500.0 * degrees * report.resistance).round().to_int() else panic("it's finite")
+    cost = 500.0 * degrees(-report.turn) * report.resistance
+    points += cost.round().to_int() else panic("it's finite")
   }
 
   added = if chisel.tool == 0 { 0 } else { min(points, 1_000_000_000 - @wear[chisel.tool]) }
@@ -891,15 +902,9 @@ fn Ledger.record(edit self, chisel: Chisel, report: Report) -> Int {
 
 test "with any tools, a clumsy learner's wear and finish are as a plain model says" {
   var rng = random.new(each(0..40))
-  var rings = cylinder(20, 20_000)
-  for edit ring in rings {
-    for sector in 0..sectors { ring.radii[sector] += rng.below(1000) }
-  }
-
+  rings = rough_leg(edit rng, 1000)
   wear: [Wear; 8] = [0, 1, 250_000_000, 499_900_000, 500_000_000, 750_000_000, 999_900_000, blunt]
-  breaking_thickness = 20_000 + rng.below(20_000)
-  blank = Blank { rings, timber: Timber.green_ash(), breaking_thickness, cord_ring: 0 }
-  var lathe = Lathe.with_wear(blank, Rig.typical(), wear)
+  var lathe = mount(rings, breaking_thickness: 20_000 + rng.below(20_000), wear: wear)
   var ledger = Ledger { wear: [0], finish: List.filled(20, RingFinish {}) }
   for points in wear { ledger.wear.push(points) }
 
@@ -923,25 +928,23 @@ test "with any tools, a clumsy learner's wear and finish are as a plain model sa
 }
 
 test "a curved blade rides on the wood that its edge meets first, and clears a knot at its corner" {
-  var rings = long_leg()
-  rings[190].radii[40] = 27_000
-  var lathe = mount(rings)
+  var lathe = mount(knotted(long_leg(), 27_000, first: 190, width: 1))
   blade = Blade { width: 20_000, sweep: 3000 }
-  reports = lathe.run(50, 400.0, Chisel { ..wide_jab, blade, pressure: 40.0 })
-  expect spells(reports) == [(:cutting, 50)] and cells(reports) == 31_878
+  reports = lathe.run(50, 400.0, Chisel { ..wide_cut, blade })
+  expect spells(reports) == [(:cutting, 50)] and cells_of(reports) == 31_878
   expect lathe.shape()[200].radii.min() == 24_667 and lathe.shape()[190].radii[40] == 27_000
 }
 
 test "a knot on the far side stalls the lathe before it arrives" {
-  var lathe = mount(long_leg(27_000))
-  chisel = Chisel { ..wide_jab, distance: 26_000, angle: 0.0, pressure: 200.0 }
+  var lathe = mount(knotted(long_leg(), 27_000))
+  chisel = Chisel { ..wide_cut, distance: 26_000, angle: 0.0, pressure: 200.0 }
   expect spells(lathe.run(500, 200.0, chisel)) == [(:stalled, 500)] and lathe.pose().pedal == 0.0
 }
 
 test "a sector comes off whole, however late the jab began" {
   var lathe = mount(long_leg())
   _ = lathe.run(8, 400.0, lifted)
-  reports = lathe.run(50, 400.0, wide_jab)
+  reports = lathe.run(50, 400.0, jab)
   expect spells(reports) == [(:gouging, 1), (:stalled, 49)]
   expect_scar(reports[0], 0, 21_750)
 }
@@ -949,31 +952,30 @@ test "a sector comes off whole, however late the jab began" {
 test "a jab that stalls just short of a sector's far side takes none of it" {
   var lathe = mount(long_leg())
   _ = lathe.run(7, 400.0, lifted)
-  reports = lathe.run(50, 400.0, wide_jab)
+  reports = lathe.run(50, 400.0, jab)
   expect spells(reports) == [(:cutting, 1), (:stalled, 49)]
-  expect cells(reports) == 0 and lathe.shape() == long_leg()
+  expect cells_of(reports) == 0 and lathe.shape() == long_leg()
 }
 
 test "a pointed blade is clear between two rings, and cuts at the middle of one" {
   blade = Blade { width: 2000, sweep: 3000 }
-  pointed = Chisel { ..wide_jab, blade, distance: 24_500, pressure: 4.0 }
+  pointed = Chisel { ..wide_cut, blade, distance: 24_500, pressure: 4.0 }
   var between = mount(long_leg()), over = mount(long_leg())
   expect spells(between.run(500, 400.0, pointed)) == [(:clear, 500)]
-  expect cells(over.run(500, 400.0, Chisel { ..pointed, along: 200_500 })) == 36_000
+  expect cells_of(over.run(500, 400.0, Chisel { ..pointed, along: 200_500 })) == 36_000
   expect over.shape()[200].radii.all(radius => radius == 24_500)
 }
 
 test "a leg that snaps under the cord leaves the pedal where it was" {
   var lathe = mount(long_leg(), breaking_thickness: 49_000)
   _ = lathe.run(100, 400.0, lifted)
-  jab = lathe.run(50, 400.0, Chisel { ..wide_jab, along: 10_000 })
+  jabbed = lathe.run(50, 400.0, Chisel { ..jab, along: 10_000 })
   expect lathe.pose().pedal.is_near(0.386, 0.0005)
 
-  reports = jab + lathe.run(500, 0.0, lifted)
+  reports = jabbed + lathe.run(500, 0.0, lifted)
   expect spells(reports) == [(:snapped, 550)] and lathe.snapped_at() == 0
   expect lathe.pose().pedal.is_near(0.386, 0.0005)
-  expect reports.flat_map(report => report.shavings)
-    == [Shaving { ring: 0, sector: 6, inner: 21_750, outer: 25_000 }]
+  expect shavings_of(reports) == [Shaving { ring: 0, sector: 6, inner: 21_750, outer: 25_000 }]
 }
 
 test "a blank that's too thin or empty is refused for that, and not for its cord" {
