@@ -1,3 +1,5 @@
+// The helpers that several subjects share come first, and then the tests of each subject.
+
 import math { pi }
 import random
 import ./chisel { Blade }
@@ -25,6 +27,16 @@ fn rough_leg(edit rng: random.Rng, roughness: leg.Radius) -> List<Ring> {
   var rings = cylinder(20, 20_000)
   for edit ring in rings {
     for sector in 0..sectors { ring.radii[sector] += rng.below(roughness) }
+  }
+
+  rings
+}
+
+// Returns the long leg, with its first few sectors cut down under the wide blade.
+fn shaved_leg(sector_count: Size, depth: leg.Radius) -> List<Ring> {
+  var rings = long_leg()
+  for ring in 190..210 {
+    for sector in 0..sector_count { rings[ring].radii[sector] -= depth }
   }
 
   rings
@@ -101,266 +113,16 @@ fn spells(reports: [Report]) -> List<(Activity, Int)> {
   reports.chunks_by(report => report.activity).map(spell => (spell[0].activity, spell.size))
 }
 
-test "a stroke takes one bite for each turn, and the return only rubs" {
-  var lathe = mount(short_leg())
-  down = lathe.run(500, 400.0, light_cut)
-
-  // The stroke is 1031°, so 206 sectors pass the ten rings under the blade.
-  expect cells_of(down) == 206 * 10 * 300
-  expect lathe.shape()[5].radii[61] == 24_100 and lathe.shape()[14].radii[62] == 24_400
-  expect down[100].activity == :cutting and down[100].resistance.is_near(43.8, 0.1)
-  expect lathe.pose().pedal == 1.0 and lathe.pose().spring_pull == 95.0
-  expect down[499].activity == :rubbing and down[499].resistance == 0.0
-
-  up = lathe.run(600, 0.0, light_cut)
-  expect cells_of(up) == 0 and up.all(report => report.activity == :rubbing)
-  expect up[100].turn < 0 and up[100].resistance.is_near(5.4, 1e-6)
-  expect lathe.pose().pedal == 0.0
-}
-
-test "shavings come in the order that the wood passes, even with several sectors to a step" {
-  var lathe = mount(short_leg())
-  _ = lathe.run(5, 10_000.0, lifted)
-  start = lathe.pose().angle / 5_000_000
-  reports = lathe.run(100, 10_000.0, Chisel { ..light_cut, distance: 24_800 })
-  shavings = shavings_of(reports).filter(shaving => shaving.ring == 10)
-  expect shavings.map(shaving => Int(shaving.sector)) == List.filled_by(72, at => (start + at) % 72)
-}
-
-test "a lifted chisel leaves the wood to spin" {
-  var lathe = mount(short_leg())
-  reports = lathe.run(100, 400.0, lifted)
-  expect reports.all(
-    report => report.activity == :clear and report.turn > 0 and report.resistance == 0.0
-  )
-  expect lathe.shape() == short_leg()
-}
-
-test "a rough blank ends up round, at the distance where the chisel is held" {
-  var rings = cylinder(20, 22_000)
-  for edit ring in rings {
-    for sector in 0..sectors { ring.radii[sector] += (sector % 12) * 250 }
-  }
-
-  var lathe = mount(rings)
-  for _ in 0..8 {
-    _ = lathe.run(400, 400.0, Chisel { ..light_cut, distance: 21_000 })
-    _ = lathe.run(500, 0.0, lifted)
-  }
-
-  expect lathe.shape() == rings[..5] + cylinder(10, 21_000) + rings[15..]
-}
-
-test "a heavy cut stalls the lathe, until the foot pushes harder or the hand eases off" {
-  heavy = Chisel { ..light_cut, blade: Blade { width: 18_000, sweep: 0 }, pressure: 85.0 }
-  var lathe = mount(short_leg())
-  for report in lathe.run(50, 400.0, heavy) {
-    expect report.activity == :stalled and report.turn == 0 and report.shavings.is_empty()
-    expect report.resistance.is_near(150.0, 1e-6)
-  }
-
-  (force, pressure) = each((700.0, 85.0), (400.0, 40.0))
-  freed = lathe.run(50, force, Chisel { ..heavy, pressure })
-  expect freed.all(report => report.activity == :cutting) and cells_of(freed) > 0
-}
-
-test "a shaving stalls the lathe alike, whichever part of a curved blade takes it" {
-  // Only the collar at ring 10 is in reach, and its shaving needs 24.4 N of the cord.
-  var rings = cylinder(30, 8000)
-  for ring in [10, 29] { rings[ring].radii = [25_000; sectors] }
-
-  blade = Blade { width: 20_000, sweep: 10_000 }
-  chisel = Chisel { ..light_cut, blade, along: each(10_500, 5500, 1500), pressure: 60.0 }
-  var lathe = mount(rings, cord_ring: 29)
-  expect lathe.step(148.0, chisel).activity == :stalled
-  expect lathe.step(150.0, chisel).activity == :cutting
-}
-
-test "a cut that stops the pedal partway down is a stall" {
-  // The cut needs 122 N, and the cord's pull falls from 150 N to 105 N as the pole bends.
-  heavy = Chisel { ..light_cut, blade: Blade { width: 20_000, sweep: 0 }, pressure: 50.0 }
-  var lathe = mount(cylinder(40, 25_000), cord_ring: 39)
-  reports = lathe.run(10_000, 400.0, heavy)
-  expect lathe.pose().pedal.is_near(0.67, 0.01)
-  expect reports[3500..].all(report => report.activity == :stalled)
-  expect reports.all(report => report.activity is :cutting | :stalled)
-}
-
-test "a bevel that stops the pedal partway up is a stall" {
-  var lathe = mount(short_leg())
-  _ = lathe.run(500, 400.0, lifted)
-  reports = lathe.run(10_000, 0.0, Chisel { ..light_cut, angle: 0.0, pressure: 250.0 })
-  expect lathe.pose().spring_pull.is_near(75.0, 0.1)
-  expect reports[3500..].all(report => report.activity == :stalled)
-}
-
-test "a jab into spinning wood gouges it deeper than the chisel is held, and then stalls" {
-  var lathe = mount(short_leg())
-  _ = lathe.run(100, 400.0, lifted)
-  reports = lathe.run(100, 400.0, Chisel { ..light_cut, distance: 24_000, pressure: 200.0 })
-  expect reports[0].activity == :gouging and reports[99].activity == :stalled
-
-  radii = lathe.shape()[10].radii
-  expect radii.all(radius => radius == 22_000 or radius == 25_000)
-  expect 2 <= radii.count(radius => radius == 22_000) <= 12
-}
-
-// This is held 1 mm clear of the short leg, and 1 mm into a knot of 27 mm, which is too deep.
-const knot_jab = Chisel { ..light_cut, distance: 26_000, pressure: 100.0 }
-
-test "at any speed, a gouge in a knot spares the wood that the chisel is held clear of" {
-  var lathe = mount(knotted(short_leg(), 27_000, first: 10, width: 1))
-  reports = lathe.run(500, each(400.0, 1500.0, 10_000.0), knot_jab)
-  expect shavings_of(reports).map(shaving => (shaving.sector, shaving.inner))
-    == List.filled(10, (40, 24_000))
-}
-
-test "a knot that hasn't reached the chisel can't snap the leg" {
-  // The leg is thin across the sector before the knot, and thick enough to be gouged at the knot.
-  var rings = knotted(short_leg(), 27_000, first: 10, width: 1)
-  rings[10].radii[3] = 20_500
-  var lathe = mount(rings, breaking_thickness: 45_000)
-  _ = lathe.run(500, 400.0, knot_jab)
-  expect lathe.snapped_at() is none and lathe.shape()[10].radii[40] == 24_000
-}
-
 // Checks that a step took one sector down to a radius, right across the wide blade.
 fn expect_scar(report: Report, sector: Sector, radius: leg.Radius) {
   expect report.shavings.map(shaving => (Int(shaving.ring), shaving.sector, shaving.inner))
     == List.filled_by(20, at => (190 + at, sector, radius))
 }
 
-test "a jab that stalls the lathe before it takes any wood isn't a gouge" {
-  var lathe = mount(long_leg())
-  _ = lathe.run(100, 200.0, lifted)
-  reports = lathe.run(100, 200.0, jab)
-  expect spells(reports) == [(:cutting, 2), (:stalled, 98)]
-  expect cells_of(reports) == 0 and lathe.shape() == long_leg()
-}
+// ---- Mounting ----
 
-test "a jab is a gouge in just the steps that scar a sector" {
-  var lathe = mount(long_leg())
-  _ = lathe.run(100, 400.0, lifted)
-  reports = lathe.run(100, 400.0, jab)
-  expect spells(reports)
-    == [(:gouging, 3), (:cutting, 2), (:gouging, 1), (:cutting, 1), (:stalled, 93)]
-  for (step, sector) in [(0, 6), (1, 7), (2, 8), (5, 9)] {
-    expect_scar(reports[step], sector, 21_750)
-  }
-
-  expect cells_of(reports) == 260_000
-}
-
-test "a jab from rest only stalls" {
-  var lathe = mount(long_leg())
-  reports = lathe.run(100, 400.0, jab)
-  expect spells(reports) == [(:stalled, 100)] and cells_of(reports) == 0
-}
-
-test "a knot is reported as gouged when it comes off, and not as it nears the tool" {
-  var lathe = mount(knotted(long_leg(), 27_000))
-  reports = lathe.run(100, 400.0, Chisel { ..jab, distance: 26_000, angle: 45.0 })
-  expect spells(reports) == [(:rubbing, 70), (:cutting, 1), (:gouging, 1), (:clear, 28)]
-  expect_scar(reports[71], 40, 24_000)
-  expect cells_of(reports[71..72]) == 40_000 and cells_of(reports) == 40_000
-}
-
-test "ordinary shavings up to a knot that stalls the lathe aren't a gouge" {
-  var lathe = mount(knotted(long_leg(), 26_000))
-  reports = lathe.run(150, 400.0, Chisel { ..jab, distance: 24_800 })
-  expect spells(reports) == [(:cutting, 128), (:stalled, 22)]
-
-  var expected = knotted(long_leg(), 26_000)
-  for ring in 190..210 {
-    for sector in 0..40 { expected[ring].radii[sector] = 24_800 }
-  }
-
-  expect cells_of(reports) == 160_000 and lathe.shape() == expected
-}
-
-test "a gouge that snaps the leg is reported as a snap" {
-  var lathe = mount(long_leg(), breaking_thickness: 49_000)
-  _ = lathe.run(100, 400.0, lifted)
-  report = lathe.step(400.0, jab)
-  expect report.activity == :snapped and lathe.snapped_at() == 190
-  expect report.shavings == [Shaving { ring: 190, sector: 6, inner: 21_750, outer: 25_000 }]
-}
-
-test "a stroke that's too short to bring the knot to the tool only rubs" {
-  var lathe = mount(knotted(long_leg(), 27_000))
-  reports = lathe.run(50, 400.0, Chisel { ..wide_cut, distance: 24_000 })
-  expect spells(reports) == [(:rubbing, 50)] and cells_of(reports) == 0
-  expect degrees(lathe.pose().angle).is_near(121.0, 1.0)
-}
-
-test "short strokes cut one bite below a knot that they never reach, or gouge 2 mm deeper" {
-  // The bites are 333 µm, and 1 mm at an angle where that's too deep.
-  (angle, pressure, lowest) = each((15.0, 40.0, 24_867), (45.0, 60.0, 22_200))
-  var lathe = mount(knotted(long_leg(), 25_200))
-  for _ in 0..3 {
-    _ = lathe.run(10, 4000.0, Chisel { ..wide_cut, angle, pressure })
-    _ = lathe.run(500, 0.0, lifted)
-  }
-
-  radii = lathe.shape()[200].radii
-  expect radii[40] == 25_200 and radii.min() == lowest
-}
-
-test "a leg that's cut too thin snaps, and then nothing moves" {
-  var lathe = mount(short_leg(), breaking_thickness: 49_000)
-  reports = lathe.run(500, 400.0, light_cut)
-  snap = reports.find_where(report => report.activity == :snapped) else panic("it should snap")
-  expect reports[snap].shavings.last()
-    == Shaving { ring: 5, sector: 36, inner: 24_400, outer: 24_700 }
-  expect lathe.snapped_at() == 5 and reports[snap].resistance.is_near(43.8, 0.1)
-
-  before = copy lathe
-  expect lathe.step(each(0.0, 400.0), each(lifted, light_cut))
-    == Report { activity: :snapped, turn: 0, resistance: 0.0, shavings: [], wear: 0 }
-  expect lathe == before
-}
-
-test "a leg snaps as the other half of the next ring starts to come off" {
-  narrow = Chisel { ..wide_cut, blade: Blade { width: 1000, sweep: 0 }, pressure: 60.0 }
-  var lathe = mount(cylinder(400, 11_000))
-  _ = lathe.run(78, 500.0, Chisel { ..narrow, along: 200_500 })
-  expect lathe.shape()[200].radii[..36].all(radius => radius == 0) and lathe.snapped_at() is none
-
-  reports = lathe.run(50, 500.0, Chisel { ..narrow, along: 201_500 })
-  expect reports[0].activity != :snapped and lathe.snapped_at() == 201
-  expect spells(reports[1..]) == [(:snapped, 49)]
-  expect reports[1].shavings == [Shaving { ring: 201, sector: 36, inner: 0, outer: 11_000 }]
-  expect reports[2..].all(report => report.turn == 0 and report.shavings.is_empty())
-}
-
-// Gouges the leg 200 mm along and then at another place, and returns the second jab's reports.
-fn Lathe.jab_twice(edit self, along: i32) -> List<Report> {
-  _ = @run(100, 400.0, lifted)
-  _ = @run(100, 400.0, jab)
-  _ = @run(80, 400.0, lifted)
-  @run(100, 400.0, Chisel { ..jab, along })
-}
-
-test "two gouges side by side snap the leg at the shaving that leaves too little between them" {
-  var lathe = mount(cylinder(400, 7500))
-  reports = lathe.jab_twice(220_000)
-  expect reports[0].activity == :snapped
-  expect reports[0].shavings.last() == Shaving { ring: 210, sector: 34, inner: 4250, outer: 7500 }
-}
-
-fn snap_from_two_jabs(along: i32, breaking_thickness: Thickness) -> Size? {
-  var lathe = mount(cylinder(400, 7500), breaking_thickness)
-  _ = lathe.jab_twice(along)
-  lathe.snapped_at()
-}
-
-test snap_from_two_jabs {
-  220_000, 10_000 => 210
-  180_000, 10_000 => 189
-  219_000, 10_000 => 209
-  221_000, 10_000 => none
-  220_000, 8501   => 210
-  220_000, 8500   => none
+test "the cord has to be on the blank" {
+  expect mount(short_leg(), cord_ring: 20) fails :cord_off_end
 }
 
 test "a blank is refused for a joint that's too thin, and mounted at exactly the thickness" {
@@ -373,10 +135,91 @@ test "a blank is refused for a joint that's too thin, and mounted at exactly the
   expect mount(rings).shape() == rings
 }
 
+test "a blank that's too thin or empty is refused for that, and not for its cord" {
+  var rings = long_leg()
+  rings[100].radii[0] = 5000
+  rings[101].radii[36] = 4999
+  expect mount(rings, cord_ring: 400) fails :too_thin(101)
+  expect mount([], cord_ring: 400) fails :empty
+}
+
+// ---- The pedal and the cord ----
+
+test "a lifted chisel leaves the wood to spin" {
+  var lathe = mount(short_leg())
+  reports = lathe.run(100, 400.0, lifted)
+  expect reports.all(
+    report => report.activity == :clear and report.turn > 0 and report.resistance == 0.0
+  )
+  expect lathe.shape() == short_leg()
+}
+
+test "the pose follows the wood down a stroke and back" {
+  var lathe = mount(short_leg())
+  expect lathe.pose() == Pose { angle: 0, pedal: 0.0, spring_pull: 50.0 }
+
+  var turned = 0
+  for step in 0..1000 {
+    turned += lathe.step(if step < 500 { 400.0 } else { 0.0 }, lifted).turn
+    pose = lathe.pose()
+    expect pose.angle == turned.floor_mod(360_000_000)
+
+    // A whole stroke is 18 radians, and bends the pole by 45 N.
+    expect pose.pedal.is_near(degrees(turned).to_radians() / 18.0, 1e-6)
+    expect pose.spring_pull.is_near(50.0 + 45.0 * pose.pedal, 1e-9)
+    if step == 499 { expect pose.angle / 1000 == 311_324 }
+  }
+
+  expect lathe.pose().pedal == 0.0
+}
+
 test "a cord on thinner wood gives more turns" {
   var lathe = mount(cylinder(10, 25_000) + cylinder(10, 12_500), cord_ring: 15)
   expect turn_of(lathe.run(500, 400.0, lifted)) / 1_000_000 == 2062
 }
+
+test "a cord on a rough ring winds at its mean radius" {
+  var rings = cylinder(3, 24_900)
+  rings[0].radii[each(0, 17, 71)] += 7200
+  var lathe = mount(rings)
+  expect turn_of(lathe.run(500, 400.0, lifted)) / 1000 == 1_031_324
+}
+
+test "denser wood is slower to start" {
+  // The cord feels half of a cylinder's mass, and in the first step the damping adds 50 g.
+  density = each(400.0, 1200.0, 10_000.0)
+  mass = 2.05 + density * pi * 0.025.powi(2) * 0.4 / 2.0
+  radians = 150.0 / mass * 1e-6 / 0.025
+
+  var lathe = mount(long_leg(), timber: Timber { density, hardness: 12.0 })
+  expect F64(lathe.step(400.0, lifted).turn).is_near(radians.to_degrees() * 1e6, 0.5)
+}
+
+test "the leg's inertia starts as a cylinder's, and falls as it's cut" {
+  timber = Timber { density: each(400.0, 850.0, 1200.0, 10_000.0), hardness: 12.0 }
+  var lathe = mount(short_leg(), timber: timber)
+  expect lathe.inertia.is_near(timber.density * pi * 0.025.powi(4) * 0.02 / 2.0, 1e-15)
+  _ = lathe.run(500, 400.0, light_cut)
+  expect lathe.inertia.is_near(timber.inertia(lathe.shape()), 1e-15)
+}
+
+// Rounding in the huge log's inertia used to leave the twig with less than none, and then the
+// pedal worked backward. Whittling it by `step` would take three million steps.
+test "the pedal still works when a huge log has been cut down to a twig" {
+  (length, blade_rings) = each((4000, 200), (2000, 1))
+  timber = Timber { density: 10_000.0, hardness: 1.0 }
+  rig = Rig { ..Rig.typical(), moving_mass: 0.1, damping: 0.0 }
+  var lathe = mount(cylinder(length, 1_000_000), 1000, 0, timber, rig)
+  for place in 0..length / blade_rings {
+    edge = Edge { first_ring: place * blade_rings, radii: List.filled(blade_rings, 500) }
+    for sector in 0..sectors { _ = lathe.shave(edge, [sector]) }
+  }
+
+  expect lathe.step(0.0, lifted).turn == 0
+  expect lathe.step(400.0, lifted).turn > 0
+}
+
+// ---- Energy ----
 
 // How far down the pedal got, how far the wood ran on, and the cells that came off.
 data Coast { pedal: F64, degrees: F64, cells: Int }
@@ -461,45 +304,47 @@ test "with the foot off, no cut lets any lathe spend more energy than it held" (
   }
 }
 
-test "a cord on a rough ring winds at its mean radius" {
-  var rings = cylinder(3, 24_900)
-  rings[0].radii[each(0, 17, 71)] += 7200
-  var lathe = mount(rings)
-  expect turn_of(lathe.run(500, 400.0, lifted)) / 1000 == 1_031_324
+// ---- Cutting ----
+
+test "a stroke takes one bite for each turn, and the return only rubs" {
+  var lathe = mount(short_leg())
+  down = lathe.run(500, 400.0, light_cut)
+
+  // The stroke is 1031°, so 206 sectors pass the ten rings under the blade.
+  expect cells_of(down) == 206 * 10 * 300
+  expect lathe.shape()[5].radii[61] == 24_100 and lathe.shape()[14].radii[62] == 24_400
+  expect down[100].activity == :cutting and down[100].resistance.is_near(43.8, 0.1)
+  expect lathe.pose().pedal == 1.0 and lathe.pose().spring_pull == 95.0
+  expect down[499].activity == :rubbing and down[499].resistance == 0.0
+
+  up = lathe.run(600, 0.0, light_cut)
+  expect cells_of(up) == 0 and up.all(report => report.activity == :rubbing)
+  expect up[100].turn < 0 and up[100].resistance.is_near(5.4, 1e-6)
+  expect lathe.pose().pedal == 0.0
 }
 
-test "the leg's inertia starts as a cylinder's, and falls as it's cut" {
-  timber = Timber { density: each(400.0, 850.0, 1200.0, 10_000.0), hardness: 12.0 }
-  var lathe = mount(short_leg(), timber: timber)
-  expect lathe.inertia.is_near(timber.density * pi * 0.025.powi(4) * 0.02 / 2.0, 1e-15)
-  _ = lathe.run(500, 400.0, light_cut)
-  expect lathe.inertia.is_near(timber.inertia(lathe.shape()), 1e-15)
+test "shavings come in the order that the wood passes, even with several sectors to a step" {
+  var lathe = mount(short_leg())
+  _ = lathe.run(5, 10_000.0, lifted)
+  start = lathe.pose().angle / 5_000_000
+  reports = lathe.run(100, 10_000.0, Chisel { ..light_cut, distance: 24_800 })
+  shavings = shavings_of(reports).filter(shaving => shaving.ring == 10)
+  expect shavings.map(shaving => Int(shaving.sector)) == List.filled_by(72, at => (start + at) % 72)
 }
 
-// Rounding in the huge log's inertia used to leave the twig with less than none, and then the
-// pedal worked backward. Whittling it by `step` would take three million steps.
-test "the pedal still works when a huge log has been cut down to a twig" {
-  (length, blade_rings) = each((4000, 200), (2000, 1))
-  timber = Timber { density: 10_000.0, hardness: 1.0 }
-  rig = Rig { ..Rig.typical(), moving_mass: 0.1, damping: 0.0 }
-  var lathe = mount(cylinder(length, 1_000_000), 1000, 0, timber, rig)
-  for place in 0..length / blade_rings {
-    edge = Edge { first_ring: place * blade_rings, radii: List.filled(blade_rings, 500) }
-    for sector in 0..sectors { _ = lathe.shave(edge, [sector]) }
+test "a rough blank ends up round, at the distance where the chisel is held" {
+  var rings = cylinder(20, 22_000)
+  for edit ring in rings {
+    for sector in 0..sectors { ring.radii[sector] += (sector % 12) * 250 }
   }
 
-  expect lathe.step(0.0, lifted).turn == 0
-  expect lathe.step(400.0, lifted).turn > 0
-}
+  var lathe = mount(rings)
+  for _ in 0..8 {
+    _ = lathe.run(400, 400.0, Chisel { ..light_cut, distance: 21_000 })
+    _ = lathe.run(500, 0.0, lifted)
+  }
 
-test "denser wood is slower to start" {
-  // The cord feels half of a cylinder's mass, and in the first step the damping adds 50 g.
-  density = each(400.0, 1200.0, 10_000.0)
-  mass = 2.05 + density * pi * 0.025.powi(2) * 0.4 / 2.0
-  radians = 150.0 / mass * 1e-6 / 0.025
-
-  var lathe = mount(long_leg(), timber: Timber { density, hardness: 12.0 })
-  expect F64(lathe.step(400.0, lifted).turn).is_near(radians.to_degrees() * 1e6, 0.5)
+  expect lathe.shape() == rings[..5] + cylinder(10, 21_000) + rings[15..]
 }
 
 test "the blank's hardness sets the resistance" {
@@ -510,212 +355,183 @@ test "the blank's hardness sets the resistance" {
   expect report.resistance.is_near((1.067 + 0.15) * hardness, 0.001)
 }
 
-test "the pose follows the wood down a stroke and back" {
+test "a pointed blade is clear between two rings, and cuts at the middle of one" {
+  blade = Blade { width: 2000, sweep: 3000 }
+  pointed = Chisel { ..wide_cut, blade, distance: 24_500, pressure: 4.0 }
+  var between = mount(long_leg()), over = mount(long_leg())
+  expect spells(between.run(500, 400.0, pointed)) == [(:clear, 500)]
+  expect cells_of(over.run(500, 400.0, Chisel { ..pointed, along: 200_500 })) == 36_000
+  expect over.shape()[200].radii.all(radius => radius == 24_500)
+}
+
+// ---- Riding on a knot ----
+
+test "a stroke that's too short to bring the knot to the tool only rubs" {
+  var lathe = mount(knotted(long_leg(), 27_000))
+  reports = lathe.run(50, 400.0, Chisel { ..wide_cut, distance: 24_000 })
+  expect spells(reports) == [(:rubbing, 50)] and cells_of(reports) == 0
+  expect degrees(lathe.pose().angle).is_near(121.0, 1.0)
+}
+
+test "short strokes cut one bite below a knot that they never reach, or gouge 2 mm deeper" {
+  // The bites are 333 µm, and 1 mm at an angle where that's too deep.
+  (angle, pressure, lowest) = each((15.0, 40.0, 24_867), (45.0, 60.0, 22_200))
+  var lathe = mount(knotted(long_leg(), 25_200))
+  for _ in 0..3 {
+    _ = lathe.run(10, 4000.0, Chisel { ..wide_cut, angle, pressure })
+    _ = lathe.run(500, 0.0, lifted)
+  }
+
+  radii = lathe.shape()[200].radii
+  expect radii[40] == 25_200 and radii.min() == lowest
+}
+
+test "a curved blade rides on the wood that its edge meets first, and clears a knot at its corner" {
+  var lathe = mount(knotted(long_leg(), 27_000, first: 190, width: 1))
+  blade = Blade { width: 20_000, sweep: 3000 }
+  reports = lathe.run(50, 400.0, Chisel { ..wide_cut, blade })
+  expect spells(reports) == [(:cutting, 50)] and cells_of(reports) == 31_878
+  expect lathe.shape()[200].radii.min() == 24_667 and lathe.shape()[190].radii[40] == 27_000
+}
+
+// ---- Gouges ----
+
+test "a jab into spinning wood gouges it deeper than the chisel is held, and then stalls" {
   var lathe = mount(short_leg())
-  expect lathe.pose() == Pose { angle: 0, pedal: 0.0, spring_pull: 50.0 }
-
-  var turned = 0
-  for step in 0..1000 {
-    turned += lathe.step(if step < 500 { 400.0 } else { 0.0 }, lifted).turn
-    pose = lathe.pose()
-    expect pose.angle == turned.floor_mod(360_000_000)
-
-    // A whole stroke is 18 radians, and bends the pole by 45 N.
-    expect pose.pedal.is_near(degrees(turned).to_radians() / 18.0, 1e-6)
-    expect pose.spring_pull.is_near(50.0 + 45.0 * pose.pedal, 1e-9)
-    if step == 499 { expect pose.angle / 1000 == 311_324 }
-  }
-
-  expect lathe.pose().pedal == 0.0
-}
-
-test "the preview is of the leg as it's been cut, with the caller's shrinkage and bark" {
-  var lathe = mount(short_leg())
-  _ = lathe.run(200, 400.0, Chisel { ..light_cut, distance: 24_800 })
-
-  for bark_sector in 0..sectors {
-    dry = lathe.dried(Drying { radial: 0.05, tangential: 0.1, bark_sector })
-    quarters = [0, 18, 36, 54].map(offset => (bark_sector + offset) % sectors)
-    expect quarters.map(sector => dry[0].radii[sector]) == [23_750, 22_500, 23_750, 22_500]
-    expect quarters.map(sector => dry[10].radii[sector]) == [23_560, 22_320, 23_560, 22_320]
-  }
-}
-
-test "the cord has to be on the blank" {
-  expect mount(short_leg(), cord_ring: 20) fails :cord_off_end
-}
-
-// The test's leg is six rings long, so this keeps the chisel on it or near it.
-type Along = i32 where -2000 <= it <= 8000
-
-data Move { pedal_force: Newtons, chisel: Chisel, along: Along, steps: u8 }
-
-// Checks what the claims on `step` leave out, which is whatever depends on the forces.
-fn expect_sound_steps(edit lathe: Lathe, steps: Size, pedal_force: Newtons, chisel: Chisel) {
-  for _ in 0..steps {
-    pedal = lathe.pose().pedal
-    report = lathe.step(pedal_force, chisel)
-    expect report.resistance.is_finite() and report.resistance >= 0.0
-    expect 0.0 <= lathe.pose().pedal <= 1.0
-    if report.activity is :stalled { expect report.turn == 0 }
-    if report.activity is :gouging {
-      expect report.shavings.any(shaving => shaving.outer - shaving.inner > chisel.safe_depth())
-    }
-
-    for shaving in report.shavings {
-      expect lathe.pose().pedal > pedal
-      if report.activity is :gouging | :snapped { continue }
-      expect report.activity == :cutting and chisel.angle > 0.0 and chisel.pressure > 0.0
-      expect F64(shaving.outer - shaving.inner) * (20.0 + chisel.angle) <= 30_000.001
-    }
-  }
-}
-
-test "any wood, rig, wear and controls give sound steps" (
-  radius: leg.Radius,
-  timber: Timber,
-  rig: Rig,
-  wear: [Wear; tool_count],
-  moves: List<Move>,
-) {
-  var lathe = mount(cylinder(6, radius), 1000, 0, timber, rig, wear) catch _ {
-    expect radius < 500
-    return
-  }
-
-  for move in moves {
-    expect_sound_steps(edit lathe, move.steps, move.pedal_force, Chisel {
-      ..move.chisel,
-      along: move.along,
-    })
-  }
-}
-
-test "on a rough blank, a clumsy learner never takes a deep shaving without a gouge" {
-  var rng = random.new(each(0..20))
-  var lathe = mount(rough_leg(edit rng, 3000))
-  for _ in 0..20 {
-    chisel = Chisel { ..light_cut, angle: 70.0 * rng.float() - 10.0, pressure: 100.0 * rng.float() }
-    expect_sound_steps(edit lathe, 100, 900.0 * rng.float() * F64(rng.below(3) / 2), chisel)
-  }
-}
-
-test "tools start keen, unless their wear is given" {
-  expect mount(long_leg()) == mount(long_leg(), wear: first_worn(0))
-  expect mount(long_leg(), wear: first_worn(0)).wear(each(0..=8)) == 0
-  expect mount(long_leg(), wear: first_worn(77)).wear(1) == 77
-}
-
-test "honing while the wood spins changes nothing else" {
-  var lathe = mount(long_leg(), wear: first_worn(120_000_000))
-  var spare = mount(long_leg(), wear: first_worn(20_000_000))
   _ = lathe.run(100, 400.0, lifted)
-  _ = spare.run(100, 400.0, lifted)
-  lathe.hone(1, 2)
-  expect lathe == spare
+  reports = lathe.run(100, 400.0, Chisel { ..light_cut, distance: 24_000, pressure: 200.0 })
+  expect reports[0].activity == :gouging and reports[99].activity == :stalled
+
+  radii = lathe.shape()[10].radii
+  expect radii.all(radius => radius == 22_000 or radius == 25_000)
+  expect 2 <= radii.count(radius => radius == 22_000) <= 12
 }
 
-// Returns the long leg, with its first few sectors cut down under the wide blade.
-fn shaved_leg(sector_count: Size, depth: leg.Radius) -> List<Ring> {
-  var rings = long_leg()
+test "a jab is a gouge in just the steps that scar a sector" {
+  var lathe = mount(long_leg())
+  _ = lathe.run(100, 400.0, lifted)
+  reports = lathe.run(100, 400.0, jab)
+  expect spells(reports)
+    == [(:gouging, 3), (:cutting, 2), (:gouging, 1), (:cutting, 1), (:stalled, 93)]
+  for (step, sector) in [(0, 6), (1, 7), (2, 8), (5, 9)] {
+    expect_scar(reports[step], sector, 21_750)
+  }
+
+  expect cells_of(reports) == 260_000
+}
+
+test "a sector comes off whole, however late the jab began" {
+  var lathe = mount(long_leg())
+  _ = lathe.run(8, 400.0, lifted)
+  reports = lathe.run(50, 400.0, jab)
+  expect spells(reports) == [(:gouging, 1), (:stalled, 49)]
+  expect_scar(reports[0], 0, 21_750)
+}
+
+test "a knot is reported as gouged when it comes off, and not as it nears the tool" {
+  var lathe = mount(knotted(long_leg(), 27_000))
+  reports = lathe.run(100, 400.0, Chisel { ..jab, distance: 26_000, angle: 45.0 })
+  expect spells(reports) == [(:rubbing, 70), (:cutting, 1), (:gouging, 1), (:clear, 28)]
+  expect_scar(reports[71], 40, 24_000)
+  expect cells_of(reports[71..72]) == 40_000 and cells_of(reports) == 40_000
+}
+
+// This is held 1 mm clear of the short leg, and 1 mm into a knot of 27 mm, which is too deep.
+const knot_jab = Chisel { ..light_cut, distance: 26_000, pressure: 100.0 }
+
+test "at any speed, a gouge in a knot spares the wood that the chisel is held clear of" {
+  var lathe = mount(knotted(short_leg(), 27_000, first: 10, width: 1))
+  reports = lathe.run(500, each(400.0, 1500.0, 10_000.0), knot_jab)
+  expect shavings_of(reports).map(shaving => (shaving.sector, shaving.inner))
+    == List.filled(10, (40, 24_000))
+}
+
+// ---- Stalls on the way down ----
+
+test "a heavy cut stalls the lathe, until the foot pushes harder or the hand eases off" {
+  heavy = Chisel { ..light_cut, blade: Blade { width: 18_000, sweep: 0 }, pressure: 85.0 }
+  var lathe = mount(short_leg())
+  for report in lathe.run(50, 400.0, heavy) {
+    expect report.activity == :stalled and report.turn == 0 and report.shavings.is_empty()
+    expect report.resistance.is_near(150.0, 1e-6)
+  }
+
+  (force, pressure) = each((700.0, 85.0), (400.0, 40.0))
+  freed = lathe.run(50, force, Chisel { ..heavy, pressure })
+  expect freed.all(report => report.activity == :cutting) and cells_of(freed) > 0
+}
+
+test "a shaving stalls the lathe alike, whichever part of a curved blade takes it" {
+  // Only the collar at ring 10 is in reach, and its shaving needs 24.4 N of the cord.
+  var rings = cylinder(30, 8000)
+  for ring in [10, 29] { rings[ring].radii = [25_000; sectors] }
+
+  blade = Blade { width: 20_000, sweep: 10_000 }
+  chisel = Chisel { ..light_cut, blade, along: each(10_500, 5500, 1500), pressure: 60.0 }
+  var lathe = mount(rings, cord_ring: 29)
+  expect lathe.step(148.0, chisel).activity == :stalled
+  expect lathe.step(150.0, chisel).activity == :cutting
+}
+
+test "a cut that stops the pedal partway down is a stall" {
+  // The cut needs 122 N, and the cord's pull falls from 150 N to 105 N as the pole bends.
+  heavy = Chisel { ..light_cut, blade: Blade { width: 20_000, sweep: 0 }, pressure: 50.0 }
+  var lathe = mount(cylinder(40, 25_000), cord_ring: 39)
+  reports = lathe.run(10_000, 400.0, heavy)
+  expect lathe.pose().pedal.is_near(0.67, 0.01)
+  expect reports[3500..].all(report => report.activity == :stalled)
+  expect reports.all(report => report.activity is :cutting | :stalled)
+}
+
+test "a knot on the far side stalls the lathe before it arrives" {
+  var lathe = mount(knotted(long_leg(), 27_000))
+  chisel = Chisel { ..wide_cut, distance: 26_000, angle: 0.0, pressure: 200.0 }
+  expect spells(lathe.run(500, 200.0, chisel)) == [(:stalled, 500)] and lathe.pose().pedal == 0.0
+}
+
+test "a jab from rest only stalls" {
+  var lathe = mount(long_leg())
+  reports = lathe.run(100, 400.0, jab)
+  expect spells(reports) == [(:stalled, 100)] and cells_of(reports) == 0
+}
+
+test "a jab that stalls the lathe before it takes any wood isn't a gouge" {
+  var lathe = mount(long_leg())
+  _ = lathe.run(100, 200.0, lifted)
+  reports = lathe.run(100, 200.0, jab)
+  expect spells(reports) == [(:cutting, 2), (:stalled, 98)]
+  expect cells_of(reports) == 0 and lathe.shape() == long_leg()
+}
+
+test "a jab that stalls just short of a sector's far side takes none of it" {
+  var lathe = mount(long_leg())
+  _ = lathe.run(7, 400.0, lifted)
+  reports = lathe.run(50, 400.0, jab)
+  expect spells(reports) == [(:cutting, 1), (:stalled, 49)]
+  expect cells_of(reports) == 0 and lathe.shape() == long_leg()
+}
+
+test "ordinary shavings up to a knot that stalls the lathe aren't a gouge" {
+  var lathe = mount(knotted(long_leg(), 26_000))
+  reports = lathe.run(150, 400.0, Chisel { ..jab, distance: 24_800 })
+  expect spells(reports) == [(:cutting, 128), (:stalled, 22)]
+
+  var expected = knotted(long_leg(), 26_000)
   for ring in 190..210 {
-    for sector in 0..sector_count { rings[ring].radii[sector] -= depth }
+    for sector in 0..40 { expected[ring].radii[sector] = 24_800 }
   }
 
-  rings
+  expect cells_of(reports) == 160_000 and lathe.shape() == expected
 }
 
-test "a blunt edge takes a quarter of the bite, against twice the drag" {
-  var lathe = mount(long_leg(), wear: first_worn(blunt))
-  reports = lathe.run(100, 400.0, wide_cut.with_tool(1))
-  expect lathe.shape() == shaved_leg(50, 83)
-  expect reports.all(report => report.resistance.is_near(54.5, 0.01))
-}
+// ---- Stalls on the return ----
 
-test "pressing a blunt edge to a keen one's bite stalls the lathe" {
-  var lathe = mount(long_leg(), wear: first_worn(blunt))
-  reports = lathe.run(500, 400.0, Chisel { ..wide_cut, pressure: 160.0, tool: 1 })
-  expect spells(reports) == [(:stalled, 500)] and cells_of(reports) == 0
-}
-
-test "one tool's wear doesn't dull another" {
-  var lathe = mount(long_leg(), wear: first_worn(blunt))
-  _ = lathe.run(100, 400.0, wide_cut.with_tool(each(0, 2, 8)))
-  expect lathe.shape()[200].radii[0] == 25_000 - 333
-}
-
-// Whether a total is within 0.01% of another.
-fn is_about(actual: Int, expected: Int) -> Bool { (actual - expected).abs() * 10_000 <= expected }
-
-test "each cell costs the tool in hand a point, unless that's tool 0" {
-  tool = each(0..=8)
-  chisel = Chisel { ..wide_cut, distance: 24_500, tool }
-  var lathe = mount(long_leg())
-  reports = lathe.stroke(chisel, chisel)
-  expect cells_of(reports) == 720_000 and lathe.shape() == shaved_leg(72, 500)
-  expect wear_of(reports) == lathe.wear(tool)
-  for other in 0..=8 {
-    expect lathe.wear(other) == (if other == tool and tool > 0 { 720_000 } else { 0 })
-  }
-}
-
-test "wood that turns back over the edge wears it, and takes nothing off" {
-  var lathe = mount(long_leg())
-  reports = lathe.stroke(lifted.with_tool(1), wide_cut.with_tool(1))
-  back = reports.filter(report => report.turn < 0)
-  expect turn_of(back) / 100_000 == -10_313
-  expect back.all(report => report.resistance.is_near(12.0, 1e-6))
-  expect cells_of(reports) == 0 and is_about(lathe.wear(1), 6_187_950)
-  expect wear_of(reports) == lathe.wear(1)
-}
-
-test "a return is free on the bevel, with the chisel lifted, or with tool 0" {
-  up = each(
-    Chisel { ..wide_cut, angle: 0.0, tool: 1 },
-    Chisel { ..wide_cut, angle: -10.0, tool: 1 },
-    lifted.with_tool(1),
-    wide_cut.with_tool(0),
-  )
-  var lathe = mount(long_leg())
-  expect wear_of(lathe.stroke(lifted.with_tool(1), up)) == 0 and lathe.wear(1) == 0
-}
-
-test "eight strokes cost far more with the chisel left on, and take less wood" {
-  var careful = mount(long_leg()), careless = mount(long_leg())
-  var careful_cells = 0, careless_cells = 0
-  for _ in 0..8 {
-    careful_cells += cells_of(careful.stroke(wide_cut.with_tool(1), lifted.with_tool(1)))
-    careless_cells += cells_of(careless.stroke(wide_cut.with_tool(1), wide_cut.with_tool(1)))
-  }
-
-  expect is_about(careful_cells, 8_066_340) and careful.wear(1) == careful_cells
-  expect is_about(careless_cells, 7_942_860) and is_about(careless.wear(1), 54_429_850)
-}
-
-test "a half-blunt edge takes five eighths of the bite" {
-  var lathe = mount(long_leg(), wear: first_worn(499_999_999))
-  _ = lathe.run(100, 400.0, wide_cut.with_tool(1))
-  expect lathe.shape() == shaved_leg(30, 208) and lathe.wear(1) == 500_124_799
-}
-
-test "wear stops at blunt, and only what was added is reported" {
-  var lathe = mount(long_leg(), wear: first_worn(999_999_000))
-  reports = lathe.run(100, 400.0, wide_cut.with_tool(1))
-  expect lathe.shape() == shaved_leg(50, 83) and lathe.wear(1) == blunt
-  expect reports.all(report => report.resistance.is_near(54.5, 0.01))
-
-  first = reports.find_where(report => not report.shavings.is_empty()) else panic("it should cut")
-  expect reports[first].wear == 1000 and wear_of(reports) == 1000
-  expect wear_of(lathe.run(500, 0.0, wide_cut.with_tool(1))) == 0
-}
-
-test "a stall costs nothing, on the way down or up" {
-  var lathe = mount(long_leg())
-  _ = lathe.run(500, 400.0, lifted.with_tool(1))
-  _ = lathe.run(100, 0.0, lifted.with_tool(1))
-  _ = lathe.run(200, 0.0, Chisel { ..wide_cut, pressure: 1000.0, tool: 0 })
-  reports = lathe.run(100, each(0.0, 400.0), Chisel { ..wide_cut, pressure: 1000.0, tool: 1 })
-  expect spells(reports) == [(:stalled, 100)] and lathe.wear(1) == 0
+test "a bevel that stops the pedal partway up is a stall" {
+  var lathe = mount(short_leg())
+  _ = lathe.run(500, 400.0, lifted)
+  reports = lathe.run(10_000, 0.0, Chisel { ..light_cut, angle: 0.0, pressure: 250.0 })
+  expect lathe.pose().spring_pull.is_near(75.0, 0.1)
+  expect reports[3500..].all(report => report.activity == :stalled)
 }
 
 test "a blade that's pressed into a cove stalls the return alike at any angle" {
@@ -778,6 +594,141 @@ test "on rough wood, any blade stalls the return by its drag at the highest wood
   expect reports.all(report => (report.resistance * leverage).is_near(min(drag, 95.0), 1e-6))
 }
 
+// ---- Snaps ----
+
+test "a leg that's cut too thin snaps, and then nothing moves" {
+  var lathe = mount(short_leg(), breaking_thickness: 49_000)
+  reports = lathe.run(500, 400.0, light_cut)
+  snap = reports.find_where(report => report.activity == :snapped) else panic("it should snap")
+  expect reports[snap].shavings.last()
+    == Shaving { ring: 5, sector: 36, inner: 24_400, outer: 24_700 }
+  expect lathe.snapped_at() == 5 and reports[snap].resistance.is_near(43.8, 0.1)
+
+  before = copy lathe
+  expect lathe.step(each(0.0, 400.0), each(lifted, light_cut))
+    == Report { activity: :snapped, turn: 0, resistance: 0.0, shavings: [], wear: 0 }
+  expect lathe == before
+}
+
+test "a gouge that snaps the leg is reported as a snap" {
+  var lathe = mount(long_leg(), breaking_thickness: 49_000)
+  _ = lathe.run(100, 400.0, lifted)
+  report = lathe.step(400.0, jab)
+  expect report.activity == :snapped and lathe.snapped_at() == 190
+  expect report.shavings == [Shaving { ring: 190, sector: 6, inner: 21_750, outer: 25_000 }]
+}
+
+test "a leg that snaps under the cord leaves the pedal where it was" {
+  var lathe = mount(long_leg(), breaking_thickness: 49_000)
+  _ = lathe.run(100, 400.0, lifted)
+  jabbed = lathe.run(50, 400.0, Chisel { ..jab, along: 10_000 })
+  expect lathe.pose().pedal.is_near(0.386, 0.0005)
+
+  reports = jabbed + lathe.run(500, 0.0, lifted)
+  expect spells(reports) == [(:snapped, 550)] and lathe.snapped_at() == 0
+  expect lathe.pose().pedal.is_near(0.386, 0.0005)
+  expect shavings_of(reports) == [Shaving { ring: 0, sector: 6, inner: 21_750, outer: 25_000 }]
+}
+
+test "a knot that hasn't reached the chisel can't snap the leg" {
+  // The leg is thin across the sector before the knot, and thick enough to be gouged at the knot.
+  var rings = knotted(short_leg(), 27_000, first: 10, width: 1)
+  rings[10].radii[3] = 20_500
+  var lathe = mount(rings, breaking_thickness: 45_000)
+  _ = lathe.run(500, 400.0, knot_jab)
+  expect lathe.snapped_at() is none and lathe.shape()[10].radii[40] == 24_000
+}
+
+test "a leg snaps as the other half of the next ring starts to come off" {
+  narrow = Chisel { ..wide_cut, blade: Blade { width: 1000, sweep: 0 }, pressure: 60.0 }
+  var lathe = mount(cylinder(400, 11_000))
+  _ = lathe.run(78, 500.0, Chisel { ..narrow, along: 200_500 })
+  expect lathe.shape()[200].radii[..36].all(radius => radius == 0) and lathe.snapped_at() is none
+
+  reports = lathe.run(50, 500.0, Chisel { ..narrow, along: 201_500 })
+  expect reports[0].activity != :snapped and lathe.snapped_at() == 201
+  expect spells(reports[1..]) == [(:snapped, 49)]
+  expect reports[1].shavings == [Shaving { ring: 201, sector: 36, inner: 0, outer: 11_000 }]
+  expect reports[2..].all(report => report.turn == 0 and report.shavings.is_empty())
+}
+
+// Gouges the leg 200 mm along and then at another place, and returns the second jab's reports.
+fn Lathe.jab_twice(edit self, along: i32) -> List<Report> {
+  _ = @run(100, 400.0, lifted)
+  _ = @run(100, 400.0, jab)
+  _ = @run(80, 400.0, lifted)
+  @run(100, 400.0, Chisel { ..jab, along })
+}
+
+test "two gouges side by side snap the leg at the shaving that leaves too little between them" {
+  var lathe = mount(cylinder(400, 7500))
+  reports = lathe.jab_twice(220_000)
+  expect reports[0].activity == :snapped
+  expect reports[0].shavings.last() == Shaving { ring: 210, sector: 34, inner: 4250, outer: 7500 }
+}
+
+fn snap_from_two_jabs(along: i32, breaking_thickness: Thickness) -> Size? {
+  var lathe = mount(cylinder(400, 7500), breaking_thickness)
+  _ = lathe.jab_twice(along)
+  lathe.snapped_at()
+}
+
+test snap_from_two_jabs {
+  220_000, 10_000 => 210
+  180_000, 10_000 => 189
+  219_000, 10_000 => 209
+  221_000, 10_000 => none
+  220_000, 8501   => 210
+  220_000, 8500   => none
+}
+
+// ---- Dull edges ----
+
+test "a blunt edge takes a quarter of the bite, against twice the drag" {
+  var lathe = mount(long_leg(), wear: first_worn(blunt))
+  reports = lathe.run(100, 400.0, wide_cut.with_tool(1))
+  expect lathe.shape() == shaved_leg(50, 83)
+  expect reports.all(report => report.resistance.is_near(54.5, 0.01))
+}
+
+test "a half-blunt edge takes five eighths of the bite" {
+  var lathe = mount(long_leg(), wear: first_worn(499_999_999))
+  _ = lathe.run(100, 400.0, wide_cut.with_tool(1))
+  expect lathe.shape() == shaved_leg(30, 208) and lathe.wear(1) == 500_124_799
+}
+
+test "pressing a blunt edge to a keen one's bite stalls the lathe" {
+  var lathe = mount(long_leg(), wear: first_worn(blunt))
+  reports = lathe.run(500, 400.0, Chisel { ..wide_cut, pressure: 160.0, tool: 1 })
+  expect spells(reports) == [(:stalled, 500)] and cells_of(reports) == 0
+}
+
+test "one tool's wear doesn't dull another" {
+  var lathe = mount(long_leg(), wear: first_worn(blunt))
+  _ = lathe.run(100, 400.0, wide_cut.with_tool(each(0, 2, 8)))
+  expect lathe.shape()[200].radii[0] == 25_000 - 333
+}
+
+// ---- Wear and honing ----
+
+test "tools start keen, unless their wear is given" {
+  expect mount(long_leg()) == mount(long_leg(), wear: first_worn(0))
+  expect mount(long_leg(), wear: first_worn(0)).wear(each(0..=8)) == 0
+  expect mount(long_leg(), wear: first_worn(77)).wear(1) == 77
+}
+
+test "each cell costs the tool in hand a point, unless that's tool 0" {
+  tool = each(0..=8)
+  chisel = Chisel { ..wide_cut, distance: 24_500, tool }
+  var lathe = mount(long_leg())
+  reports = lathe.stroke(chisel, chisel)
+  expect cells_of(reports) == 720_000 and lathe.shape() == shaved_leg(72, 500)
+  expect wear_of(reports) == lathe.wear(tool)
+  for other in 0..=8 {
+    expect lathe.wear(other) == (if other == tool and tool > 0 { 720_000 } else { 0 })
+  }
+}
+
 test "a gouge costs a hundred points a cell, and dulls the edge as it goes" {
   var lathe = mount(long_leg())
   _ = lathe.run(100, 400.0, lifted.with_tool(1))
@@ -799,17 +750,72 @@ test "a gouge that snaps the leg costs a point a cell, and the tool can still be
   expect lathe.wear(1) == 0 and lathe.snapped_at() == 190
 }
 
-test "readings preview a snapped leg, and leave the lathe as it was" {
-  var lathe = mount(long_leg(), breaking_thickness: 49_000)
-  _ = lathe.run(100, 400.0, lifted)
-  report = lathe.step(400.0, jab)
-  expect report.activity == :snapped and lathe.shape()[190].radii[6] == 21_750
+// Whether a total is within 0.01% of another.
+fn is_about(actual: Int, expected: Int) -> Bool { (actual - expected).abs() * 10_000 <= expected }
 
-  before = copy lathe
-  dry = lathe.dried_between(Drying.ash(), Readings { turned: 60.0, later: 18.0 })
-  expect dry[190].radii[6] == 21_193 and dry[189].radii[6] == 24_360
-  expect lathe == before
+test "wood that turns back over the edge wears it, and takes nothing off" {
+  var lathe = mount(long_leg())
+  reports = lathe.stroke(lifted.with_tool(1), wide_cut.with_tool(1))
+  back = reports.filter(report => report.turn < 0)
+  expect turn_of(back) / 100_000 == -10_313
+  expect back.all(report => report.resistance.is_near(12.0, 1e-6))
+  expect cells_of(reports) == 0 and is_about(lathe.wear(1), 6_187_950)
+  expect wear_of(reports) == lathe.wear(1)
 }
+
+test "a return is free on the bevel, with the chisel lifted, or with tool 0" {
+  up = each(
+    Chisel { ..wide_cut, angle: 0.0, tool: 1 },
+    Chisel { ..wide_cut, angle: -10.0, tool: 1 },
+    lifted.with_tool(1),
+    wide_cut.with_tool(0),
+  )
+  var lathe = mount(long_leg())
+  expect wear_of(lathe.stroke(lifted.with_tool(1), up)) == 0 and lathe.wear(1) == 0
+}
+
+test "eight strokes cost far more with the chisel left on, and take less wood" {
+  var careful = mount(long_leg()), careless = mount(long_leg())
+  var careful_cells = 0, careless_cells = 0
+  for _ in 0..8 {
+    careful_cells += cells_of(careful.stroke(wide_cut.with_tool(1), lifted.with_tool(1)))
+    careless_cells += cells_of(careless.stroke(wide_cut.with_tool(1), wide_cut.with_tool(1)))
+  }
+
+  expect is_about(careful_cells, 8_066_340) and careful.wear(1) == careful_cells
+  expect is_about(careless_cells, 7_942_860) and is_about(careless.wear(1), 54_429_850)
+}
+
+test "a stall costs nothing, on the way down or up" {
+  var lathe = mount(long_leg())
+  _ = lathe.run(500, 400.0, lifted.with_tool(1))
+  _ = lathe.run(100, 0.0, lifted.with_tool(1))
+  _ = lathe.run(200, 0.0, Chisel { ..wide_cut, pressure: 1000.0, tool: 0 })
+  reports = lathe.run(100, each(0.0, 400.0), Chisel { ..wide_cut, pressure: 1000.0, tool: 1 })
+  expect spells(reports) == [(:stalled, 100)] and lathe.wear(1) == 0
+}
+
+test "wear stops at blunt, and only what was added is reported" {
+  var lathe = mount(long_leg(), wear: first_worn(999_999_000))
+  reports = lathe.run(100, 400.0, wide_cut.with_tool(1))
+  expect lathe.shape() == shaved_leg(50, 83) and lathe.wear(1) == blunt
+  expect reports.all(report => report.resistance.is_near(54.5, 0.01))
+
+  first = reports.find_where(report => not report.shavings.is_empty()) else panic("it should cut")
+  expect reports[first].wear == 1000 and wear_of(reports) == 1000
+  expect wear_of(lathe.run(500, 0.0, wide_cut.with_tool(1))) == 0
+}
+
+test "honing while the wood spins changes nothing else" {
+  var lathe = mount(long_leg(), wear: first_worn(120_000_000))
+  var spare = mount(long_leg(), wear: first_worn(20_000_000))
+  _ = lathe.run(100, 400.0, lifted)
+  _ = spare.run(100, 400.0, lifted)
+  lathe.hone(1, 2)
+  expect lathe == spare
+}
+
+// ---- The finish ----
 
 // Returns the finish of the long leg, with a range of sectors cut under the wide blade.
 fn band(first: Sector, end: Size, finish: Finish) -> List<RingFinish> {
@@ -845,21 +851,6 @@ test "an edge tears from the first step that it begins half blunt" {
   expect lathe.finish() == expected
 }
 
-test "honing and a finishing cut clean up torn wood" {
-  var lathe = mount(long_leg(), wear: first_worn(blunt))
-  _ = lathe.stroke(Chisel { ..wide_cut, distance: 24_950, tool: 1 }, lifted.with_tool(1))
-  expect lathe.finish() == band(0, 72, :torn)
-
-  lathe.hone(1, 11)
-  expect lathe.wear(1) == 450_000_000 and lathe.finish() == band(0, 72, :torn)
-
-  _ = lathe.stroke(Chisel { ..wide_cut, distance: 24_900, tool: 1 }, lifted.with_tool(1))
-  expect lathe.wear(1) == 450_072_000 and lathe.finish() == band(0, 72, :clean)
-
-  lathe.hone(1, 10)
-  expect lathe.wear(1) == 0
-}
-
 test "a gouge tears the wood, even with tool 0" {
   var lathe = mount(long_leg())
   _ = lathe.run(100, 400.0, lifted.with_tool(1))
@@ -875,6 +866,104 @@ test "a snap tears only the spots that were shaved" {
   var expected = List.filled(400, RingFinish {})
   expected[190].spots[6] = :torn
   expect lathe.finish() == expected
+}
+
+test "honing and a finishing cut clean up torn wood" {
+  var lathe = mount(long_leg(), wear: first_worn(blunt))
+  _ = lathe.stroke(Chisel { ..wide_cut, distance: 24_950, tool: 1 }, lifted.with_tool(1))
+  expect lathe.finish() == band(0, 72, :torn)
+
+  lathe.hone(1, 11)
+  expect lathe.wear(1) == 450_000_000 and lathe.finish() == band(0, 72, :torn)
+
+  _ = lathe.stroke(Chisel { ..wide_cut, distance: 24_900, tool: 1 }, lifted.with_tool(1))
+  expect lathe.wear(1) == 450_072_000 and lathe.finish() == band(0, 72, :clean)
+
+  lathe.hone(1, 10)
+  expect lathe.wear(1) == 0
+}
+
+// ---- Previews ----
+
+test "the preview is of the leg as it's been cut, with the caller's shrinkage and bark" {
+  var lathe = mount(short_leg())
+  _ = lathe.run(200, 400.0, Chisel { ..light_cut, distance: 24_800 })
+
+  for bark_sector in 0..sectors {
+    dry = lathe.dried(Drying { radial: 0.05, tangential: 0.1, bark_sector })
+    quarters = [0, 18, 36, 54].map(offset => (bark_sector + offset) % sectors)
+    expect quarters.map(sector => dry[0].radii[sector]) == [23_750, 22_500, 23_750, 22_500]
+    expect quarters.map(sector => dry[10].radii[sector]) == [23_560, 22_320, 23_560, 22_320]
+  }
+}
+
+test "readings preview a snapped leg, and leave the lathe as it was" {
+  var lathe = mount(long_leg(), breaking_thickness: 49_000)
+  _ = lathe.run(100, 400.0, lifted)
+  report = lathe.step(400.0, jab)
+  expect report.activity == :snapped and lathe.shape()[190].radii[6] == 21_750
+
+  before = copy lathe
+  dry = lathe.dried_between(Drying.ash(), Readings { turned: 60.0, later: 18.0 })
+  expect dry[190].radii[6] == 21_193 and dry[189].radii[6] == 24_360
+  expect lathe == before
+}
+
+// ---- Generated sessions ----
+
+// The test's leg is six rings long, so this keeps the chisel on it or near it.
+type Along = i32 where -2000 <= it <= 8000
+
+data Move { pedal_force: Newtons, chisel: Chisel, along: Along, steps: u8 }
+
+// Checks what the claims on `step` leave out, which is whatever depends on the forces.
+fn expect_sound_steps(edit lathe: Lathe, steps: Size, pedal_force: Newtons, chisel: Chisel) {
+  for _ in 0..steps {
+    pedal = lathe.pose().pedal
+    report = lathe.step(pedal_force, chisel)
+    expect report.resistance.is_finite() and report.resistance >= 0.0
+    expect 0.0 <= lathe.pose().pedal <= 1.0
+    if report.activity is :stalled { expect report.turn == 0 }
+    if report.activity is :gouging {
+      expect report.shavings.any(shaving => shaving.outer - shaving.inner > chisel.safe_depth())
+    }
+
+    for shaving in report.shavings {
+      expect lathe.pose().pedal > pedal
+      if report.activity is :gouging | :snapped { continue }
+      expect report.activity == :cutting and chisel.angle > 0.0 and chisel.pressure > 0.0
+      expect F64(shaving.outer - shaving.inner) * (20.0 + chisel.angle) <= 30_000.001
+    }
+  }
+}
+
+test "any wood, rig, wear and controls give sound steps" (
+  radius: leg.Radius,
+  timber: Timber,
+  rig: Rig,
+  wear: [Wear; tool_count],
+  moves: List<Move>,
+) {
+  var lathe = mount(cylinder(6, radius), 1000, 0, timber, rig, wear) catch _ {
+    expect radius < 500
+    return
+  }
+
+  for move in moves {
+    expect_sound_steps(edit lathe, move.steps, move.pedal_force, Chisel {
+      ..move.chisel,
+      along: move.along,
+    })
+  }
+}
+
+test "on a rough blank, a clumsy learner never takes a deep shaving without a gouge" {
+  var rng = random.new(each(0..20))
+  var lathe = mount(rough_leg(edit rng, 3000))
+  for _ in 0..20 {
+    chisel = Chisel { ..light_cut, angle: 70.0 * rng.float() - 10.0, pressure: 100.0 * rng.float() }
+    expect_sound_steps(edit lathe, 100, 900.0 * rng.float() * F64(rng.below(3) / 2), chisel)
+  }
 }
 
 // A plain model of the tools and the finish, which knows only the controls and the reports.
@@ -925,63 +1014,4 @@ test "with any tools, a clumsy learner's wear and finish are as a plain model sa
     expect lathe.finish() == ledger.finish
     for other in 0..=8 { expect lathe.wear(other) == ledger.wear[other] }
   }
-}
-
-test "a curved blade rides on the wood that its edge meets first, and clears a knot at its corner" {
-  var lathe = mount(knotted(long_leg(), 27_000, first: 190, width: 1))
-  blade = Blade { width: 20_000, sweep: 3000 }
-  reports = lathe.run(50, 400.0, Chisel { ..wide_cut, blade })
-  expect spells(reports) == [(:cutting, 50)] and cells_of(reports) == 31_878
-  expect lathe.shape()[200].radii.min() == 24_667 and lathe.shape()[190].radii[40] == 27_000
-}
-
-test "a knot on the far side stalls the lathe before it arrives" {
-  var lathe = mount(knotted(long_leg(), 27_000))
-  chisel = Chisel { ..wide_cut, distance: 26_000, angle: 0.0, pressure: 200.0 }
-  expect spells(lathe.run(500, 200.0, chisel)) == [(:stalled, 500)] and lathe.pose().pedal == 0.0
-}
-
-test "a sector comes off whole, however late the jab began" {
-  var lathe = mount(long_leg())
-  _ = lathe.run(8, 400.0, lifted)
-  reports = lathe.run(50, 400.0, jab)
-  expect spells(reports) == [(:gouging, 1), (:stalled, 49)]
-  expect_scar(reports[0], 0, 21_750)
-}
-
-test "a jab that stalls just short of a sector's far side takes none of it" {
-  var lathe = mount(long_leg())
-  _ = lathe.run(7, 400.0, lifted)
-  reports = lathe.run(50, 400.0, jab)
-  expect spells(reports) == [(:cutting, 1), (:stalled, 49)]
-  expect cells_of(reports) == 0 and lathe.shape() == long_leg()
-}
-
-test "a pointed blade is clear between two rings, and cuts at the middle of one" {
-  blade = Blade { width: 2000, sweep: 3000 }
-  pointed = Chisel { ..wide_cut, blade, distance: 24_500, pressure: 4.0 }
-  var between = mount(long_leg()), over = mount(long_leg())
-  expect spells(between.run(500, 400.0, pointed)) == [(:clear, 500)]
-  expect cells_of(over.run(500, 400.0, Chisel { ..pointed, along: 200_500 })) == 36_000
-  expect over.shape()[200].radii.all(radius => radius == 24_500)
-}
-
-test "a leg that snaps under the cord leaves the pedal where it was" {
-  var lathe = mount(long_leg(), breaking_thickness: 49_000)
-  _ = lathe.run(100, 400.0, lifted)
-  jabbed = lathe.run(50, 400.0, Chisel { ..jab, along: 10_000 })
-  expect lathe.pose().pedal.is_near(0.386, 0.0005)
-
-  reports = jabbed + lathe.run(500, 0.0, lifted)
-  expect spells(reports) == [(:snapped, 550)] and lathe.snapped_at() == 0
-  expect lathe.pose().pedal.is_near(0.386, 0.0005)
-  expect shavings_of(reports) == [Shaving { ring: 0, sector: 6, inner: 21_750, outer: 25_000 }]
-}
-
-test "a blank that's too thin or empty is refused for that, and not for its cord" {
-  var rings = long_leg()
-  rings[100].radii[0] = 5000
-  rings[101].radii[36] = 4999
-  expect mount(rings, cord_ring: 400) fails :too_thin(101)
-  expect mount([], cord_ring: 400) fails :empty
 }
