@@ -215,45 +215,70 @@ void bad_controls_are_refused_and_the_leg_is_kept() {
   CHECK(lathe.step(400, light_cut).activity == Activity::cutting);
 }
 
-lathe_LatheOrBadBlank mount_without_the_wrapper(lathe_Heap &heap) {
+lathe_Lathe mount_on(lathe_Heap &heap) {
   const Blank wood = cylinder(40, 25'000);
   const lathe_Blank blank{{wood.rings.data(), wood.rings.size()}, wood.timber, 10'000, 0};
   const Rig rig = lathe_Rig_typical();
   lathe_LatheOrBadBlank mounted;
   CHECK(lathe_try_Lathe_new(&heap, &blank, &rig, &mounted) == lathe_RETURNED);
   CHECK(mounted.kind == lathe_LatheOrBadBlank_ok);
-  return mounted;
+  return mounted.ok;
 }
 
-// Takes a step through lathe.h alone, and checks that `check_controls` foretold how it would end.
-bool is_accepted_without_the_wrapper(double pedal_force, const Chisel &chisel) {
-  lathe_Heap heap{};
-  lathe_LatheOrBadBlank mounted = mount_without_the_wrapper(heap);
+// Whether a lathe has gone with its heap. If it hasn't, it must still show a pose and a preview.
+bool is_lost(lathe_Heap &heap, const lathe_Lathe &lathe) {
+  const Drying ash = lathe_Drying_ash();
+  Pose pose;
+  lathe_RingList dry;
+  const lathe_TryStatus status = lathe_try_Lathe_pose(&heap, &lathe, &pose);
+  CHECK(lathe_try_Lathe_dried(&heap, &lathe, &ash, &dry) == status);
+  if (status == lathe_HEAP_LOST) return true;
 
-  const lathe_TryStatus foretold = lathe_try_check_controls(nullptr, pedal_force, &chisel);
-  lathe_Report report;
-  CHECK(lathe_try_Lathe_step(&heap, &mounted.ok, pedal_force, &chisel, &report) == foretold);
+  CHECK(status == lathe_RETURNED && is_oval({dry.data, dry.size}, {24'125, 23'741, 23'375}));
+  return false;
+}
+
+// Makes a call on a fresh lathe, and checks that it ends as its check foretold.
+bool is_accepted(lathe_TryStatus foretold, auto call) {
+  lathe_Heap heap{};
+  lathe_Lathe lathe = mount_on(heap);
+  CHECK(call(&heap, &lathe) == foretold);
   if (foretold != lathe_RETURNED) {
-    Pose pose;
-    CHECK(foretold == lathe_PANICKED);
-    CHECK(lathe_try_Lathe_pose(&heap, &mounted.ok, &pose) == lathe_HEAP_LOST);
+    CHECK(foretold == lathe_PANICKED && is_lost(heap, lathe));
     return false;
   }
 
-  CHECK(lathe_TRY(&heap, lathe_drop_Report(&report)) == lathe_RETURNED);
-  CHECK(lathe_TRY(&heap, lathe_drop_Lathe(&mounted.ok)) == lathe_RETURNED);
+  CHECK(lathe_TRY(&heap, lathe_drop_Lathe(&lathe)) == lathe_RETURNED);
   return true;
+}
+
+bool can_step(double pedal_force, const Chisel &chisel) {
+  const auto step = [&](lathe_Heap *heap, lathe_Lathe *lathe) {
+    lathe_Report report;
+    const lathe_TryStatus status = lathe_try_Lathe_step(heap, lathe, pedal_force, &chisel, &report);
+    if (status != lathe_RETURNED) return status;
+    CHECK(lathe_TRY(heap, lathe_drop_Report(&report)) == lathe_RETURNED);
+    return lathe_RETURNED;
+  };
+  return is_accepted(lathe_try_check_controls(nullptr, pedal_force, &chisel), step);
+}
+
+bool can_hone(int tool, int passes) {
+  const auto hone = [&](lathe_Heap *heap, lathe_Lathe *lathe) {
+    return lathe_try_Lathe_hone(heap, lathe, tool, passes);
+  };
+  return is_accepted(lathe_try_check_honing(nullptr, tool, passes), hone);
 }
 
 void check_controls_refuses_just_what_would_lose_the_lathe() {
   const auto accepts = [](auto field, auto value) {
     Chisel chisel = light_cut;
     chisel.*field = value;
-    return is_accepted_without_the_wrapper(400, chisel);
+    return can_step(400, chisel);
   };
 
   for (const double x : {-90.01, -90.0, -0.01, 0.0, 90.0, 90.01, 1e4, 10'000.01, std::nan("")}) {
-    CHECK(is_accepted_without_the_wrapper(x, light_cut) == (0 <= x && x <= 10'000));
+    CHECK(can_step(x, light_cut) == (0 <= x && x <= 10'000));
     CHECK(accepts(&Chisel::pressure, x) == (0 <= x && x <= 10'000));
     CHECK(accepts(&Chisel::angle, x) == (-90 <= x && x <= 90));
   }
@@ -269,28 +294,23 @@ void check_controls_refuses_just_what_would_lose_the_lathe() {
 }
 
 void a_refused_preview_loses_the_lathe_only_if_they_share_a_heap() {
-  lathe_Heap heap{};
-  const lathe_LatheOrBadBlank mounted = mount_without_the_wrapper(heap);
-  const Drying bad{.radial = std::nan(""), .tangential = 0, .bark_sector = 0};
-  lathe_RingList dry;
-  Pose pose;
-  CHECK(lathe_try_Lathe_dried(nullptr, &mounted.ok, &bad, &dry) == lathe_PANICKED);
-  CHECK(lathe_try_Lathe_pose(&heap, &mounted.ok, &pose) == lathe_RETURNED);
-  CHECK(lathe_try_Lathe_dried(&heap, &mounted.ok, &bad, &dry) == lathe_PANICKED);
-  CHECK(lathe_try_Lathe_pose(&heap, &mounted.ok, &pose) == lathe_HEAP_LOST);
-}
+  const auto try_on_each_heap = [](auto bad_preview) {
+    lathe_Heap heap{};
+    const lathe_Lathe lathe = mount_on(heap);
+    lathe_RingList dry;
+    CHECK(bad_preview(nullptr, &lathe, &dry) == lathe_PANICKED && !is_lost(heap, lathe));
+    CHECK(bad_preview(&heap, &lathe, &dry) == lathe_PANICKED && is_lost(heap, lathe));
+  };
 
-void refused_readings_lose_the_lathe_only_if_they_share_a_heap() {
-  lathe_Heap heap{};
-  const lathe_LatheOrBadBlank mounted = mount_without_the_wrapper(heap);
-  const Drying ash = lathe_Drying_ash();
-  const lathe_Readings bad{.turned = 60, .later = std::nan("")};
-  lathe_RingList dry;
-  CHECK(lathe_try_Lathe_dried_between(nullptr, &mounted.ok, &ash, &bad, &dry) == lathe_PANICKED);
-  CHECK(lathe_try_Lathe_dried(&heap, &mounted.ok, &ash, &dry) == lathe_RETURNED);
-  CHECK(is_oval({dry.data, dry.size}, {24'125, 23'741, 23'375}));
-  CHECK(lathe_try_Lathe_dried_between(&heap, &mounted.ok, &ash, &bad, &dry) == lathe_PANICKED);
-  CHECK(lathe_try_Lathe_dried(&heap, &mounted.ok, &ash, &dry) == lathe_HEAP_LOST);
+  try_on_each_heap([](lathe_Heap *heap, const lathe_Lathe *lathe, lathe_RingList *dry) {
+    const Drying bad{.radial = std::nan(""), .tangential = 0, .bark_sector = 0};
+    return lathe_try_Lathe_dried(heap, lathe, &bad, dry);
+  });
+  try_on_each_heap([](lathe_Heap *heap, const lathe_Lathe *lathe, lathe_RingList *dry) {
+    const Drying ash = lathe_Drying_ash();
+    const lathe_Readings bad{.turned = 60, .later = std::nan("")};
+    return lathe_try_Lathe_dried_between(heap, lathe, &ash, &bad, dry);
+  });
 }
 
 ToolWear wear_of(const Lathe &lathe) {
@@ -437,28 +457,10 @@ void bad_tools_wear_and_passes_are_refused_and_change_nothing() {
   CHECK(lathe.step(400, light_cut).activity == Activity::cutting);
 }
 
-// Hones through lathe.h alone, and checks that `check_honing` foretold how it would end.
-bool is_honed_without_the_wrapper(int tool, int passes) {
-  lathe_Heap heap{};
-  lathe_LatheOrBadBlank mounted = mount_without_the_wrapper(heap);
-
-  const lathe_TryStatus foretold = lathe_try_check_honing(nullptr, tool, passes);
-  CHECK(lathe_try_Lathe_hone(&heap, &mounted.ok, tool, passes) == foretold);
-  if (foretold != lathe_RETURNED) {
-    Pose pose;
-    CHECK(foretold == lathe_PANICKED);
-    CHECK(lathe_try_Lathe_pose(&heap, &mounted.ok, &pose) == lathe_HEAP_LOST);
-    return false;
-  }
-
-  CHECK(lathe_TRY(&heap, lathe_drop_Lathe(&mounted.ok)) == lathe_RETURNED);
-  return true;
-}
-
 void check_honing_refuses_just_what_would_lose_the_lathe() {
   for (const int n : {-1, 0, 8, 9, 100, 101}) {
-    CHECK(is_honed_without_the_wrapper(n, 1) == (0 <= n && n <= 8));
-    CHECK(is_honed_without_the_wrapper(1, n) == (0 <= n && n <= 100));
+    CHECK(can_hone(n, 1) == (0 <= n && n <= 8));
+    CHECK(can_hone(1, n) == (0 <= n && n <= 100));
   }
 }
 
@@ -494,7 +496,6 @@ int main() {
   bad_controls_are_refused_and_the_leg_is_kept();
   check_controls_refuses_just_what_would_lose_the_lathe();
   a_refused_preview_loses_the_lathe_only_if_they_share_a_heap();
-  refused_readings_lose_the_lathe_only_if_they_share_a_heap();
   tools_are_mounted_with_their_wear_and_honed();
   the_chisel_names_its_tool_or_else_is_tool_zero();
   the_wrapper_takes_a_plain_chisel_and_checks_it();
