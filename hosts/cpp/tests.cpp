@@ -49,24 +49,28 @@ bool is_refused(auto call, std::string_view reason = "") {
   return false;
 }
 
-void the_shavings_alone_rebuild_the_shape_until_the_leg_snaps() {
-  Blank blank = cylinder(40, 25'000);
-  Lathe lathe(blank);
-  for (int step = 0; !lathe.snapped_at(); ++step) {
-    CHECK(step < 60'000);
-    const Report report = lathe.step(step % 1000 < 450 ? 400 : 0, light_cut);
-    CHECK(report.turn > 0 || report.shavings.empty());
-    for (const Shaving &shaving : report.shavings) {
-      std::int64_t &radius = blank.rings.at(shaving.ring).radii.data[shaving.sector];
-      CHECK(radius == shaving.outer && shaving.inner < shaving.outer);
-      radius = shaving.inner;
-    }
-  }
-
-  const Report after = lathe.step(400, light_cut);
-  CHECK(after.activity == Activity::snapped && after.turn == 0 && after.shavings.empty());
-  CHECK(lathe.snapped_at() == 15 && same_shape(lathe.shape(), blank.rings));
+// Whether every ring has these radii at sectors 0, 9 and 18.
+bool is_oval(std::span<const Ring> rings, std::array<std::int64_t, 3> radii) {
+  return !rings.empty() && std::ranges::all_of(rings, [&](const Ring &ring) {
+    return radii == std::array{ring.radii.data[0], ring.radii.data[9], ring.radii.data[18]};
+  });
 }
+
+ToolWear wear_of(const Lathe &lathe) {
+  ToolWear wear;
+  for (int tool = 1; tool <= tool_count; ++tool) wear[tool - 1] = lathe.wear(tool);
+  return wear;
+}
+
+std::vector<Finish> finish_of(const Lathe &lathe) {
+  std::vector<Finish> spots;
+  for (std::size_t ring = 0; ring < lathe.shape().size(); ++ring) {
+    for (int sector = 0; sector < sectors; ++sector) spots.push_back(lathe.finish(ring, sector));
+  }
+  return spots;
+}
+
+// ---- Turning ----
 
 void a_chisel_is_clear_then_rubs_then_cuts() {
   Lathe lathe(cylinder(40, 25'000));
@@ -135,6 +139,92 @@ void a_jab_gouges_and_then_stalls() {
   CHECK(std::abs(stall.resistance - (200 - lathe.pose().spring_pull)) < 5);
 }
 
+void the_shavings_alone_rebuild_the_shape_until_the_leg_snaps() {
+  Blank blank = cylinder(40, 25'000);
+  Lathe lathe(blank);
+  for (int step = 0; !lathe.snapped_at(); ++step) {
+    CHECK(step < 60'000);
+    const Report report = lathe.step(step % 1000 < 450 ? 400 : 0, light_cut);
+    CHECK(report.turn > 0 || report.shavings.empty());
+    for (const Shaving &shaving : report.shavings) {
+      std::int64_t &radius = blank.rings.at(shaving.ring).radii.data[shaving.sector];
+      CHECK(radius == shaving.outer && shaving.inner < shaving.outer);
+      radius = shaving.inner;
+    }
+  }
+
+  const Report after = lathe.step(400, light_cut);
+  CHECK(after.activity == Activity::snapped && after.turn == 0 && after.shavings.empty());
+  CHECK(lathe.snapped_at() == 15 && same_shape(lathe.shape(), blank.rings));
+}
+
+// Ten meters of wood under the widest blade, driven as hard as the ranges allow.
+void the_extremes_run(std::int64_t radius, int tool) {
+  Blank blank = cylinder(10'000, radius, 1'000);
+  blank.timber = {.density = 1, .hardness = 1};
+  Lathe lathe(blank, {.stroke = 10, .leverage = 10, .spring_preload = 10'000, .spring_rate = 0,
+                      .moving_mass = 0.1, .damping = 0});
+  const Chisel chisel{.blade = {.width = 200'000, .sweep = 0}, .along = 5'000'000,
+                      .distance = 500, .angle = 45, .pressure = 0.05, .tool = tool};
+
+  std::size_t shavings = 0;
+  for (int step = 0; step < 1000; ++step) {
+    shavings += lathe.step(step % 200 < 50 ? 10'000 : 0, chisel).shavings.size();
+  }
+  CHECK(shavings > 0 && !lathe.snapped_at() && lathe.dried().size() == 10'000);
+  CHECK((lathe.wear(1) > 0) == (tool == 1) && lathe.finish(5'000, 0) != Finish::uncut);
+}
+
+// ---- Tools, wear and the finish ----
+
+void tools_are_mounted_with_their_wear_and_honed() {
+  const Blank blank = cylinder(5, 20'000);
+  CHECK(wear_of(Lathe(blank)) == ToolWear{});
+
+  Lathe lathe(blank, lathe_Rig_typical(), {blunt, 2, 3, 4, 5, 6, 7, 8});
+  lathe.hone(1, 11);
+  lathe.hone(8, 1);
+  CHECK(wear_of(lathe) == ToolWear{450'000'000, 2, 3, 4, 5, 6, 7, 0} && lathe.wear(0) == 0);
+}
+
+void the_chisel_names_its_tool_or_else_is_tool_zero() {
+  const auto bite = [](const Chisel &chisel) {
+    Lathe lathe(cylinder(40, 25'000), lathe_Rig_typical(), {0, 0, blunt, 0, 0, 0, 0, 0});
+    for (int step = 0; step < 50; ++step) lathe.step(400, chisel);
+    return 25'000 - lathe.shape()[20].radii.data[0];
+  };
+
+  Chisel chisel;
+  CHECK(chisel.tool == 0 && bite(light_cut) == 300);
+  chisel = light_cut;
+  chisel.tool = 3;
+  CHECK(bite(chisel) == 75);
+}
+
+void the_reports_add_up_to_the_wear() {
+  Lathe lathe(cylinder(40, 25'000));
+  Chisel chisel = light_cut;
+  chisel.tool = 8;
+  std::int64_t reported = 0;
+  for (int step = 0; step < 1000; ++step) reported += lathe.step(step < 500 ? 400 : 0, chisel).wear;
+  CHECK(reported > 0 && wear_of(lathe) == ToolWear{0, 0, 0, 0, 0, 0, 0, reported});
+}
+
+void each_spot_has_its_own_finish() {
+  // The first shavings take the edge past half blunt.
+  Lathe lathe(cylinder(40, 25'000), lathe_Rig_typical(), {blunt / 2 - 1, 0, 0, 0, 0, 0, 0, 0});
+  Chisel chisel = light_cut;
+  chisel.tool = 1;
+  for (int step = 0; step < 50; ++step) lathe.step(400, chisel);
+  CHECK(lathe.finish(15, 0) == Finish::clean && lathe.finish(24, 1) == Finish::torn);
+  CHECK(lathe.finish(14, 0) == Finish::uncut && lathe.finish(39, 71) == Finish::uncut);
+
+  CHECK(is_refused([&] { lathe.finish(40, 0); }) && is_refused([&] { lathe.finish(-1, 0); }));
+  CHECK(is_refused([&] { lathe.finish(0, 72); }) && is_refused([&] { lathe.finish(0, -1); }));
+}
+
+// ---- Previews ----
+
 void the_preview_is_oval_and_leaves_the_leg_green() {
   const Blank blank = cylinder(3, 20'000);
   const Lathe lathe(blank);
@@ -144,13 +234,6 @@ void the_preview_is_oval_and_leaves_the_leg_green() {
   const Ring other = lathe.dried({.radial = 0.05, .tangential = 0.1, .bark_sector = 7})[0];
   CHECK(other.radii.data[7] == 19'000 && other.radii.data[25] == 18'000);
   CHECK(same_shape(lathe.shape(), blank.rings));
-}
-
-// Whether every ring has these radii at sectors 0, 9 and 18.
-bool is_oval(std::span<const Ring> rings, std::array<std::int64_t, 3> radii) {
-  return !rings.empty() && std::ranges::all_of(rings, [&](const Ring &ring) {
-    return radii == std::array{ring.radii.data[0], ring.radii.data[9], ring.radii.data[18]};
-  });
 }
 
 void readings_belong_to_one_preview_and_default_to_30_and_10() {
@@ -167,23 +250,7 @@ void readings_belong_to_one_preview_and_default_to_30_and_10() {
   CHECK(is_oval(lathe.dried(most, {.turned = 200, .later = 0}), {6'250, 7'495, 10'000}));
 }
 
-void bad_readings_are_refused_and_the_leg_is_kept() {
-  const Blank blank = cylinder(400, 25'000);
-  Lathe lathe(blank);
-  const Drying ash = lathe_Drying_ash();
-  for (const double bad : {-0.1, 200.1, HUGE_VAL, -HUGE_VAL, std::nan("")}) {
-    CHECK(is_refused([&] { lathe.dried(ash, {.turned = bad, .later = 18}); }));
-    CHECK(is_refused([&] { lathe.dried(ash, {.turned = 60, .later = bad}); }));
-    CHECK(is_oval(lathe.dried(ash, {.turned = 60, .later = 18}), {24'475, 24'247, 24'025}));
-  }
-
-  // A shrinkage over 0.5 is refused, even if the readings would scale it down.
-  const Drying too_much{.radial = 0.51, .tangential = 0, .bark_sector = 0};
-  CHECK(is_refused([&] { lathe.dried(too_much, {.turned = 20, .later = 10}); }));
-
-  CHECK(same_shape(lathe.shape(), blank.rings));
-  CHECK(lathe.step(400, light_cut).activity == Activity::cutting);
-}
+// ---- Bad numbers, through the wrapper ----
 
 void bad_blanks_and_rigs_are_refused() {
   CHECK(is_refused([] { Lathe{cylinder(0, 20'000)}; }, "no rings"));
@@ -214,6 +281,60 @@ void bad_controls_are_refused_and_the_leg_is_kept() {
   CHECK(same_shape(lathe.shape(), blank.rings));
   CHECK(lathe.step(400, light_cut).activity == Activity::cutting);
 }
+
+void bad_tools_wear_and_passes_are_refused_and_change_nothing() {
+  const Blank blank = cylinder(40, 25'000);
+  for (int at = 0; at < tool_count; ++at) {
+    for (const std::int64_t bad : {-1, 1'000'000'001}) {
+      ToolWear wear{};
+      wear[at] = bad;
+      CHECK(is_refused([&] { Lathe{blank, lathe_Rig_typical(), wear}; }));
+    }
+  }
+
+  Lathe lathe(blank, lathe_Rig_typical(), {600'000'000, 2, 3, 4, 5, 6, 7, 8});
+  Chisel chisel = light_cut;
+  chisel.tool = 1;
+  for (int step = 0; step < 50; ++step) lathe.step(400, chisel);
+  const ToolWear wear = wear_of(lathe);
+  const std::vector<Finish> finish = finish_of(lathe);
+  const std::vector<Ring> shape(lathe.shape().begin(), lathe.shape().end());
+  CHECK(lathe.finish(20, 0) == Finish::torn);
+
+  for (const std::int64_t tool : {-1LL, 9LL, (1LL << 32) + 1}) {
+    chisel.tool = tool;
+    CHECK(is_refused([&] { lathe.step(400, chisel); }));
+    CHECK(is_refused([&] { lathe.wear(tool); }));
+    CHECK(is_refused([&] { lathe.hone(tool, 1); }));
+  }
+
+  for (const int passes : {-1, 101}) {
+    for (const int tool : {0, 1}) CHECK(is_refused([&] { lathe.hone(tool, passes); }));
+  }
+
+  CHECK(wear_of(lathe) == wear && finish_of(lathe) == finish && same_shape(lathe.shape(), shape));
+  CHECK(lathe.step(400, light_cut).activity == Activity::cutting);
+}
+
+void bad_readings_are_refused_and_the_leg_is_kept() {
+  const Blank blank = cylinder(400, 25'000);
+  Lathe lathe(blank);
+  const Drying ash = lathe_Drying_ash();
+  for (const double bad : {-0.1, 200.1, HUGE_VAL, -HUGE_VAL, std::nan("")}) {
+    CHECK(is_refused([&] { lathe.dried(ash, {.turned = bad, .later = 18}); }));
+    CHECK(is_refused([&] { lathe.dried(ash, {.turned = 60, .later = bad}); }));
+    CHECK(is_oval(lathe.dried(ash, {.turned = 60, .later = 18}), {24'475, 24'247, 24'025}));
+  }
+
+  // A shrinkage over 0.5 is refused, even if the readings would scale it down.
+  const Drying too_much{.radial = 0.51, .tangential = 0, .bark_sector = 0};
+  CHECK(is_refused([&] { lathe.dried(too_much, {.turned = 20, .later = 10}); }));
+
+  CHECK(same_shape(lathe.shape(), blank.rings));
+  CHECK(lathe.step(400, light_cut).activity == Activity::cutting);
+}
+
+// ---- Bad numbers, through lathe.h ----
 
 lathe_Lathe mount_on(lathe_Heap &heap) {
   const Blank wood = cylinder(40, 25'000);
@@ -263,13 +384,6 @@ bool can_step(double pedal_force, const Chisel &chisel) {
   return is_accepted(lathe_try_check_controls(nullptr, pedal_force, &chisel), step);
 }
 
-bool can_hone(int tool, int passes) {
-  const auto hone = [&](lathe_Heap *heap, lathe_Lathe *lathe) {
-    return lathe_try_Lathe_hone(heap, lathe, tool, passes);
-  };
-  return is_accepted(lathe_try_check_honing(nullptr, tool, passes), hone);
-}
-
 void check_controls_refuses_just_what_would_lose_the_lathe() {
   const auto accepts = [](auto field, auto value) {
     Chisel chisel = light_cut;
@@ -293,6 +407,20 @@ void check_controls_refuses_just_what_would_lose_the_lathe() {
   for (const int n : {-1, 0, 1, 8, 9}) CHECK(accepts(&Chisel::tool, n) == (0 <= n && n <= 8));
 }
 
+bool can_hone(int tool, int passes) {
+  const auto hone = [&](lathe_Heap *heap, lathe_Lathe *lathe) {
+    return lathe_try_Lathe_hone(heap, lathe, tool, passes);
+  };
+  return is_accepted(lathe_try_check_honing(nullptr, tool, passes), hone);
+}
+
+void check_honing_refuses_just_what_would_lose_the_lathe() {
+  for (const int n : {-1, 0, 8, 9, 100, 101}) {
+    CHECK(can_hone(n, 1) == (0 <= n && n <= 8));
+    CHECK(can_hone(1, n) == (0 <= n && n <= 100));
+  }
+}
+
 void a_refused_preview_loses_the_lathe_only_if_they_share_a_heap() {
   const auto try_on_each_heap = [](auto bad_preview) {
     lathe_Heap heap{};
@@ -313,35 +441,7 @@ void a_refused_preview_loses_the_lathe_only_if_they_share_a_heap() {
   });
 }
 
-ToolWear wear_of(const Lathe &lathe) {
-  ToolWear wear;
-  for (int tool = 1; tool <= tool_count; ++tool) wear[tool - 1] = lathe.wear(tool);
-  return wear;
-}
-
-void tools_are_mounted_with_their_wear_and_honed() {
-  const Blank blank = cylinder(5, 20'000);
-  CHECK(wear_of(Lathe(blank)) == ToolWear{});
-
-  Lathe lathe(blank, lathe_Rig_typical(), {blunt, 2, 3, 4, 5, 6, 7, 8});
-  lathe.hone(1, 11);
-  lathe.hone(8, 1);
-  CHECK(wear_of(lathe) == ToolWear{450'000'000, 2, 3, 4, 5, 6, 7, 0} && lathe.wear(0) == 0);
-}
-
-void the_chisel_names_its_tool_or_else_is_tool_zero() {
-  const auto bite = [](const Chisel &chisel) {
-    Lathe lathe(cylinder(40, 25'000), lathe_Rig_typical(), {0, 0, blunt, 0, 0, 0, 0, 0});
-    for (int step = 0; step < 50; ++step) lathe.step(400, chisel);
-    return 25'000 - lathe.shape()[20].radii.data[0];
-  };
-
-  Chisel chisel;
-  CHECK(chisel.tool == 0 && bite(light_cut) == 300);
-  chisel = light_cut;
-  chisel.tool = 3;
-  CHECK(bite(chisel) == 75);
-}
+// ---- Older programs ----
 
 // As it was written before tools could wear. Only -Wextra minds that it names no tool.
 #pragma GCC diagnostic push
@@ -393,121 +493,39 @@ void every_way_to_pass_a_chisel_cuts_alike(AnyChisel chisel) {
   }));
 }
 
-void the_reports_add_up_to_the_wear() {
-  Lathe lathe(cylinder(40, 25'000));
-  Chisel chisel = light_cut;
-  chisel.tool = 8;
-  std::int64_t reported = 0;
-  for (int step = 0; step < 1000; ++step) reported += lathe.step(step < 500 ? 400 : 0, chisel).wear;
-  CHECK(reported > 0 && wear_of(lathe) == ToolWear{0, 0, 0, 0, 0, 0, 0, reported});
-}
-
-std::vector<Finish> finish_of(const Lathe &lathe) {
-  std::vector<Finish> spots;
-  for (std::size_t ring = 0; ring < lathe.shape().size(); ++ring) {
-    for (int sector = 0; sector < sectors; ++sector) spots.push_back(lathe.finish(ring, sector));
-  }
-  return spots;
-}
-
-void each_spot_has_its_own_finish() {
-  // The first shavings take the edge past half blunt.
-  Lathe lathe(cylinder(40, 25'000), lathe_Rig_typical(), {blunt / 2 - 1, 0, 0, 0, 0, 0, 0, 0});
-  Chisel chisel = light_cut;
-  chisel.tool = 1;
-  for (int step = 0; step < 50; ++step) lathe.step(400, chisel);
-  CHECK(lathe.finish(15, 0) == Finish::clean && lathe.finish(24, 1) == Finish::torn);
-  CHECK(lathe.finish(14, 0) == Finish::uncut && lathe.finish(39, 71) == Finish::uncut);
-
-  CHECK(is_refused([&] { lathe.finish(40, 0); }) && is_refused([&] { lathe.finish(-1, 0); }));
-  CHECK(is_refused([&] { lathe.finish(0, 72); }) && is_refused([&] { lathe.finish(0, -1); }));
-}
-
-void bad_tools_wear_and_passes_are_refused_and_change_nothing() {
-  const Blank blank = cylinder(40, 25'000);
-  for (int at = 0; at < tool_count; ++at) {
-    for (const std::int64_t bad : {-1, 1'000'000'001}) {
-      ToolWear wear{};
-      wear[at] = bad;
-      CHECK(is_refused([&] { Lathe{blank, lathe_Rig_typical(), wear}; }));
-    }
-  }
-
-  Lathe lathe(blank, lathe_Rig_typical(), {600'000'000, 2, 3, 4, 5, 6, 7, 8});
-  Chisel chisel = light_cut;
-  chisel.tool = 1;
-  for (int step = 0; step < 50; ++step) lathe.step(400, chisel);
-  const ToolWear wear = wear_of(lathe);
-  const std::vector<Finish> finish = finish_of(lathe);
-  const std::vector<Ring> shape(lathe.shape().begin(), lathe.shape().end());
-  CHECK(lathe.finish(20, 0) == Finish::torn);
-
-  for (const std::int64_t tool : {-1LL, 9LL, (1LL << 32) + 1}) {
-    chisel.tool = tool;
-    CHECK(is_refused([&] { lathe.step(400, chisel); }));
-    CHECK(is_refused([&] { lathe.wear(tool); }));
-    CHECK(is_refused([&] { lathe.hone(tool, 1); }));
-  }
-
-  for (const int passes : {-1, 101}) {
-    for (const int tool : {0, 1}) CHECK(is_refused([&] { lathe.hone(tool, passes); }));
-  }
-
-  CHECK(wear_of(lathe) == wear && finish_of(lathe) == finish && same_shape(lathe.shape(), shape));
-  CHECK(lathe.step(400, light_cut).activity == Activity::cutting);
-}
-
-void check_honing_refuses_just_what_would_lose_the_lathe() {
-  for (const int n : {-1, 0, 8, 9, 100, 101}) {
-    CHECK(can_hone(n, 1) == (0 <= n && n <= 8));
-    CHECK(can_hone(1, n) == (0 <= n && n <= 100));
-  }
-}
-
-// Ten meters of wood under the widest blade, driven as hard as the ranges allow.
-void the_extremes_run(std::int64_t radius, int tool) {
-  Blank blank = cylinder(10'000, radius, 1'000);
-  blank.timber = {.density = 1, .hardness = 1};
-  Lathe lathe(blank, {.stroke = 10, .leverage = 10, .spring_preload = 10'000, .spring_rate = 0,
-                      .moving_mass = 0.1, .damping = 0});
-  const Chisel chisel{.blade = {.width = 200'000, .sweep = 0}, .along = 5'000'000,
-                      .distance = 500, .angle = 45, .pressure = 0.05, .tool = tool};
-
-  std::size_t shavings = 0;
-  for (int step = 0; step < 1000; ++step) {
-    shavings += lathe.step(step % 200 < 50 ? 10'000 : 0, chisel).shavings.size();
-  }
-  CHECK(shavings > 0 && !lathe.snapped_at() && lathe.dried().size() == 10'000);
-  CHECK((lathe.wear(1) > 0) == (tool == 1) && lathe.finish(5'000, 0) != Finish::uncut);
-}
-
 }  // namespace
 
 int main() {
-  the_shavings_alone_rebuild_the_shape_until_the_leg_snaps();
   a_chisel_is_clear_then_rubs_then_cuts();
   the_pose_follows_the_reported_turns_on_the_callers_rig();
   the_callers_timber_is_used();
   a_jab_gouges_and_then_stalls();
-  the_preview_is_oval_and_leaves_the_leg_green();
-  readings_belong_to_one_preview_and_default_to_30_and_10();
-  bad_readings_are_refused_and_the_leg_is_kept();
-  bad_blanks_and_rigs_are_refused();
-  bad_controls_are_refused_and_the_leg_is_kept();
-  check_controls_refuses_just_what_would_lose_the_lathe();
-  a_refused_preview_loses_the_lathe_only_if_they_share_a_heap();
-  tools_are_mounted_with_their_wear_and_honed();
-  the_chisel_names_its_tool_or_else_is_tool_zero();
-  the_wrapper_takes_a_plain_chisel_and_checks_it();
-  every_way_to_pass_a_chisel_cuts_alike(plain_cut);
-  every_way_to_pass_a_chisel_cuts_alike(Chisel{{20'000, 0}, 200'000, 24'500, 15, 40});
-  the_reports_add_up_to_the_wear();
-  each_spot_has_its_own_finish();
-  bad_tools_wear_and_passes_are_refused_and_change_nothing();
-  check_honing_refuses_just_what_would_lose_the_lathe();
+  the_shavings_alone_rebuild_the_shape_until_the_leg_snaps();
   for (const int tool : {0, 1}) {
     the_extremes_run(600, tool);
     the_extremes_run(lathe_max_radius, tool);
   }
+
+  tools_are_mounted_with_their_wear_and_honed();
+  the_chisel_names_its_tool_or_else_is_tool_zero();
+  the_reports_add_up_to_the_wear();
+  each_spot_has_its_own_finish();
+
+  the_preview_is_oval_and_leaves_the_leg_green();
+  readings_belong_to_one_preview_and_default_to_30_and_10();
+
+  bad_blanks_and_rigs_are_refused();
+  bad_controls_are_refused_and_the_leg_is_kept();
+  bad_tools_wear_and_passes_are_refused_and_change_nothing();
+  bad_readings_are_refused_and_the_leg_is_kept();
+
+  check_controls_refuses_just_what_would_lose_the_lathe();
+  check_honing_refuses_just_what_would_lose_the_lathe();
+  a_refused_preview_loses_the_lathe_only_if_they_share_a_heap();
+
+  the_wrapper_takes_a_plain_chisel_and_checks_it();
+  every_way_to_pass_a_chisel_cuts_alike(plain_cut);
+  every_way_to_pass_a_chisel_cuts_alike(Chisel{{20'000, 0}, 200'000, 24'500, 15, 40});
+
   std::puts("The C++ tests passed.");
 }
