@@ -53,45 +53,20 @@ enum class Finish {
   torn = lathe_Finish_torn,
 };
 
-// A lathe_Chisel whose tool has a default. Without one, an initializer that names no tool would
-// fail under -Wextra -Werror, and a chisel that's filled in field by field would hold any tool.
+// How the learner holds the tool. This is the chisel for a new program to use.
 struct Chisel {
   Blade blade;
-  std::int32_t along;
-  std::int64_t distance;
-  double angle;
-  double pressure;
-  std::int64_t tool = 0;
+  std::int32_t along;     // Micrometers from the start of the leg to the middle of the edge.
+  std::int64_t distance;  // The cut stops this many micrometers from the axis.
+  double angle;           // Degrees that the bevel is lifted off the wood.
+  double pressure;        // In newtons.
+  std::int64_t tool = 0;  // Tools 1 to 8 wear, and tool 0 doesn't.
 
   operator lathe_Chisel() const {
     return {.blade = blade, .along = along, .distance = distance, .angle = angle,
             .pressure = pressure, .tool = tool};
   }
 };
-
-// These let lathe.h's calls take such a chisel.
-inline void lathe_check_controls(double pedal_force, const Chisel *chisel) {
-  const lathe_Chisel plain = *chisel;
-  ::lathe_check_controls(pedal_force, &plain);
-}
-
-inline lathe_TryStatus lathe_try_check_controls(lathe_Heap *heap, double pedal_force,
-                                                const Chisel *chisel) {
-  const lathe_Chisel plain = *chisel;
-  return ::lathe_try_check_controls(heap, pedal_force, &plain);
-}
-
-inline lathe_Report lathe_Lathe_step(lathe_Lathe *lathe, double pedal_force, const Chisel *chisel) {
-  const lathe_Chisel plain = *chisel;
-  return ::lathe_Lathe_step(lathe, pedal_force, &plain);
-}
-
-inline lathe_TryStatus lathe_try_Lathe_step(lathe_Heap *heap, lathe_Lathe *lathe,
-                                            double pedal_force, const Chisel *chisel,
-                                            lathe_Report *report) {
-  const lathe_Chisel plain = *chisel;
-  return ::lathe_try_Lathe_step(heap, lathe, pedal_force, &plain, report);
-}
 
 struct Blank {
   std::vector<Ring> rings;
@@ -138,22 +113,8 @@ class Lathe {
   ~Lathe() { lathe_drop_Lathe(&handle_); }
 
   // Runs the lathe for one millisecond.
-  Report step(double pedal_force, const Chisel &chisel) { return step<>(pedal_force, chisel); }
-
-  // The same, for lathe.h's chisel. It's a template so that a chisel in braces isn't ambiguous.
-  template <class = void>
-  Report step(double pedal_force, const lathe_Chisel &chisel) {
-    throw_if_stopped(lathe_try_check_controls(nullptr, pedal_force, &chisel));
-    lathe_Report report = lathe_Lathe_step(&handle_, pedal_force, &chisel);
-    const Owner<lathe_Report> owner(&report, lathe_drop_Report);
-    const Shaving *first = report.shavings.data;
-    return {
-        .activity = Activity{report.activity},
-        .turn = report.turn,
-        .resistance = report.resistance,
-        .shavings = {first, first + report.shavings.size},
-        .wear = report.wear,
-    };
+  Report step(double pedal_force, const Chisel &chisel) {
+    return checked_step(pedal_force, chisel);
   }
 
   // The leg as it is now. The span lasts until the next step.
@@ -200,9 +161,28 @@ class Lathe {
     lathe_Lathe_hone(&handle_, tool, passes);
   }
 
+  // This is for older programs, as the end of this file explains.
+  template <class = void>
+  Report step(double pedal_force, const lathe_Chisel &chisel);
+
  private:
   template <class T>
   using Owner = std::unique_ptr<T, void (*)(T *)>;
+
+  // A step that's refused would lose the lathe, so its controls are checked first.
+  Report checked_step(double pedal_force, const lathe_Chisel &chisel) {
+    throw_if_stopped(lathe_try_check_controls(nullptr, pedal_force, &chisel));
+    lathe_Report report = lathe_Lathe_step(&handle_, pedal_force, &chisel);
+    const Owner<lathe_Report> owner(&report, lathe_drop_Report);
+    const Shaving *first = report.shavings.data;
+    return {
+        .activity = Activity{report.activity},
+        .turn = report.turn,
+        .resistance = report.resistance,
+        .shavings = {first, first + report.shavings.size},
+        .wear = report.wear,
+    };
+  }
 
   static void throw_if_stopped(lathe_TryStatus status) {
     if (status == lathe_RETURNED) return;
@@ -225,5 +205,46 @@ class Lathe {
 
   lathe_Lathe handle_;
 };
+
+// ---- For older programs ----
+//
+// A new program needs nothing below this line.
+//
+// Before tools could wear, Chisel was just another name for lathe.h's lathe_Chisel, and programs
+// mixed the two. Chisel is now a type of its own so that its tool can default to 0. Without that,
+// an initializer that names no tool would fail under -Wextra -Werror, and a chisel that's filled in
+// field by field would hold any tool. What follows keeps each type working where the other belongs.
+
+// This lets the wrapper's step take a lathe_Chisel. It's a template only so that a chisel in
+// braces, which fits either type, goes to the other step and isn't ambiguous.
+template <class>
+Report Lathe::step(double pedal_force, const lathe_Chisel &chisel) {
+  return checked_step(pedal_force, chisel);
+}
+
+// These let the four calls of lathe.h that take a chisel take a Chisel. They take it by pointer,
+// and a pointer doesn't convert as the value does. C++ finds them by that argument's namespace.
+inline void lathe_check_controls(double pedal_force, const Chisel *chisel) {
+  const lathe_Chisel plain = *chisel;
+  ::lathe_check_controls(pedal_force, &plain);
+}
+
+inline lathe_TryStatus lathe_try_check_controls(lathe_Heap *heap, double pedal_force,
+                                                const Chisel *chisel) {
+  const lathe_Chisel plain = *chisel;
+  return ::lathe_try_check_controls(heap, pedal_force, &plain);
+}
+
+inline lathe_Report lathe_Lathe_step(lathe_Lathe *lathe, double pedal_force, const Chisel *chisel) {
+  const lathe_Chisel plain = *chisel;
+  return ::lathe_Lathe_step(lathe, pedal_force, &plain);
+}
+
+inline lathe_TryStatus lathe_try_Lathe_step(lathe_Heap *heap, lathe_Lathe *lathe,
+                                            double pedal_force, const Chisel *chisel,
+                                            lathe_Report *report) {
+  const lathe_Chisel plain = *chisel;
+  return ::lathe_try_Lathe_step(heap, lathe, pedal_force, &plain, report);
+}
 
 }  // namespace pole_lathe
