@@ -219,7 +219,6 @@ pub fn Rig.slowed_cord(self, cord: Cord, from: Spindle, to: Spindle) -> Cord {
   // The shavings take their own energy with them.
   lightened = Spindle { ..from, inertia: to.inertia }
   proof thinner_feels_heavier(self, lightened, to)
-  proof thinner_feels_heavier(self, lightened, from)
   proof slowing_keeps_energy(cord.speed, @mass(lightened), @mass(to), @mass(from))
   Cord { ..cord, speed: slowed(cord.speed, @mass(lightened), @mass(to)) }
 }

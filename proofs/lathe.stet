@@ -126,7 +126,5 @@ proof fn same_cord_is_no_gain(lathe: Lathe) {
   claim if lathe.is_whole() {
     energy = lathe.rig.kinetic_energy(lathe.cord, lathe.spindle())
     is_no_gain(energy, energy)
-  } by {
-    lighter_has_less_energy(lathe.rig, lathe.cord, lathe.spindle(), lathe.spindle())
   }
 }
